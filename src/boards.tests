@@ -1,0 +1,25 @@
+// Boards for the tests of other modules.
+import ./board { Board, Line, Middle, Move, Shape }
+
+pub fn plug(line: Line, middle: Middle) -> Move { Move { line, target: :middle(middle) } }
+pub fn hold(line: Line) -> Move { Move { line, target: :cord } }
+
+pub fn played(start: Board, moves: [Move]) -> Board {
+  var current = start
+  for move in moves {
+    current = current.after(move) else panic("{move} was refused")
+  }
+
+  current
+}
+
+// Each call is its incoming line, its outgoing line and its middle switch, or none if it's waiting.
+pub fn board_of(shape: Shape, calls: [(Line, Line, Middle?)]) -> Board {
+  var current = Board.new(shape)
+  for (from, to, through) in calls {
+    current = current.with_caller(from, to) else panic("a line is busy")
+    if through is some(middle) { current = played(current, [plug(from, middle)]) }
+  }
+
+  current
+}
