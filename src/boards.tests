@@ -1,4 +1,5 @@
 // Boards for the tests of other modules.
+import random
 import ./board { Board, Line, Middle, Move, Shape }
 
 pub fn plug(line: Line, middle: Middle) -> Move { Move { line, target: :middle(middle) } }
@@ -19,6 +20,20 @@ pub fn board_of(shape: Shape, calls: [(Line, Line, Middle?)]) -> Board {
   for (from, to, through) in calls {
     current = current.with_caller(from, to) else panic("a line is busy")
     if through is some(middle) { current = played(current, [plug(from, middle)]) }
+  }
+
+  current
+}
+
+// A board that's nearly full, with calls waiting and perhaps on hold, as careless play leaves it.
+pub fn tangled_board(shape: Shape, seed: Int) -> Board {
+  var rng = random.new(seed), current = Board.new(shape)
+  for _ in 0..400 {
+    line = rng.below(shape.line_count())
+    if rng.below(60) == 0 { current.clear(line) }
+    current = current.with_caller(line, rng.below(shape.line_count())) else current
+    move = if rng.below(20) == 0 { hold(line) } else { plug(line, rng.below(shape.middles)) }
+    current = current.after(move) else current
   }
 
   current

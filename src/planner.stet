@@ -1,0 +1,57 @@
+// Finds the shortest chain of moves that puts a call through.
+import ./board { Board, Line, Move, max_lines, max_middles }
+import ./chain { Chain }
+
+// Returns a shortest chain for the call on a line, or none if there's none of `max_moves` or fewer.
+// It puts back any calls that are on hold, and leaves the other waiting callers as they are.
+pub fn find_chain(start: Board, line: Line, max_moves: Int = Int.max_value()) -> Chain? {
+  claim if result is some(found) { found.start == start and found.connects(line) }
+
+  if start.calls[line] is none { return none }
+  if Chain.new(start).connects(line) { return Chain.new(start) }
+
+  choices = moves_to_try(start, line)
+  var seen = Set.of([arrangement(start)]), queue = Deque<Chain>()
+  queue.push_back(Chain.new(start))
+  while queue.pop_front() is some(reached) and reached.moves.size < max_moves {
+    invariant every queued in queue { queued.start == start }
+
+    for move in choices {
+      invariant every queued in queue { queued.start == start }
+
+      next = reached.then(move) else continue
+      if next.connects(line) { return next }
+      if seen.has(arrangement(next.end)) { continue }
+      seen.add(arrangement(next.end))
+      queue.push_back(next)
+    }
+  }
+
+  none
+}
+
+fn moves_to_try(start: Board, goal: Line) -> List<Move> {
+  var moves = List<Move>()
+  for line in 0..max_lines {
+    place = start.place_of(line) else continue
+    if place is :waiting and line != goal { continue }
+    for middle in 0..start.shape.middles { moves.push(Move { line, target: :middle(middle) }) }
+    moves.push(Move { line, target: :cord })
+  }
+
+  moves
+}
+
+// Packs every call's place into a number, which tells the arrangements of one search apart.
+fn arrangement(current: Board) -> Int {
+  var packed = 0
+  for call in current.calls {
+    packed = packed * (max_middles + 2) + match call?.place {
+      none | some(:waiting) => 0
+      some(:on_hold) => 1
+      some(:through(middle)) => 2 + middle
+    }
+  }
+
+  packed
+}
