@@ -63,7 +63,7 @@ pub type Board { pub readonly shape: Shape, pub readonly calls: [Call?; max_line
     any middle in 0..@shape.middles { can_return(@shape, @calls, line, middle) }
   }
 
-spec fn held_count(calls: [Call?; max_lines]) -> Int {
+pub spec fn held_count(calls: [Call?; max_lines]) -> Int {
   calls.count(call => call?.place == :on_hold)
 }
 
@@ -103,6 +103,11 @@ pub fn Board.caller_of(self, to: Line) -> Line? { @calls.find_where(call => call
 
 // Returns the other call that's on the link from this line's incoming switch to a middle switch.
 pub fn Board.incoming_blocker(self, line: Line, middle: Middle) -> Line? {
+  claim match result {
+    some(other) => @has_incoming_link(other, line, middle)
+    none => every other in 0..max_lines { not @has_incoming_link(other, line, middle) }
+  }
+
   for other in 0..max_lines {
     is_neighbor = other != line and @shape.switch_of(other) == @shape.switch_of(line)
     if is_neighbor and @place_of(other) == some(:through(middle)) { return other }
@@ -113,6 +118,11 @@ pub fn Board.incoming_blocker(self, line: Line, middle: Middle) -> Line? {
 
 // Returns the other call that's on the link from a middle switch to this call's outgoing switch.
 pub fn Board.outgoing_blocker(self, line: Line, middle: Middle) -> Line? {
+  claim match result {
+    some(other) => @has_outgoing_link(other, line, middle)
+    none => every other in 0..max_lines { not @has_outgoing_link(other, line, middle) }
+  }
+
   to = try @calls[line]?.to
   for other, slot in @calls {
     if other != line and slot is some(call) and call.place == :through(middle) {
@@ -121,6 +131,20 @@ pub fn Board.outgoing_blocker(self, line: Line, middle: Middle) -> Line? {
   }
 
   none
+}
+
+pub spec fn Board.has_incoming_link(self, other: Line, line: Line, middle: Middle) -> Bool {
+  other != line
+    and @calls[other]?.place == :through(middle)
+    and @shape.switch_of(other) == @shape.switch_of(line)
+}
+
+pub spec fn Board.has_outgoing_link(self, other: Line, line: Line, middle: Middle) -> Bool {
+  other != line
+    and @calls[line] is some(mine)
+    and @calls[other] is some(call)
+    and call.place == :through(middle)
+    and @shape.switch_of(call.to) == @shape.switch_of(mine.to)
 }
 
 // Says why a move can't be made, or returns none if it can.

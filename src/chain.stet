@@ -16,10 +16,14 @@ pub spec fn outcome(start: Board, moves: [Move]) -> Board? {
 
 pub fn Chain.new(start: Board) -> Chain { Chain { start, moves: [], end: start } }
 
-// Returns this chain with one more move, or none if the board refuses it.
-pub fn Chain.then(self, move: Move) -> Chain? {
-  end = try @end.after(move)
-  Chain { start: @start, moves: @moves + [move], end }
+pub fn Chain.add(edit self, move: Move) {
+  proved require @end.refusal(move) is none
+
+  claim never panics
+  claim @start == old @start and (old @end).after(move) == some(@end)
+
+  @end = @end.after(move) else panic("the move was refused")
+  @moves.push(move)
 }
 
 // Says whether the chain ends with this call through, and with nobody left on hold.

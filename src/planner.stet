@@ -1,14 +1,22 @@
 // Finds the shortest chain of moves that puts a call through.
 import ./board { Board, Line, Move, max_lines, max_middles }
 import ./chain { Chain }
+import ./leapfrog { leapfrog }
 
-// Returns a shortest chain for the call on a line, or none if there's none of `max_moves` or fewer.
-// It puts back any calls that are on hold, and leaves the other waiting callers as they are.
-pub fn find_chain(start: Board, line: Line, max_moves: Int = Int.max_value()) -> Chain? {
+// Returns a shortest chain for the call on a line. It puts back any calls that are on hold, and
+// leaves the other waiting callers as they are.
+pub fn shortest_chain(start: Board, line: Line) -> Chain {
+  proved require start.calls[line] is not none
+
+  claim result.start == start and result.connects(line)
+
+  known = leapfrog(start, line)
+  search(start, line, known.moves.size - 1) else known
+}
+
+// Searches breadth first for a chain of 1 to `max_moves` moves.
+fn search(start: Board, line: Line, max_moves: Int) -> Chain? {
   claim if result is some(found) { found.start == start and found.connects(line) }
-
-  if start.calls[line] is none { return none }
-  if Chain.new(start).connects(line) { return Chain.new(start) }
 
   choices = moves_to_try(start, line)
   var seen = Set.of([arrangement(start)]), queue = Deque<Chain>()
@@ -19,10 +27,12 @@ pub fn find_chain(start: Board, line: Line, max_moves: Int = Int.max_value()) ->
     for move in choices {
       invariant every queued in queue { queued.start == start }
 
-      next = reached.then(move) else continue
+      key = arrangement(reached.end.after(move) else continue)
+      if seen.has(key) { continue }
+      seen.add(key)
+      var next = copy reached
+      next.add(move)
       if next.connects(line) { return next }
-      if seen.has(arrangement(next.end)) { continue }
-      seen.add(arrangement(next.end))
       queue.push_back(next)
     }
   }

@@ -3,26 +3,24 @@ import ./boards { board_of, hold, played, plug, tangled_board }
 
 test "a call that isn't blocked takes one move, and one that's through takes none" {
   start = board_of(Shape { switches: 2, middles: 2 }, [(0, 0, 0), (1, 2, none)])
-  expect find_chain(start, 1)?.moves == some([plug(1, 1)])
-  expect find_chain(start, 0)?.moves == some([])
-  expect find_chain(start, 3) is none
+  expect shortest_chain(start, 1).moves == [plug(1, 1)]
+  expect shortest_chain(start, 0).moves == []
 }
 
 test "a call in the way is moved if it can be, and put on hold if it can't" {
   shape = Shape { switches: 4, middles: 2 }
-  expect find_chain(board_of(shape, [(0, 0, 0), (2, 2, 1), (1, 3, none)]), 1)?.moves
-    == some([plug(0, 1), plug(1, 0)])
+  expect shortest_chain(board_of(shape, [(0, 0, 0), (2, 2, 1), (1, 3, none)]), 1).moves
+    == [plug(0, 1), plug(1, 0)]
 
   stuck = board_of(shape, [(0, 0, 0), (4, 1, 1), (2, 2, 1), (3, 4, 0), (1, 3, none)])
-  expect find_chain(stuck, 1)?.moves == some([hold(0), plug(1, 0), plug(4, 0), plug(0, 1)])
-  expect find_chain(stuck, 1, max_moves: 3) is none
-  expect find_chain(stuck, 1, max_moves: 4) is not none
+  expect shortest_chain(stuck, 1).moves == [hold(0), plug(1, 0), plug(4, 0), plug(0, 1)]
+  expect search(stuck, 1, 3) is none and search(stuck, 1, 4) is not none
 }
 
 test "a chain also puts back the calls that were already on hold" {
   start = board_of(Shape { switches: 3, middles: 2 }, [(0, 0, 0), (2, 2, 1), (4, 4, none)])
   held = played(start, [hold(0), hold(2)])
-  found = find_chain(held, 4) else panic("no chain")
+  found = shortest_chain(held, 4)
   expect found.moves.size == 3
     and [0, 2, 4].all(line => played(held, found.moves).is_connected(line))
 }
@@ -46,9 +44,18 @@ test "no chain is shorter than the one that's found" (seed: Int) {
   start = tangled_board(Shape { switches: 4, middles: 2 }, seed)
   for line in 0..max_lines {
     if start.place_of(line) is some(:waiting | :on_hold) {
-      found = find_chain(start, line) else panic("no chain")
+      found = shortest_chain(start, line)
       expect not can_connect_within(start, line, min(found.moves.size - 1, 4))
     }
+  }
+}
+
+fn expect_way_through(start: Board, line: Line) {
+  require start.calls[line] is not none
+
+  for found in [leapfrog(start, line), shortest_chain(start, line)] {
+    end = played(start, found.moves)
+    expect end.is_connected(line) and end.count_at(:on_hold) == 0
   }
 }
 
@@ -61,7 +68,7 @@ test "every caller on a large tangled board can be put through" {
   for seed in 0..200 {
     start = tangled_board(shape, seed)
     for line in 0..max_lines {
-      expect (find_chain(start, line) is none) == (start.calls[line] is none)
+      if start.calls[line] is not none { expect_way_through(start, line) }
     }
   }
 }
@@ -86,7 +93,10 @@ test "no play on a small board leaves a caller with no way through" {
   empty = Board.new(Shape { switches: 2, middles: 2 })
   var seen = Set.of([empty.calls]), unvisited: List<Board> = [empty]
   while unvisited.pop() is some(current) {
-    for line, call in current.calls { expect (find_chain(current, line) is none) == (call is none) }
+    for line, call in current.calls {
+      if call is not none { expect_way_through(current, line) }
+    }
+
     for next in next_boards(current) {
       if not seen.has(next.calls) {
         seen.add(next.calls)
