@@ -1,0 +1,72 @@
+// The shifts that the player can work, in order.
+import ./board { Line, Middle, Shape }
+
+pub data Duty { title: Text, briefing: Text, shape: Shape, kind: Kind }
+
+pub type Kind = lesson(Lesson)
+
+// An untimed puzzle. Each call is an incoming line and an outgoing one, and a conversation also has
+// its middle switch.
+pub data Lesson { conversations: List<(Line, Line, Middle)>, callers: List<(Line, Line)> }
+
+pub const duties: List<Duty> = [
+  Duty {
+    title: "Number, Please",
+    briefing: "Two lamps are lit. Press a caller's letter, and then the number of a middle switch to put them through it. Each link carries only one call.",
+    shape: Shape { switches: 2, middles: 2 },
+    kind: :lesson(Lesson { conversations: [], callers: [(0, 2), (1, 1)] }),
+  },
+  Duty {
+    title: "Make Way",
+    briefing: "The Vicarage is free, but each way there has a call on it. Press the letter of a call that's in the way, and move it to the other middle switch.",
+    shape: Shape { switches: 3, middles: 2 },
+    kind: :lesson(Lesson { conversations: [(0, 0, 0), (2, 2, 1), (4, 4, 0)], callers: [(1, 3)] }),
+  },
+  Duty {
+    title: "Hold the Line",
+    briefing: "Now the calls in the way can't move either. Space parks a call on a holding cord, which frees its links. Don't forget to put it back.",
+    shape: Shape { switches: 3, middles: 2 },
+    kind: :lesson(Lesson {
+      conversations: [(0, 0, 0), (2, 2, 1), (3, 4, 0), (4, 1, 1)],
+      callers: [(1, 3)],
+    }),
+  },
+  Duty {
+    title: "Leapfrog",
+    briefing: "You have two cords. Park whoever blocks the call on hold, plug that one in, and go on down the chain. With both cords in use, you can only put one back.",
+    shape: Shape { switches: 5, middles: 2 },
+    kind: :lesson(Lesson {
+      conversations: [
+        (0, 0, 0),
+        (2, 2, 1),
+        (3, 4, 0),
+        (4, 1, 1),
+        (5, 6, 0),
+        (6, 5, 1),
+        (7, 8, 0),
+        (8, 7, 1),
+      ],
+      callers: [(1, 3)],
+    }),
+  },
+  Duty {
+    title: "Full House",
+    briefing: "Three middle switches, and every line in town is in use. Find the link that's free at each end of a call, and work with just those two switches.",
+    shape: Shape { switches: 4, middles: 3 },
+    kind: :lesson(Lesson {
+      conversations: [
+        (0, 6, 2),
+        (2, 3, 1),
+        (3, 5, 0),
+        (4, 2, 2),
+        (5, 8, 1),
+        (6, 10, 1),
+        (7, 1, 0),
+        (8, 9, 2),
+        (9, 11, 0),
+        (10, 4, 2),
+      ],
+      callers: [(1, 0), (11, 7)],
+    }),
+  },
+]
