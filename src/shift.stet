@@ -1,5 +1,5 @@
 // One shift at the board, from its first lamp to its report.
-import ./board { Board, Move, Refusal, Shape, max_lines }
+import ./board { Board, Line, Move, Place, Refusal, Shape, max_lines }
 import ./planner { shortest_chain }
 import ./roster { Duty, Lesson }
 
@@ -58,10 +58,20 @@ pub fn Shift.make(edit self, move: Move) -> Refusal? {
   none
 }
 
-// A shift doesn't end while anyone is waiting or on hold.
-pub fn Shift.is_over(self) -> Bool {
-  @board.count_at(:waiting) == 0 and @board.count_at(:on_hold) == 0
+pub fn Shift.lines_at(self, place: Place) -> List<Line> {
+  var lines = List<Line>()
+  for line in 0..max_lines {
+    if @board.place_of(line) == place { lines.push(line) }
+  }
+
+  lines
 }
+
+// Returns the calls that need the operator, with those on hold first.
+pub fn Shift.pressing_lines(self) -> List<Line> { @lines_at(:on_hold) + @lines_at(:waiting) }
+
+// A shift doesn't end while anyone is waiting or on hold.
+pub fn Shift.is_over(self) -> Bool { @pressing_lines().is_empty() }
 
 pub fn Shift.stars(self) -> Stars {
   if @moves_made <= @par { 3 } else if @moves_made <= 2 * @par { 2 } else { 1 }

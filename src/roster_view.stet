@@ -1,0 +1,47 @@
+// Draws the opening screen, where the player chooses a shift.
+import extra/tui { Frame }
+import ./app { App }
+import ./lettering { key_help, put_centered, put_paragraph, run }
+import ./palette
+import ./roster { duties }
+
+const banner: [Str; 3] = [
+  "╔╦╗╦ ╦╔═╗  ╔╗ ╦ ╦╔═╗╦ ╦  ╔═╗═╗ ╦╔═╗╦ ╦╔═╗╔╗╔╔═╗╔═╗",
+  " ║ ╠═╣║╣   ╠╩╗║ ║╚═╗╚╦╝  ║╣ ╔╩╦╝║  ╠═╣╠═╣║║║║ ╦║╣ ",
+  " ╩ ╩ ╩╚═╝  ╚═╝╚═╝╚═╝ ╩   ╚═╝╩ ╚═╚═╝╩ ╩╩ ╩╝╚╝╚═╝╚═╝",
+]
+
+const list_width = 60
+
+pub fn draw(edit frame: Frame, state: App) {
+  height = duties.size + 12
+  (left, top) = ((frame.columns - list_width) / 2, (frame.rows - height) / 2)
+  for row, line in banner {
+    frame.put((frame.columns - line.char_count()) / 2, top + row, line, palette.brass)
+  }
+
+  put_centered(edit frame, top + 3, [
+    run("Little Wimple, 1927. You are the only operator on duty.", palette.quiet),
+  ])
+
+  for index, duty in duties {
+    is_chosen = index == state.duty_index
+    title = "{if is_chosen { "☼" } else { " " }} {duty.title}".pad_end(24)
+    frame.put_row(left, top + 5 + index, [
+      run(title, if is_chosen { palette.inverse(palette.brass) } else { palette.plain }),
+      run("  lesson".pad_end(12) + "{duty.shape.line_count()} lines".pad_start(8), palette.quiet),
+    ])
+    if state.records.get(index) is some(best) {
+      frame.put_row(left + 47, top + 5 + index, [lettering.stars(best)])
+    }
+  }
+
+  put_paragraph(edit frame, left, top + duties.size + 6, list_width, [
+    run(duties[state.duty_index].briefing),
+  ])
+  put_centered(edit frame, top + height - 1, key_help([
+    ("↑ ↓", "choose"),
+    ("Enter", "take the shift"),
+    ("q", "quit"),
+  ]))
+}
