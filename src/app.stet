@@ -8,6 +8,7 @@ pub type Command =
   | step(Int)  // to the next call or shift up (-1) or down (1)
   | select_most_pressing
   | send(Target)
+  | toggle_hint
   | confirm
   | restart
   | leave
@@ -32,7 +33,7 @@ pub fn App.handle(edit self, command: Command) {
     :leave => @desk = none
     :restart => @open_duty()
     :confirm => if desk.shift.is_over() { @go_on() }
-    :select(_) | :step(_) | :select_most_pressing | :send(_) => {
+    :select(_) | :step(_) | :select_most_pressing | :send(_) | :toggle_hint => {
       desk.handle(command)
       @keep_record()
     }
@@ -44,7 +45,7 @@ fn App.handle_on_roster(edit self, command: Command) {
     :step(direction) => @duty_index = (@duty_index + direction).floor_mod(duties.size)
     :confirm => @open_duty()
     :leave => @has_quit = true
-    :select(_) | :select_most_pressing | :send(_) | :restart => {}
+    :select(_) | :select_most_pressing | :send(_) | :toggle_hint | :restart => {}
   }
 }
 
@@ -79,8 +80,17 @@ fn Desk.handle(edit self, command: Command) {
     } else {
       :no_call
     }
+    :toggle_hint => @toggle_hint()
     :confirm | :restart | :leave => {}
   }
+}
+
+// The hint is for the selected call if that needs one, and otherwise for the most pressing.
+fn Desk.toggle_hint(edit self) {
+  if @shift.hint is not none { return @shift.dismiss_hint() }
+  lines = @shift.pressing_lines()
+  line = lines.first_where(each => each == @selected) else lines.first() else return
+  @shift.ask_for_hint(line)
 }
 
 fn Desk.next_call(self, direction: Int) -> Line? {

@@ -26,6 +26,26 @@ pub fn Chain.add(edit self, move: Move) {
   @moves.push(move)
 }
 
+// Returns what's left of the chain once its first move has been made.
+pub fn Chain.rest(self) -> Chain {
+  proved require not @moves.is_empty()
+
+  claim @start.after(@moves[0]) == some(result.start)
+  claim result.moves == @moves[1..] and result.end == @end
+
+  proof first_move_first(@start, @moves)
+  start = @start.after(@moves[0]) else panic("the first move was refused")
+  Chain { start, moves: copy @moves[1..], end: @end }
+}
+
+pub proof fn first_move_first(start: Board, moves: [Move]) {
+  require moves.size > 0 and outcome(start, moves) is not none
+
+  claim start.after(moves[0]) is some(next) and outcome(next, moves[1..]) == outcome(start, moves)
+
+  if moves.size > 1 { first_move_first(start, moves[..moves.size - 1]) }
+}
+
 // Says whether the chain ends with this call through, and with nobody left on hold.
 pub fn Chain.connects(self, line: Line) -> Bool {
   claim result

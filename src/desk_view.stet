@@ -4,7 +4,7 @@ import ./app { Desk }
 import ./board { Line, Move, Refusal, cord_count }
 import ./lettering { caller, key_help, put_paragraph, run }
 import ./palette
-import ./shift { Shift }
+import ./shift { Hint, Shift }
 import ./town
 
 pub const desk_rows = 6
@@ -18,7 +18,7 @@ pub fn draw(edit frame: Frame, desk: Desk) {
   } else {
     frame.put_row(0, top + 1, selection(desk))
     if desk.selected is some(line) { frame.put_row(0, top + 2, choices(desk.shift, line)) }
-    put_paragraph(edit frame, 0, top + 3, frame.columns, [run(desk.shift.duty.briefing)])
+    put_paragraph(edit frame, 0, top + 3, frame.columns, advice(desk.shift))
   }
 
   frame.put_row(0, top + 5, key_help(keys(desk)))
@@ -108,6 +108,27 @@ fn choices(current: Shift, line: Line) -> List<Run> {
   runs
 }
 
+fn advice(current: Shift) -> List<Run> {
+  if current.hint is some(shown) { hint_chain(shown) } else { [run(current.duty.briefing)] }
+}
+
+fn hint_chain(shown: Hint) -> List<Run> {
+  var runs: List<Run> = [run("Hint for "), caller(shown.line), run(": ")]
+  for index, move in shown.chain.moves {
+    target = if move.target is :middle(middle) { "{middle + 1}" } else { "park" }
+    style = palette.bold(palette.call(move.line))
+    runs.push(run(" "))
+    runs.push(
+      run(
+        "{town.letter(move.line)}→{target}",
+        if index == 0 { palette.inverse(style) } else { style },
+      )
+    )
+  }
+
+  runs
+}
+
 fn report(current: Shift) -> List<Run> {
   [
     lettering.stars(current.stars()),
@@ -123,12 +144,22 @@ fn keys(desk: Desk) -> List<(Text, Text)> {
     return [("Enter", "next shift"), ("r", "try again"), ("q", "roster")]
   }
 
+  if desk.shift.hint?.chain.moves.first() is some(next) {
+    key = if next.target is :middle(middle) { "{middle + 1}" } else { "Space" }
+    return [
+      ("{town.letter(next.line)}", "and then"),
+      (key, "is the next move."),
+      ("?", "put the hint away"),
+    ]
+  }
+
   shape = desk.shift.board.shape
   [
     ("a-{town.letter(shape.line_count() - 1)}", "select"),
     ("Tab", "lamps"),
     ("1-{shape.middles}", "plug in"),
     ("Space", "park"),
+    ("?", "hint"),
     ("r", "retry"),
     ("q", "roster"),
   ]

@@ -1,9 +1,13 @@
 // One shift at the board, from its first lamp to its report.
 import ./board { Board, Line, Move, Place, Refusal, Shape, max_lines }
+import ./chain { Chain }
 import ./planner { shortest_chain }
 import ./roster { Duty, Lesson }
 
 pub type Stars = Int where 0 <= it <= 3
+
+// The moves that are still needed to put a line's call through.
+pub data Hint { line: Line, chain: Chain }
 
 pub type Shift {
   pub readonly duty: Duty,
@@ -11,7 +15,13 @@ pub type Shift {
   pub readonly moves_made: Int = 0,
   // How many moves it takes to connect the first callers, one after another.
   pub readonly par: Int,
+  pub readonly hint: Hint? = none,
+  pub readonly hints_taken: Int = 0,
 }
+  // A hint on show always starts from the board as it stands, and ends with its caller through.
+  claim if @hint is some(shown) {
+    shown.chain.start == @board and shown.chain.connects(shown.line) and shown.chain.moves.size > 0
+  }
 
 pub fn Shift.open(duty: Duty) -> Shift {
   opening = match duty.kind {
@@ -52,11 +62,47 @@ pub fn Shift.make(edit self, move: Move) -> Refusal? {
   claim result == (old @board).refusal(move)
   claim if result is none { (old @board).after(move) == some(@board) } else { self == old self }
 
+  // Following a hint leaves the rest of the same chain.
+  claim if old @hint is some(shown) and move == shown.chain.moves[0] {
+    result is none
+      and if @hint is some(rest) {
+        rest.chain.moves == shown.chain.moves[1..]
+      } else {
+        @board == shown.chain.end
+      }
+  }
+
+  if @hint is some(shown) {
+    proof chain.first_move_first(@board, shown.chain.moves)
+  }
+
   next = @board.after(move) else return @board.refusal(move)
   @board = next
   @moves_made += 1
+  @hint = if @hint is some(shown) and move == shown.chain.moves[0] and shown.chain.moves.size > 1 {
+    Hint { ..shown, chain: shown.chain.rest() }
+  } else {
+    none
+  }
+
   none
 }
+
+pub fn Shift.needs_operator(self, line: Line) -> Bool {
+  @board.place_of(line) is some(:waiting | :on_hold)
+}
+
+// Shows the way through for a call that's waiting or on hold. There always is one.
+pub fn Shift.ask_for_hint(edit self, line: Line) {
+  require @needs_operator(line)
+
+  claim @hint?.line == line and @board == old @board
+
+  @hint = Hint { line, chain: shortest_chain(@board, line) }
+  @hints_taken += 1
+}
+
+pub fn Shift.dismiss_hint(edit self) { @hint = none }
 
 pub fn Shift.lines_at(self, place: Place) -> List<Line> {
   var lines = List<Line>()
@@ -74,5 +120,11 @@ pub fn Shift.pressing_lines(self) -> List<Line> { @lines_at(:on_hold) + @lines_a
 pub fn Shift.is_over(self) -> Bool { @pressing_lines().is_empty() }
 
 pub fn Shift.stars(self) -> Stars {
-  if @moves_made <= @par { 3 } else if @moves_made <= 2 * @par { 2 } else { 1 }
+  if @moves_made <= @par and @hints_taken == 0 {
+    3
+  } else if @moves_made <= 2 * @par {
+    2
+  } else {
+    1
+  }
 }

@@ -34,3 +34,22 @@ test "a move that's refused isn't counted" {
   var current = Shift.open(duties[1])
   expect current.make(plug(1, 0)) == :blocked(0) and current.moves_made == 0
 }
+
+test "a hint shortens as it's followed, and costs the third star" {
+  var current = Shift.open(duties[3])
+  current.ask_for_hint(1)
+  moves = current.hint?.chain.moves else panic("no hint")
+  for done, move in moves {
+    expect current.hint?.chain.moves == copy moves[done..]
+    expect current.make(move) is none
+  }
+
+  expect current.hint is none and current.is_over() and current.stars() == 2
+}
+
+test "a hint outlasts a refused move, but not a different one" {
+  var current = Shift.open(duties[1])
+  current.ask_for_hint(1)
+  expect current.make(plug(1, 0)) is not none and current.hint is not none
+  expect current.make(hold(4)) is none and current.hint is none
+}

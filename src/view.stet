@@ -43,6 +43,7 @@ fn command_for(key: Key) -> Command? {
     :enter => :confirm
     :escape | :char('q' | 'Q') => :leave
     :char('r' | 'R') => :restart
+    :char('?' | '/') => :toggle_hint
     :char(' ') => :send(:cord)
     :char(digit) if digit.is_digit() => :send(:middle(try Middle.of(Int(digit) - Int('1'))))
     :char(letter) => :select(try town.line_for_letter(letter))

@@ -1,4 +1,5 @@
 // A Session runs the view with no terminal.
+import random
 import ./roster
 
 const up = "\x1b[A"
@@ -83,4 +84,42 @@ test "a terminal that's too small says so, and takes no moves" {
   expect player.screen().contains("needs a terminal of 80 by 24")
   _ = player.press("a1")
   expect player.desk().shift.moves_made == 0
+}
+
+// Reads the hint off the screen, and returns the keys that it says to press.
+fn keys_in_hint(screen: Str) -> Text {
+  var keys = ""
+  for word in screen.words() {
+    if word.cut_text("→") is (call, some(target)) and not call.is_empty() {
+      keys.add(call + if target == "park" { " " } else { target })
+    }
+  }
+
+  keys
+}
+
+test "the hint shows the whole chain, and the keys for its next move" {
+  var player = Player.on_duty(2)
+  screen = player.press("?")
+  expect screen.contains("Hint for b Mr Bloom:  a→park b→1 e→1 a→2")
+  expect screen.contains("a and then  Space is the next move.")
+  expect player.press("a ").contains("Hint for b Mr Bloom:  b→1 e→1 a→2")
+  expect not player.press("?").contains("Hint for")
+}
+
+test "after any fumbling, typing what the hint shows puts its caller through" (seed: Int) {
+  var rng = random.new(seed), player = Player.on_duty(each(2, 3, 4))
+  for _ in 0..rng.below(60) {
+    _ = player.press("{town.letter(rng.below(12))}{Char("123  "[rng.below(5)])}")
+  }
+
+  keys = keys_in_hint(player.press("?"))
+  shown = player.desk().shift.hint else {
+    expect player.desk().shift.is_over()
+    return
+  }
+
+  _ = player.press(keys)
+  end = player.desk().shift.board
+  expect end.is_connected(shown.line) and end.count_at(:on_hold) == 0
 }
