@@ -1,7 +1,8 @@
 // The state of the interface, and what each command does to it. There are no ports here.
 import ./board { Line, Move, Refusal, Target, max_lines }
 import ./roster { duties }
-import ./shift { Shift, Stars }
+import ./scoring { Stars }
+import ./shift { Shift }
 
 pub type Command =
   | select(Line)

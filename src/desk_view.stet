@@ -26,7 +26,7 @@ pub fn draw(edit frame: Frame, desk: Desk) {
 
 fn draw_heading(edit frame: Frame, current: Shift) {
   frame.put(0, 0, " {current.duty.title} ", palette.inverse(palette.brass))
-  status = [run("Moves {current.moves_made}"), run("  Par {current.par}", palette.quiet)]
+  status = [run("Moves {current.tally.moves}"), run("  Par {current.par}", palette.quiet)]
   frame.put_row(frame.columns - tui.row_width(status), 0, status)
 }
 
@@ -133,7 +133,7 @@ fn report(current: Shift) -> List<Run> {
   [
     lettering.stars(current.stars()),
     run(
-      "  Everyone is through, in {current.moves_made} moves. Par is {current.par}.",
+      "  Everyone is through, in {current.tally.moves} moves. Par is {current.par}.",
       palette.good,
     ),
   ]

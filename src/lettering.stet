@@ -2,7 +2,7 @@
 import extra/tui { Frame, Run, Style }
 import ./board { Line }
 import ./palette
-import ./shift { Stars }
+import ./scoring { Stars }
 import ./town
 
 pub fn run(text: Str, style: Style = palette.plain) -> Run { Run { text, style } }

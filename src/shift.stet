@@ -3,8 +3,7 @@ import ./board { Board, Line, Move, Place, Refusal, Shape, max_lines }
 import ./chain { Chain }
 import ./planner { shortest_chain }
 import ./roster { Duty, Lesson }
-
-pub type Stars = Int where 0 <= it <= 3
+import ./scoring { Stars, Tally }
 
 // The moves that are still needed to put a line's call through.
 pub data Hint { line: Line, chain: Chain }
@@ -12,11 +11,10 @@ pub data Hint { line: Line, chain: Chain }
 pub type Shift {
   pub readonly duty: Duty,
   pub readonly board: Board,
-  pub readonly moves_made: Int = 0,
+  pub readonly tally: Tally = Tally {},
   // How many moves it takes to connect the first callers, one after another.
   pub readonly par: Int,
   pub readonly hint: Hint? = none,
-  pub readonly hints_taken: Int = 0,
 }
   // A hint on show always starts from the board as it stands, and ends with its caller through.
   claim if @hint is some(shown) {
@@ -78,7 +76,7 @@ pub fn Shift.make(edit self, move: Move) -> Refusal? {
 
   next = @board.after(move) else return @board.refusal(move)
   @board = next
-  @moves_made += 1
+  @tally.moves += 1
   @hint = if @hint is some(shown) and move == shown.chain.moves[0] and shown.chain.moves.size > 1 {
     Hint { ..shown, chain: shown.chain.rest() }
   } else {
@@ -99,7 +97,7 @@ pub fn Shift.ask_for_hint(edit self, line: Line) {
   claim @hint?.line == line and @board == old @board
 
   @hint = Hint { line, chain: shortest_chain(@board, line) }
-  @hints_taken += 1
+  @tally.add_hint()
 }
 
 pub fn Shift.dismiss_hint(edit self) { @hint = none }
@@ -119,12 +117,4 @@ pub fn Shift.pressing_lines(self) -> List<Line> { @lines_at(:on_hold) + @lines_a
 // A shift doesn't end while anyone is waiting or on hold.
 pub fn Shift.is_over(self) -> Bool { @pressing_lines().is_empty() }
 
-pub fn Shift.stars(self) -> Stars {
-  if @moves_made <= @par and @hints_taken == 0 {
-    3
-  } else if @moves_made <= 2 * @par {
-    2
-  } else {
-    1
-  }
-}
+pub fn Shift.stars(self) -> Stars { @tally.lesson_stars(@par) }

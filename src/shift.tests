@@ -32,7 +32,7 @@ test "a lesson's stars go by the number of moves" {
 
 test "a move that's refused isn't counted" {
   var current = Shift.open(duties[1])
-  expect current.make(plug(1, 0)) == :blocked(0) and current.moves_made == 0
+  expect current.make(plug(1, 0)) == :blocked(0) and current.tally.moves == 0
 }
 
 test "a hint shortens as it's followed, and costs the third star" {

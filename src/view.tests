@@ -83,7 +83,7 @@ test "a terminal that's too small says so, and takes no moves" {
   player.session.resize(each((79, 24), (80, 23), (40, 5)))
   expect player.screen().contains("needs a terminal of 80 by 24")
   _ = player.press("a1")
-  expect player.desk().shift.moves_made == 0
+  expect player.desk().shift.tally.moves == 0
 }
 
 // Reads the hint off the screen, and returns the keys that it says to press.
