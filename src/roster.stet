@@ -3,7 +3,20 @@ import ./board { Line, Middle, Shape }
 
 pub data Duty { title: Text, briefing: Text, shape: Shape, kind: Kind }
 
-pub type Kind = lesson(Lesson)
+pub type Kind = lesson(Lesson) | timed(Pace)
+
+// How busy a timed shift is. Times are in seconds.
+pub data Pace {
+  // How long new lamps keep lighting.
+  length: Int,
+  // How long an ordinary caller waits for a call that isn't blocked.
+  patience: Int,
+  hold_limit: HoldLimit,
+}
+
+// The countdown on a cord turns red for its last seconds, which are never all of it.
+pub const alarm_seconds = 5
+pub type HoldLimit = Int where 2 * alarm_seconds <= it <= 60
 
 // An untimed puzzle. Each call is an incoming line and an outgoing one, and a conversation also has
 // its middle switch.

@@ -2,8 +2,27 @@
 import ./board { Board, Line, Move, Place, Refusal, Shape, max_lines }
 import ./chain { Chain }
 import ./planner { shortest_chain }
-import ./roster { Duty, Lesson }
-import ./scoring { Stars, Tally }
+import ./roster { Duty, Lesson, Pace }
+import ./scoring { Loss, Stars, Tally }
+import ./town
+
+// Time is counted in ticks, so it passes only while something is calling `tick`.
+pub const ticks_per_second = 10
+
+// What the board doesn't know about a call.
+pub data Ticket {
+  is_urgent: Bool = false,
+  worth: Int = 0,
+  // Ticks until a waiting caller gives up, or a call on hold drops.
+  countdown: Int = 0,
+  // Ticks until the two hang up. It runs down only while they're connected.
+  talk_left: Int = 0,
+}
+
+pub data Request { from: Line, to: Line, talk_ticks: Int, is_urgent: Bool = false }
+
+pub type Outcome = connected | lost(Loss)
+pub data News { outcome: Outcome, from: Line, to: Line, points: Int }
 
 // The moves that are still needed to put a line's call through.
 pub data Hint { line: Line, chain: Chain }
@@ -15,6 +34,9 @@ pub type Shift {
   // How many moves it takes to connect the first callers, one after another.
   pub readonly par: Int,
   pub readonly hint: Hint? = none,
+  pub readonly tickets: [Ticket; max_lines] = [Ticket {}; max_lines],
+  pub readonly ticks_worked: Int = 0,
+  pub readonly news: News? = none,
 }
   // A hint on show always starts from the board as it stands, and ends with its caller through.
   claim if @hint is some(shown) {
@@ -24,6 +46,7 @@ pub type Shift {
 pub fn Shift.open(duty: Duty) -> Shift {
   opening = match duty.kind {
     :lesson(lesson) => lesson_board(duty.shape, lesson)
+    :timed(_) => Board.new(duty.shape)
   }
 
   Shift { duty, board: opening, par: par_for(opening) }
@@ -55,6 +78,25 @@ fn par_for(opening: Board) -> Int {
   par
 }
 
+pub fn Shift.pace(self) -> Pace? {
+  if @duty.kind is :timed(pace) { pace } else { none }
+}
+
+// Lights a caller's lamp. `moves_needed` sets what the call is worth, and buys it a little time.
+pub fn Shift.offer(edit self, request: Request, moves_needed: Int) {
+  pace = @pace() else panic("a lesson has no new callers")
+  @board = @board.with_caller(request.from, request.to) else panic("a busy line was offered")
+  @hint = none
+  temper = if request.is_urgent { town.Temper.impatient } else { town.callers[request.from].temper }
+  seconds = pace.patience * temper.patience_percent / 100 + 2 * (moves_needed - 1)
+  @tickets[request.from] = Ticket {
+    is_urgent: request.is_urgent,
+    worth: scoring.worth(moves_needed, temper, request.is_urgent),
+    countdown: seconds * ticks_per_second,
+    talk_left: request.talk_ticks,
+  }
+}
+
 // Makes a move, or says why it can't be made.
 pub fn Shift.make(edit self, move: Move) -> Refusal? {
   claim result == (old @board).refusal(move)
@@ -70,11 +112,29 @@ pub fn Shift.make(edit self, move: Move) -> Refusal? {
       }
   }
 
+  // A call that's put on hold gets the whole of its countdown, and no other call's is touched.
+  claim if result is none and move.target is :cord and @pace() is some(pace) {
+    @tickets[move.line].countdown == pace.hold_limit * ticks_per_second
+  }
+
+  claim every line in 0..max_lines { line == move.line or @tickets[line] == old @tickets[line] }
+
   if @hint is some(shown) {
     proof chain.first_move_first(@board, shown.chain.moves)
   }
 
   next = @board.after(move) else return @board.refusal(move)
+  if @pace() is some(pace) and @board.calls[move.line] is some(call) {
+    if move.target is :cord {
+      @tickets[move.line].countdown = pace.hold_limit * ticks_per_second
+    }
+
+    if call.place is :waiting {
+      points = @tally.add_connection(@tickets[move.line].worth)
+      @news = News { outcome: :connected, from: move.line, to: call.to, points }
+    }
+  }
+
   @board = next
   @tally.moves += 1
   @hint = if @hint is some(shown) and move == shown.chain.moves[0] and shown.chain.moves.size > 1 {
@@ -111,10 +171,84 @@ pub fn Shift.lines_at(self, place: Place) -> List<Line> {
   lines
 }
 
-// Returns the calls that need the operator, with those on hold first.
-pub fn Shift.pressing_lines(self) -> List<Line> { @lines_at(:on_hold) + @lines_at(:waiting) }
+// Returns the calls that need the operator, with urgent ones first and then by the time left.
+pub fn Shift.pressing_lines(self) -> List<Line> {
+  (@lines_at(:on_hold) + @lines_at(:waiting)).sorted_by(
+    line => (not @tickets[line].is_urgent, @tickets[line].countdown)
+  )
+}
 
-// A shift doesn't end while anyone is waiting or on hold.
-pub fn Shift.is_over(self) -> Bool { @pressing_lines().is_empty() }
+// The clock stops for a hint, so that nobody in its chain can hang up or give up.
+pub fn Shift.is_clock_running(self) -> Bool {
+  @duty.kind is :timed(_) and @hint is none and not @is_over()
+}
 
-pub fn Shift.stars(self) -> Stars { @tally.lesson_stars(@par) }
+pub fn Shift.tick(edit self) {
+  claim if old @duty.kind is :lesson(_) or old @hint is not none { self == old self }
+
+  // A call leaves the board only when its own time has run out, and no call is ever moved.
+  claim every line in 0..max_lines {
+    @board.calls[line] == old @board.calls[line]
+      or (@board.calls[line] is none and ticks_left(old @board, old @tickets, line) <= 1)
+  }
+
+  // No countdown skips ahead, and the time on hold doesn't come out of the conversation.
+  claim every line in 0..max_lines {
+    @tickets[line].countdown >= old @tickets[line].countdown - 1
+      and @tickets[line].talk_left
+        >= old @tickets[line].talk_left - Int((old @board).is_connected(line))
+  }
+
+  if not @is_clock_running() { return }
+  @ticks_worked += 1
+  for line in 0..max_lines { @tick_line(line) }
+}
+
+spec fn ticks_left(current: Board, tickets: [Ticket; max_lines], line: Line) -> Int {
+  if current.calls[line]?.place is some(:through(_)) {
+    tickets[line].talk_left
+  } else {
+    tickets[line].countdown
+  }
+}
+
+fn Shift.tick_line(edit self, line: Line) {
+  proved require @hint is none
+
+  call = @board.calls[line] else return
+  edit ticket = @tickets[line]
+  if call.place is :through(_) {
+    ticket.talk_left -= 1
+    if ticket.talk_left <= 0 { @board.clear(line) }
+    return
+  }
+
+  ticket.countdown -= 1
+  if ticket.countdown > 0 { return }
+  loss: Loss = if call.place is :on_hold { :dropped } else { :gave_up }
+  points = @tally.add_loss(loss, ticket.is_urgent)
+  @news = News { outcome: :lost(loss), from: line, to: call.to, points }
+  @board.clear(line)
+}
+
+// Returns the whole seconds that a caller will still wait or hold, or none if there's no limit.
+pub fn Shift.seconds_to_spare(self, line: Line) -> Int? {
+  if @pace() is none or not @needs_operator(line) { return none }
+  @tickets[line].countdown.ceil_div(ticks_per_second)
+}
+
+pub fn Shift.seconds_to_closing(self) -> Int {
+  pace = @pace() else return 0
+  max(pace.length - @ticks_worked / ticks_per_second, 0)
+}
+
+// A shift doesn't end while anyone is waiting or on hold. Its conversations pass to the next
+// operator.
+pub fn Shift.is_over(self) -> Bool { @seconds_to_closing() == 0 and @pressing_lines().is_empty() }
+
+pub fn Shift.stars(self) -> Stars {
+  match @duty.kind {
+    :lesson(_) => @tally.lesson_stars(@par)
+    :timed(_) => @tally.timed_stars()
+  }
+}

@@ -53,3 +53,73 @@ test "a hint outlasts a refused move, but not a different one" {
   expect current.make(plug(1, 0)) is not none and current.hint is not none
   expect current.make(hold(4)) is none and current.hint is none
 }
+
+// Mrs Abbott has just rung the Station, and will talk for 30 seconds.
+fn timed_shift() -> Shift {
+  pace = Pace { length: 60, patience: 20, hold_limit: 10 }
+  shape = Shape { switches: 3, middles: 2 }
+  var current = Shift.open(Duty { title: "", briefing: "", shape, kind: :timed(pace) })
+  current.offer(Request { from: 0, to: 2, talk_ticks: 300 }, 1)
+  current
+}
+
+// Returns how many ticks pass before a call leaves the board.
+fn Shift.ticks_until_gone(edit self, line: Line) -> Int {
+  start = @ticks_worked
+  for _ in 0..1000 {
+    if @board.calls[line] is not none { @tick() }
+  }
+
+  @ticks_worked - start
+}
+
+test "a caller who isn't answered gives up when the countdown ends" {
+  var current = timed_shift()
+  expect current.seconds_to_spare(0) == 20 and current.ticks_until_gone(0) == 200
+  expect current.news == News { outcome: :lost(:gave_up), from: 0, to: 2, points: 20 }
+  expect current.tally == Tally { score: -20, gave_up: 1 }
+}
+
+test "patience depends on the caller, the urgency and the tangle" {
+  var current = timed_shift()
+  current.offer(Request { from: 1, to: 1, talk_ticks: 1 }, 1)
+  current.offer(Request { from: 2, to: 3, talk_ticks: 1 }, 1)
+  current.offer(Request { from: 3, to: 4, talk_ticks: 1 }, 4)
+  current.offer(Request { from: 4, to: 0, talk_ticks: 1, is_urgent: true }, 2)
+  expect [1, 2, 3, 4].filter_map(line => current.seconds_to_spare(line)) == [30, 12, 26, 14]
+  expect current.pressing_lines() == [4, 2, 0, 3, 1]
+}
+
+test "a call scores once, however often it's moved, and hanging up is no loss" {
+  var current = timed_shift()
+  for move in [plug(0, 0), plug(0, 1), hold(0), plug(0, 0)] { expect current.make(move) is none }
+  expect current.ticks_until_gone(0) == 300
+  expect current.tally == Tally { score: 10, moves: 4, connected: 1, streak: 1 }
+}
+
+test "a call on hold drops when its countdown ends, even if the talk was nearly over" {
+  var current = timed_shift()
+  _ = current.make(plug(0, 0))
+  for _ in 0..299 { current.tick() }
+  _ = current.make(hold(0))
+  expect current.seconds_to_spare(0) == 10 and current.ticks_until_gone(0) == 100
+  expect current.news?.outcome == :lost(:dropped) and current.tally.dropped == 1
+}
+
+test "no time passes in a lesson or during a hint" {
+  var lesson = Shift.open(duties[1]), hinted = timed_shift()
+  hinted.ask_for_hint(0)
+  expect lesson.ticks_until_gone(1) == 0 and hinted.ticks_until_gone(0) == 0
+  hinted.dismiss_hint()
+  expect hinted.ticks_until_gone(0) == 200
+}
+
+test "closing time waits for the last caller, and cuts nobody off" {
+  var current = timed_shift()
+  for _ in 0..599 { current.tick() }
+  current.offer(Request { from: 0, to: 2, talk_ticks: 300 }, 1)
+  for _ in 0..50 { current.tick() }
+  expect current.seconds_to_closing() == 0 and not current.is_over()
+  _ = current.make(plug(0, 0))
+  expect current.is_over() and current.ticks_until_gone(0) == 0 and current.board.is_connected(0)
+}

@@ -1,7 +1,11 @@
 // The people of Little Wimple. A small board has only the first few of each list.
 import ./board { Line, max_lines }
 
-pub type Temper = easygoing | ordinary | impatient
+pub table Temper | patience_percent: Int {
+  easygoing      | 150
+  ordinary       | 100
+  impatient      | 60
+}
 
 pub data Townsperson { name: Text, temper: Temper, remark: Text }
 
