@@ -12,6 +12,14 @@ pub data Pace {
   // How long an ordinary caller waits for a call that isn't blocked.
   patience: Int,
   hold_limit: HoldLimit,
+  // The usual time from one lamp to the next.
+  lamp_gap: Int,
+  max_waiting: Int,
+  // The most moves that a call may need when its lamp lights.
+  longest_chain: Int,
+  // How many of the calls are chosen for being hard to connect, and how many are for the doctor.
+  tangle_percent: Int,
+  urgent_percent: Int,
 }
 
 // The countdown on a cord turns red for its last seconds, which are never all of it.
@@ -80,6 +88,96 @@ pub const duties: List<Duty> = [
         (10, 4, 2),
       ],
       callers: [(1, 0), (11, 7)],
+    }),
+  },
+  Duty {
+    title: "Early Turn",
+    briefing: "The clock is running now. Callers give up when their countdown ends, and a conversation that's left on hold too long drops.",
+    shape: Shape { switches: 3, middles: 3 },
+    kind: :timed(Pace {
+      length: 90,
+      patience: 24,
+      hold_limit: 20,
+      lamp_gap: 6,
+      max_waiting: 2,
+      longest_chain: 2,
+      tangle_percent: 90,
+      urgent_percent: 0,
+    }),
+  },
+  Duty {
+    title: "Market Day",
+    briefing: "Colonel Crabb and Lady Grey won't wait as long as the others, but they count double. Tab goes to whoever has the least time left.",
+    shape: Shape { switches: 4, middles: 2 },
+    kind: :timed(Pace {
+      length: 120,
+      patience: 22,
+      hold_limit: 18,
+      lamp_gap: 6,
+      max_waiting: 2,
+      longest_chain: 4,
+      tangle_percent: 90,
+      urgent_percent: 0,
+    }),
+  },
+  Duty {
+    title: "Influenza",
+    briefing: "Half the town is in bed. Calls for the doctor flash red, can't wait, and count treble. If you must, park someone and sort it out afterward.",
+    shape: Shape { switches: 4, middles: 3 },
+    kind: :timed(Pace {
+      length: 120,
+      patience: 20,
+      hold_limit: 16,
+      lamp_gap: 6,
+      max_waiting: 3,
+      longest_chain: 5,
+      tangle_percent: 90,
+      urgent_percent: 25,
+    }),
+  },
+  Duty {
+    title: "The Gale",
+    briefing: "The wind has brought down all but two middle switches, and the chains are long. If you're lost, ? stops the clock and shows the way.",
+    shape: Shape { switches: 5, middles: 2 },
+    kind: :timed(Pace {
+      length: 150,
+      patience: 22,
+      hold_limit: 14,
+      lamp_gap: 7,
+      max_waiting: 2,
+      longest_chain: 9,
+      tangle_percent: 90,
+      urgent_percent: 15,
+    }),
+  },
+  Duty {
+    title: "Election Night",
+    briefing: "The Post Office has lent you a fourth middle switch, and you'll need it. Everyone wants the result, and Judge Jay wants it first.",
+    shape: Shape { switches: 3, middles: 4 },
+    kind: :timed(Pace {
+      length: 150,
+      patience: 16,
+      hold_limit: 12,
+      lamp_gap: 4,
+      max_waiting: 3,
+      longest_chain: 7,
+      tangle_percent: 90,
+      urgent_percent: 15,
+    }),
+  },
+  Duty {
+    title: "New Year's Eve",
+    briefing: "Five to midnight, and the whole town has picked up the telephone. Good luck, operator.",
+    shape: Shape { switches: 4, middles: 3 },
+    kind: :timed(Pace {
+      length: 180,
+      patience: 14,
+      hold_limit: 10,
+      lamp_gap: 3,
+      max_waiting: 4,
+      longest_chain: 12,
+      tangle_percent: 90,
+      urgent_percent: 20,
     }),
   },
 ]

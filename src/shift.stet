@@ -1,5 +1,5 @@
 // One shift at the board, from its first lamp to its report.
-import ./board { Board, Line, Move, Place, Refusal, Shape, max_lines }
+import ./board { Board, Line, Middle, Move, Place, Refusal, Shape, max_lines }
 import ./chain { Chain }
 import ./planner { shortest_chain }
 import ./roster { Duty, Lesson, Pace }
@@ -55,8 +55,7 @@ pub fn Shift.open(duty: Duty) -> Shift {
 fn lesson_board(shape: Shape, lesson: Lesson) -> Board {
   var laid = Board.new(shape)
   for (from, to, middle) in lesson.conversations {
-    laid = laid.with_caller(from, to)?.after(Move { line: from, target: :middle(middle) })
-      else panic("a lesson's conversations clash")
+    laid = with_conversation(laid, from, to, middle) else panic("a lesson's conversations clash")
   }
 
   for (from, to) in lesson.callers {
@@ -64,6 +63,10 @@ fn lesson_board(shape: Shape, lesson: Lesson) -> Board {
   }
 
   laid
+}
+
+fn with_conversation(current: Board, from: Line, to: Line, middle: Middle) -> Board? {
+  current.with_caller(from, to)?.after(Move { line: from, target: :middle(middle) })
 }
 
 fn par_for(opening: Board) -> Int {
@@ -80,6 +83,14 @@ fn par_for(opening: Board) -> Int {
 
 pub fn Shift.pace(self) -> Pace? {
   if @duty.kind is :timed(pace) { pace } else { none }
+}
+
+// Takes over a conversation from the last operator. Returns false if its lines or links are busy.
+pub fn Shift.inherit(edit self, request: Request, middle: Middle) -> Bool {
+  @board = with_conversation(@board, request.from, request.to, middle) else return false
+  @hint = none
+  @tickets[request.from] = Ticket { talk_left: request.talk_ticks }
+  true
 }
 
 // Lights a caller's lamp. `moves_needed` sets what the call is worth, and buys it a little time.

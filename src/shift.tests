@@ -56,7 +56,17 @@ test "a hint outlasts a refused move, but not a different one" {
 
 // Mrs Abbott has just rung the Station, and will talk for 30 seconds.
 fn timed_shift() -> Shift {
-  pace = Pace { length: 60, patience: 20, hold_limit: 10 }
+  pace = Pace {
+    length: 60,
+    patience: 20,
+    hold_limit: 10,
+    lamp_gap: 5,
+    max_waiting: 3,
+    longest_chain: 4,
+    tangle_percent: 0,
+    urgent_percent: 0,
+  }
+
   shape = Shape { switches: 3, middles: 2 }
   var current = Shift.open(Duty { title: "", briefing: "", shape, kind: :timed(pace) })
   current.offer(Request { from: 0, to: 2, talk_ticks: 300 }, 1)

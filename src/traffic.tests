@@ -1,0 +1,75 @@
+import ./roster { Duty, duties }
+
+const timed_duties: List<Duty> = duties.filter(duty => duty.kind is :timed(_))
+
+// A shift that was worked to its end, and how many moves each call needed when its lamp lit.
+type Worked { shift: Shift, chains: List<Int> }
+
+// Plays as someone who always sees the best move, but takes a while over each. `check` sees each
+// new lamp, with the shift as it is just afterward.
+fn work(duty: Duty, seed: Int, ticks_per_move: Int, check: fn(Shift, Line)) -> Worked {
+  var current = Shift.open(duty), chains = List<Int>(), ticks_thinking = 0
+  var goal: Line? = none
+  var traffic = Traffic.begin(edit current, seed)
+  while not current.is_over() {
+    current.tick()
+    before = current.board
+    traffic.tick(edit current)
+    for line, call in current.board.calls {
+      if call != before.calls[line] {
+        chains.push(shortest_chain(current.board, line).moves.size - before.count_at(:on_hold))
+        check(current, line)
+      }
+    }
+
+    if goal is some(line) and current.board.calls[line] is none { goal = none }
+    line = goal else current.pressing_lines().first() else continue
+    ticks_thinking += 1
+    if ticks_thinking >= ticks_per_move {
+      ticks_thinking = 0
+      moves = shortest_chain(current.board, line).moves
+      if moves.first() is some(move) { expect current.make(move) is none }
+      goal = if moves.size > 1 { line } else { none }
+    }
+  }
+
+  Worked { shift: current, chains }
+}
+
+test "a quick operator can serve everyone, and has real tangles to undo" {
+  duty = timed_duties[each(0..timed_duties.size)]
+  shifts = List.filled_by(4, seed => work(duty, seed, 8, (_, _) => {}))
+  expect shifts.all(worked => worked.shift.stars() == 3 and worked.shift.tally.connected >= 10)
+
+  chains = shifts.flat_map(worked => worked.chains)
+  expect chains.count(moves => moves > 1) * 5 >= chains.size
+  expect duty.kind is :timed(pace) and chains.all(moves => moves <= pace.longest_chain)
+}
+
+test "the last shift is too much for a slow operator" {
+  expect work(duties[duties.size - 1], 1, 40, (_, _) => {}).shift.stars() < 2
+}
+
+test "lamps keep to the shift's limits, and only urgent calls go to the doctor" {
+  duty = timed_duties[each(0..timed_duties.size)]
+  var urgent_count = 0
+  worked = work(duty, 7, 30, (current, line) => {
+    is_urgent = current.tickets[line].is_urgent
+    expect is_urgent == (current.board.calls[line]?.to == town.doctor)
+    expect current.pace() is some(pace) and current.board.count_at(:waiting) <= pace.max_waiting
+    expect current.seconds_to_closing() > 0
+    urgent_count += Int(is_urgent)
+  })
+
+  expect (urgent_count > 0) == (worked.shift.pace()?.urgent_percent != 0)
+}
+
+test "a shift opens busy, and a seed always gives the same traffic" {
+  duty = timed_duties[0]
+  var current = Shift.open(duty)
+  _ = Traffic.begin(edit current, 1)
+  expect current.board.calls.count(call => call is not none) >= 4 and current.tally.score == 0
+
+  shifts = [1, 1, 2].map(seed => work(duty, seed, 20, (_, _) => {}).shift)
+  expect shifts[0] == shifts[1] and shifts[0] != shifts[2]
+}
