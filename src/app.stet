@@ -1,56 +1,65 @@
 // The state of the interface, and what each command does to it. There are no ports here.
-import ./board { Line, Move, Refusal, Target, max_lines }
+import ./desk { Action, Desk }
 import ./roster { duties }
 import ./scoring { Stars }
-import ./shift { Shift }
 
-pub type Command =
-  | select(Line)
-  | step(Int)  // to the next call or shift up (-1) or down (1)
-  | select_most_pressing
-  | send(Target)
-  | toggle_hint
-  | confirm
-  | restart
-  | leave
+pub type Command = act(Action) | confirm | pause | escape | restart | leave
 
-// A shift that's being worked, and what the player is doing in it.
-pub data Desk { shift: Shift, selected: Line? = none, refusal: Refusal? = none }
+// The best stars and the best score, which may come from different tries.
+pub data Record { stars: Stars, score: Int }
 
 pub type App {
+  // Each shift that's opened gets the next seed.
+  seed: i128,
   // The shift that's being worked, or that's highlighted on the roster.
   pub readonly duty_index: Int = 0,
   pub readonly desk: Desk? = none,
-  // The best result of each shift since the program started.
-  pub readonly records: Map<Int, Stars> = Map(),
+  pub readonly records: Map<Int, Record> = Map(),
   pub readonly has_quit: Bool = false,
 }
 
-pub fn App.new() -> App { App {} }
+pub fn App.new(seed: u64) -> App { App { seed } }
+
+pub fn App.is_clock_running(self) -> Bool {
+  @desk is some(open) and open.is_live() and open.shift.is_clock_running()
+}
+
+pub fn App.tick(edit self) {
+  if edit @desk is some(open) { open.tick() }
+  @keep_record()
+}
 
 pub fn App.handle(edit self, command: Command) {
-  edit desk = @desk else return @handle_on_roster(command)
+  edit open = @desk else return @handle_on_roster(command)
   match command {
-    :leave => @desk = none
+    :act(action) => open.act(action)
+
+    // One stray key never abandons a shift that's under way.
+    :pause | :escape | :restart | :leave if open.is_live() => open.phase = :paused
+    :pause | :escape if open.phase is :paused => open.phase = :working
+    :pause => {}
+    :escape | :leave => @desk = none
     :restart => @open_duty()
-    :confirm => if desk.shift.is_over() { @go_on() }
-    :select(_) | :step(_) | :select_most_pressing | :send(_) | :toggle_hint => {
-      desk.handle(command)
-      @keep_record()
-    }
+    :confirm if open.shift.is_over() => @go_on()
+    :confirm => open.phase = :working
   }
+
+  @keep_record()
 }
 
 fn App.handle_on_roster(edit self, command: Command) {
   match command {
-    :step(direction) => @duty_index = (@duty_index + direction).floor_mod(duties.size)
+    :act(:step(direction)) => @duty_index = (@duty_index + direction).floor_mod(duties.size)
     :confirm => @open_duty()
     :leave => @has_quit = true
-    :select(_) | :select_most_pressing | :send(_) | :toggle_hint | :restart => {}
+    :act(_) | :pause | :escape | :restart => {}
   }
 }
 
-fn App.open_duty(edit self) { @desk = Desk { shift: Shift.open(duties[@duty_index]) } }
+fn App.open_duty(edit self) {
+  @desk = Desk.open(duties[@duty_index], @seed)
+  @seed += 1
+}
 
 // Starts the next shift, or goes back to the roster after the last.
 fn App.go_on(edit self) {
@@ -62,51 +71,9 @@ fn App.go_on(edit self) {
 }
 
 fn App.keep_record(edit self) {
-  if @desk is some(desk) and desk.shift.is_over() {
-    stars = desk.shift.stars()
-    edit best = @records.get_or_insert(@duty_index, stars)
-    best = max(best, stars)
+  if @desk is some(open) and open.shift.is_over() {
+    (stars, score) = (open.shift.stars(), open.shift.tally.score)
+    edit best = @records.get_or_insert(@duty_index, Record { stars, score })
+    best = Record { stars: max(best.stars, stars), score: max(best.score, score) }
   }
-}
-
-fn Desk.handle(edit self, command: Command) {
-  if @shift.is_over() { return }
-  @refusal = none
-  match command {
-    :select(line) => @selected = if @shift.board.calls[line] is none { none } else { line }
-    :step(direction) => @selected = @next_call(direction)
-    :select_most_pressing => @selected = @most_pressing()
-    :send(target) => @refusal = if @selected is some(line) {
-      @shift.make(Move { line, target })
-    } else {
-      :no_call
-    }
-    :toggle_hint => @toggle_hint()
-    :confirm | :restart | :leave => {}
-  }
-}
-
-// The hint is for the selected call if that needs one, and otherwise for the most pressing.
-fn Desk.toggle_hint(edit self) {
-  if @shift.hint is not none { return @shift.dismiss_hint() }
-  lines = @shift.pressing_lines()
-  line = lines.first_where(each => each == @selected) else lines.first() else return
-  @shift.ask_for_hint(line)
-}
-
-fn Desk.next_call(self, direction: Int) -> Line? {
-  start: Int = @selected else if direction > 0 { -1 } else { max_lines }
-  for distance in 1..=max_lines {
-    line = (start + direction * distance).floor_mod(max_lines)
-    if @shift.board.calls[line] is not none { return line }
-  }
-
-  none
-}
-
-// Goes round the calls that need the operator.
-fn Desk.most_pressing(self) -> Line? {
-  lines = @shift.pressing_lines()
-  at = lines.find_where(line => line == @selected) else return lines.first() else @selected
-  lines[(at + 1) % lines.size]
 }

@@ -3,6 +3,7 @@ import extra/tui { Frame, Style }
 import ./board { Board, Call, Line, Middle, max_lines }
 import ./layout { Cabinet, Layout }
 import ./palette
+import ./roster { alarm_seconds }
 import ./shift { Shift }
 import ./town
 import ./wiring { Ends, Point, route }
@@ -191,12 +192,34 @@ fn draw_caller(edit frame: Frame, plan: Layout, current: Shift, line: Line, is_s
     name_style(current.board, line, is_selected),
   )
   draw_lamp(edit frame, layout.caller_width - 2, row, current.board, line)
+  draw_countdown(edit frame, row, current, line)
   if current.board.is_connected(line) {
     frame.put(
       layout.caller_width - 1,
       row,
       if is_selected { "━╫" } else { "─╫" },
       palette.call(line),
+    )
+  }
+}
+
+// A lamp flashes red when its call is urgent, or is about to be lost.
+fn draw_countdown(edit frame: Frame, row: Int, current: Shift, line: Line) {
+  seconds = current.seconds_to_spare(line) else return
+  is_urgent = current.tickets[line].is_urgent
+  is_alarming = is_urgent or seconds <= alarm_seconds
+  frame.put(
+    layout.caller_width - 5,
+    row,
+    "{seconds}".pad_start(2),
+    if is_alarming { palette.alarm } else { palette.plain },
+  )
+  if is_alarming and current.ticks_worked % 6 < 3 {
+    frame.put(
+      layout.caller_width - 3,
+      row,
+      if is_urgent { " + " } else { " ! " },
+      palette.inverse(palette.alarm),
     )
   }
 }

@@ -1,10 +1,12 @@
 // Draws what surrounds the board: a heading above it, and the operator's desk below.
 import extra/tui { Frame, Run }
-import ./app { Desk }
-import ./board { Line, Move, Refusal, cord_count }
+import ./board { Call, Line, Move, Refusal, cord_count }
+import ./desk { Desk }
 import ./lettering { caller, key_help, put_paragraph, run }
 import ./palette
-import ./shift { Hint, Shift }
+import ./roster { alarm_seconds }
+import ./scoring { Stars }
+import ./shift { Hint, News, Shift }
 import ./town
 
 pub const desk_rows = 6
@@ -15,6 +17,8 @@ pub fn draw(edit frame: Frame, desk: Desk) {
   draw_cords(edit frame, top, desk.shift)
   if desk.shift.is_over() {
     put_paragraph(edit frame, 0, top + 1, frame.columns, report(desk.shift))
+  } else if desk.phase is not :working {
+    put_paragraph(edit frame, 0, top + 1, frame.columns, briefing(desk))
   } else {
     frame.put_row(0, top + 1, selection(desk))
     if desk.selected is some(line) { frame.put_row(0, top + 2, choices(desk.shift, line)) }
@@ -26,16 +30,39 @@ pub fn draw(edit frame: Frame, desk: Desk) {
 
 fn draw_heading(edit frame: Frame, current: Shift) {
   frame.put(0, 0, " {current.duty.title} ", palette.inverse(palette.brass))
-  status = [run("Moves {current.tally.moves}"), run("  Par {current.par}", palette.quiet)]
+  status = if current.pace() is none { lesson_status(current) } else { timed_status(current) }
   frame.put_row(frame.columns - tui.row_width(status), 0, status)
 }
 
+fn lesson_status(current: Shift) -> List<Run> {
+  [run("Moves {current.tally.moves}"), run("  Par {current.par}", palette.quiet)]
+}
+
+fn timed_status(current: Shift) -> List<Run> {
+  tally = current.tally
+  clock = if current.hint is not none {
+    "Clock stopped"
+  } else if current.seconds_to_closing() == 0 {
+    "Closing"
+  } else {
+    lettering.clock(current.seconds_to_closing())
+  }
+
+  [
+    run("Score {tally.score}", palette.brass),
+    run("  Streak {tally.streak}"),
+    run("  Lost {tally.lost()}", if tally.lost() > 0 { palette.alarm } else { palette.quiet }),
+    run("  {clock}"),
+  ]
+}
+
+// The warning for a call on hold has this row to itself, so that no message can cover it.
 fn draw_cords(edit frame: Frame, row: Int, current: Shift) {
   held = current.lines_at(:on_hold)
   frame.put(0, row, "─".repeat(frame.columns), palette.cabinet)
   for cord in 0..cord_count {
     contents: List<Run> = if held.get(cord) is some(line) {
-      [caller(line), run(" is holding")]
+      [caller(line), run(" "), hold_warning(current, line)]
     } else {
       [run("free", palette.quiet)]
     }
@@ -45,6 +72,33 @@ fn draw_cords(edit frame: Frame, row: Int, current: Shift) {
     frame.put_row(column, row, label)
     frame.put(column + tui.row_width(label), row, " ", palette.plain)
   }
+}
+
+fn hold_warning(current: Shift, line: Line) -> Run {
+  seconds = current.seconds_to_spare(line) else return run("is holding")
+  if seconds > alarm_seconds {
+    run("drops in {seconds}s")
+  } else {
+    run("DROPS IN {seconds}s", palette.inverse(palette.alarm))
+  }
+}
+
+fn briefing(desk: Desk) -> List<Run> {
+  pace = desk.shift.pace() else panic("a lesson has no clock to stop")
+  heading = if desk.phase is :paused {
+    "Paused."
+  } else {
+    "The shift lasts {lettering.clock(pace.length)}."
+  }
+
+  [
+    run("{heading}\n", palette.brass),
+    run(desk.shift.duty.briefing),
+    run(
+      "\nA call that's parked for {pace.hold_limit} seconds drops. A hint costs {scoring.hint_cost} points.",
+      palette.quiet,
+    ),
+  ]
 }
 
 // Says who is calling whom, and then why the last move was refused or what the caller has to say.
@@ -109,7 +163,38 @@ fn choices(current: Shift, line: Line) -> List<Run> {
 }
 
 fn advice(current: Shift) -> List<Run> {
-  if current.hint is some(shown) { hint_chain(shown) } else { [run(current.duty.briefing)] }
+  if current.hint is some(shown) { return hint_chain(shown) }
+  if current.pace() is none { return [run(current.duty.briefing)] }
+  var runs = waiting_list(current)
+  if current.news is some(news) { runs.extend([run("\n"), bulletin(news)]) }
+  runs
+}
+
+fn waiting_list(current: Shift) -> List<Run> {
+  var runs: List<Run> = [run("Waiting:", palette.quiet)]
+  for line in current.pressing_lines() {
+    some(Call { to, place: :waiting }) = current.board.calls[line] else continue
+    seconds = current.seconds_to_spare(line) else panic("a caller has no countdown")
+    style = if current.tickets[line].is_urgent {
+      palette.inverse(palette.alarm)
+    } else {
+      palette.call(line)
+    }
+
+    runs.extend([run("  "), run("{town.letter(line)} {town.parties[to]} {seconds}s", style)])
+  }
+
+  runs
+}
+
+fn bulletin(news: News) -> Run {
+  (name, party) = (town.callers[news.from].name, town.parties[news.to])
+  match news.outcome {
+    :connected => run("You put {name} through to the {party}. +{news.points}", palette.good)
+    :lost(:gave_up) => run("{name} gave up waiting for the {party}. -{news.points}", palette.alarm)
+    :lost(:dropped) =>
+      run("{name} and the {party} dropped, after too long on hold. -{news.points}", palette.alarm)
+  }
 }
 
 fn hint_chain(shown: Hint) -> List<Run> {
@@ -129,12 +214,33 @@ fn hint_chain(shown: Hint) -> List<Run> {
   runs
 }
 
+table verdict(stars: Stars) -> Str {
+  3    => "Not a word of complaint. I shall mention it to Head Office."
+  2    => "A creditable shift. I have seen far worse."
+  1    => "There have been letters, operator."
+  else => "The town has gone back to shouting across the street."
+}
+
 fn report(current: Shift) -> List<Run> {
+  (stars, tally) = (current.stars(), current.tally)
+  hints = tally.hints.with_noun("hint", "hints")
+  if current.pace() is none {
+    return [
+      lettering.stars(stars),
+      run("  Everyone is through, in {tally.moves} moves, with {hints}.\n", palette.good),
+      run("For three stars, do it in {current.par} moves with no hints.", palette.quiet),
+    ]
+  }
+
   [
-    lettering.stars(current.stars()),
+    lettering.stars(stars),
+    run("  “{verdict(stars)}”\n", palette.good),
     run(
-      "  Everyone is through, in {current.tally.moves} moves. Par is {current.par}.",
-      palette.good,
+      "Score {tally.score}: {tally.connected} connected, {tally.gave_up} gave up, {tally.dropped} dropped, {hints}.\n"
+    ),
+    run(
+      "For two stars, lose two calls at most, and none of the doctor's.\nFor three, lose none, and take no hints.",
+      palette.quiet,
     ),
   ]
 }
@@ -142,6 +248,12 @@ fn report(current: Shift) -> List<Run> {
 fn keys(desk: Desk) -> List<(Text, Text)> {
   if desk.shift.is_over() {
     return [("Enter", "next shift"), ("r", "try again"), ("q", "roster")]
+  }
+
+  match desk.phase {
+    :briefing => return [("Enter", "begin"), ("q", "roster")]
+    :paused => return [("Enter", "carry on"), ("r", "start again"), ("q", "leave the shift")]
+    :working => {}
   }
 
   if desk.shift.hint?.chain.moves.first() is some(next) {
@@ -154,13 +266,13 @@ fn keys(desk: Desk) -> List<(Text, Text)> {
   }
 
   shape = desk.shift.board.shape
-  [
+  moves: List<(Text, Text)> = [
     ("a-{town.letter(shape.line_count() - 1)}", "select"),
     ("Tab", "lamps"),
     ("1-{shape.middles}", "plug in"),
     ("Space", "park"),
     ("?", "hint"),
-    ("r", "retry"),
-    ("q", "roster"),
   ]
+
+  if desk.is_live() { moves + [("p", "pause")] } else { moves + [("r", "retry"), ("q", "roster")] }
 }

@@ -15,6 +15,8 @@ pub fn stars(count: Stars) -> Run {
   run("★".repeat(count) + "☆".repeat(3 - count), palette.brass)
 }
 
+pub fn clock(seconds: Int) -> Text { "{seconds / 60}:{(seconds % 60).zero_pad(2)}" }
+
 // Each pair is a key and what it does.
 pub fn key_help(keys: [(Text, Text)]) -> List<Run> {
   var runs = List<Run>()

@@ -10,7 +10,11 @@ import ./app { App }
 import ./view
 
 // Work the switchboard of a small town's telephone exchange.
-data Options is cli.Cli {}
+data Options {
+  seed: u64?,  // get the same callers each time, if you play the same way
+}
+
+Options is cli.Cli
 
 // How long the program has to finish after a signal such as SIGTERM.
 const time_to_stop = 5s
@@ -30,8 +34,8 @@ fn run_on_screen(edit app: App) -> ui.Ending {
 }
 
 fn main() -> u8 {
-  _ = cli.read<Options>("busy-exchange") catch e { return cli.report(e) }
-  var app = App.new()
+  options = cli.read<Options>("busy-exchange") catch e { return cli.report(e) }
+  var app = App.new(options.seed else Random.bytes(8).load_le64(0))
   ending = run_on_screen(edit app) catch e {
     return io.report(1, "busy-exchange: can't use the terminal: {e}")
   }

@@ -26,13 +26,15 @@ pub fn draw(edit frame: Frame, state: App) {
 
   for index, duty in duties {
     is_chosen = index == state.duty_index
+    length = if duty.kind is :timed(pace) { lettering.clock(pace.length) } else { "lesson" }
     title = "{if is_chosen { "☼" } else { " " }} {duty.title}".pad_end(24)
     frame.put_row(left, top + 5 + index, [
       run(title, if is_chosen { palette.inverse(palette.brass) } else { palette.plain }),
-      run("  lesson".pad_end(12) + "{duty.shape.line_count()} lines".pad_start(8), palette.quiet),
+      run("  {length}".pad_end(9) + "{duty.shape.line_count()} lines".pad_start(8), palette.quiet),
     ])
     if state.records.get(index) is some(best) {
-      frame.put_row(left + 47, top + 5 + index, [lettering.stars(best)])
+      score = if duty.kind is :timed(_) { "  {best.score} points" } else { "" }
+      frame.put_row(left + 44, top + 5 + index, [lettering.stars(best.stars), run(score)])
     }
   }
 

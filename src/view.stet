@@ -8,6 +8,7 @@ import ./desk_view { desk_rows }
 import ./layout
 import ./lettering
 import ./roster_view
+import ./shift { ticks_per_second }
 import ./town
 
 const min_rows = 1 + layout.min_rows + desk_rows
@@ -24,6 +25,8 @@ pub fn show(edit state: App) {
     })
 
     if is_visible {
+      // `every` skips the beats that it misses, so a stall can't use up a countdown unseen.
+      if state.is_clock_running() and ui.every("clock", 1s / ticks_per_second) { state.tick() }
       ui.canvas((edit frame) => draw(edit frame, state))
     } else {
       ui.text(
@@ -37,16 +40,18 @@ pub fn show(edit state: App) {
 
 fn command_for(key: Key) -> Command? {
   match key {
-    :up => :step(-1)
-    :down => :step(1)
-    :tab => :select_most_pressing
+    :up => :act(:step(-1))
+    :down => :act(:step(1))
+    :tab => :act(:select_most_pressing)
     :enter => :confirm
-    :escape | :char('q' | 'Q') => :leave
+    :escape => :escape
+    :char('p' | 'P') => :pause
+    :char('q' | 'Q') => :leave
     :char('r' | 'R') => :restart
-    :char('?' | '/') => :toggle_hint
-    :char(' ') => :send(:cord)
-    :char(digit) if digit.is_digit() => :send(:middle(try Middle.of(Int(digit) - Int('1'))))
-    :char(letter) => :select(try town.line_for_letter(letter))
+    :char('?' | '/') => :act(:toggle_hint)
+    :char(' ') => :act(:send(:cord))
+    :char(digit) if digit.is_digit() => :act(:send(:middle(try Middle.of(Int(digit) - Int('1')))))
+    :char(letter) => :act(:select(try town.line_for_letter(letter)))
     else => none
   }
 }

@@ -1,5 +1,7 @@
 // A Session runs the view with no terminal.
 import random
+import ./board { Line }
+import ./desk { Desk }
 import ./roster
 
 const up = "\x1b[A"
@@ -8,7 +10,7 @@ const down = "\x1b[B"
 type Player { state: App, session: ui.Session }
 
 fn Player.new() -> Player {
-  var player = Player { state: App.new(), session: ui.Session.new((80, 24)) }
+  var player = Player { state: App.new(1), session: ui.Session.new((80, 24)) }
   _ = player.screen()
   player
 }
@@ -29,7 +31,7 @@ fn Player.press(edit self, keys: Str) -> Text {
   @screen()
 }
 
-fn Player.desk(self) -> app.Desk { @state.desk else panic("the roster is showing") }
+fn Player.desk(self) -> Desk { @state.desk else panic("the roster is showing") }
 
 test "the roster lists every shift, and q quits from it" {
   var player = Player.new()
@@ -122,4 +124,94 @@ test "after any fumbling, typing what the hint shows puts its caller through" (s
   _ = player.press(keys)
   end = player.desk().shift.board
   expect end.is_connected(shown.line) and end.count_at(:on_hold) == 0
+}
+
+const early_turn = 5
+const influenza = 7
+
+// Lets time pass a tick at a time, as it does on a real terminal.
+fn Player.wait(edit self, time: Duration) -> Text {
+  for _ in 0..time.ms() / 100 {
+    @session.advance(100ms)
+    _ = @screen()
+  }
+
+  @screen()
+}
+
+fn Player.park_first_call(edit self) -> Line {
+  line = @desk().shift.board.calls.find_where(call => call?.place is some(:through(_)))
+    else panic("nobody is talking")
+  _ = @press("{town.letter(line)} ")
+  line
+}
+
+test "a timed shift waits for Enter, and then lamps light" {
+  var player = Player.on_duty(early_turn)
+  expect player.wait(5s).contains("A call that's parked for 20 seconds drops.")
+  expect player.desk().shift.ticks_worked == 0
+  _ = player.press("\r")
+  screen = player.wait(2s)
+  expect screen.contains("1:28") and screen.contains("☼")
+}
+
+test "a parked call counts down on the screen, sounds the alarm, and only then drops" {
+  var player = Player.on_duty(early_turn)
+  _ = player.press("\r")
+  name = town.callers[player.park_first_call()].name
+  for seconds in reverse 1..=20 {
+    warning = if seconds > 5 { "drops in" } else { "DROPS IN" }
+    expect player.screen().contains("{name} {warning} {seconds}s")
+    _ = player.wait(1s)
+  }
+
+  expect player.screen().contains("dropped, after too long on hold. -40")
+  expect player.desk().selected is none
+}
+
+test "no time passes during a pause or a hint, or while the terminal is too small" {
+  var player = Player.on_duty(early_turn)
+  _ = player.press("\r")
+  _ = player.park_first_call()
+  (keys, size) = each(("p", (80, 24)), ("\x1b", (80, 24)), ("?", (80, 24)), ("", (60, 20)))
+  player.session.resize(size)
+  _ = player.press(keys)
+  _ = player.wait(30s)
+  expect player.desk().shift.ticks_worked == 0
+
+  player.session.resize((80, 24))
+  _ = player.press(keys)
+  _ = player.wait(1s)
+  expect player.desk().shift.ticks_worked == 10
+}
+
+test "a stall of any length counts as one tick" {
+  var player = Player.on_duty(early_turn)
+  _ = player.press("\r")
+  player.session.advance(10m)
+  _ = player.screen()
+  expect player.desk().shift.ticks_worked == 1
+}
+
+test "q or r first pauses a shift that's under way, and no moves are made while it's paused" {
+  var player = Player.on_duty(early_turn)
+  _ = player.press("\r")
+  _ = player.wait(2s)
+  expect player.press(each("q", "r")).contains("Paused.")
+  _ = player.park_first_call()
+  expect player.desk().shift.tally.moves == 0 and player.desk().shift.ticks_worked == 20
+  expect player.press("q").contains("take the shift")
+}
+
+test "a whole shift can be worked by hints alone, and goes on the roster" {
+  var player = Player.on_duty(influenza)
+  _ = player.press("\r")
+  while not player.desk().shift.is_over() {
+    _ = player.wait(2s)
+    _ = player.press(keys_in_hint(player.press("?")))
+  }
+
+  tally = player.desk().shift.tally
+  expect tally.lost() == 0 and tally.connected == tally.hints
+  expect player.screen().contains("★★☆") and player.press("q").contains("★★☆  {tally.score} points")
 }

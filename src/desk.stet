@@ -1,0 +1,95 @@
+// A shift that's being worked, and what the player is doing in it.
+import ./board { Line, Move, Refusal, Target, max_lines }
+import ./roster { Duty }
+import ./shift { Shift }
+import ./traffic { Traffic }
+
+pub type Action =
+  | select(Line)
+  | step(Int)  // to the next call up (-1) or down (1)
+  | select_most_pressing
+  | send(Target)
+  | toggle_hint
+
+// A lesson has no clock to stop, so it's always `working`.
+pub type Phase = briefing | working | paused
+
+pub type Desk {
+  pub readonly shift: Shift,
+  traffic: Traffic,
+  pub phase: Phase,
+  pub readonly selected: Line? = none,
+  // Why the last key did nothing.
+  pub readonly refusal: Refusal? = none,
+}
+
+pub fn Desk.open(duty: Duty, seed: i128) -> Desk {
+  var current = Shift.open(duty)
+  traffic = Traffic.begin(edit current, seed)
+  Desk { shift: current, traffic, phase: if duty.kind is :timed(_) { :briefing } else { :working } }
+}
+
+// Says whether a timed shift is under way, so that leaving would cut people off.
+pub fn Desk.is_live(self) -> Bool {
+  @phase is :working and @shift.pace() is not none and not @shift.is_over()
+}
+
+pub fn Desk.tick(edit self) {
+  claim if old @phase is not :working or old @shift.hint is not none { @shift == old @shift }
+
+  if @phase is not :working { return }
+  @shift.tick()
+
+  // The next caller on this line mustn't get a key that was meant for the last.
+  if @selected is some(line) and @shift.board.calls[line] is none {
+    (@selected, @refusal) = (none, none)
+  }
+
+  @traffic.tick(edit @shift)
+}
+
+pub fn Desk.act(edit self, action: Action) {
+  // No key ends a call, or changes who is talking to whom.
+  claim every line in 0..max_lines {
+    @shift.board.calls[line]?.to == old @shift.board.calls[line]?.to
+  }
+
+  if @phase is not :working or @shift.is_over() { return }
+  @refusal = none
+  match action {
+    :select(line) => @selected = if @shift.board.calls[line] is none { none } else { line }
+    :step(direction) => @selected = @next_call(direction)
+    :select_most_pressing => @selected = @most_pressing()
+    :send(target) => @refusal = if @selected is some(line) {
+      @shift.make(Move { line, target })
+    } else {
+      :no_call
+    }
+    :toggle_hint => @toggle_hint()
+  }
+}
+
+// The hint is for the selected call if that needs one, and otherwise for the most pressing.
+fn Desk.toggle_hint(edit self) {
+  if @shift.hint is not none { return @shift.dismiss_hint() }
+  lines = @shift.pressing_lines()
+  line = lines.first_where(each => each == @selected) else lines.first() else return
+  @shift.ask_for_hint(line)
+}
+
+fn Desk.next_call(self, direction: Int) -> Line? {
+  start: Int = @selected else if direction > 0 { -1 } else { max_lines }
+  for distance in 1..=max_lines {
+    line = (start + direction * distance).floor_mod(max_lines)
+    if @shift.board.calls[line] is not none { return line }
+  }
+
+  none
+}
+
+// Goes round the calls that need the operator.
+fn Desk.most_pressing(self) -> Line? {
+  lines = @shift.pressing_lines()
+  at = lines.find_where(line => line == @selected) else return lines.first() else @selected
+  lines[(at + 1) % lines.size]
+}
