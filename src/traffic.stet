@@ -66,7 +66,7 @@ fn Traffic.choose_call(
 ) -> (Line, Line, Int)? {
   wants_tangle = @percent_chance(pace.tangle_percent)
   var candidates = List<(Line, Line, Int)>()
-  for (from, to) in @free_pairs(current, is_urgent).first_items(max_candidates) {
+  for (from, to) in @free_pairs(current, is_urgent) {
     ringing = current.with_caller(from, to) else panic("those lines were free")
 
     // Putting back the calls that are on hold isn't this caller's doing.
@@ -76,9 +76,6 @@ fn Traffic.choose_call(
 
   if wants_tangle { candidates.max_by(candidate => candidate.2) } else { candidates.first() }
 }
-
-// Each candidate costs a search, which has to fit in a tick.
-const max_candidates = 12
 
 // Returns the pairs of free lines in random order. The doctor is rung only when it's urgent.
 fn Traffic.free_pairs(edit self, current: Board, is_urgent: Bool) -> List<(Line, Line)> {
