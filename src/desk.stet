@@ -21,6 +21,7 @@ pub type Desk {
   pub readonly selected: Line? = none,
   // Why the last key did nothing.
   pub readonly refusal: Refusal? = none,
+  last_action: Action? = none,
 }
 
 pub fn Desk.open(duty: Duty, seed: i128) -> Desk {
@@ -67,6 +68,8 @@ pub fn Desk.act(edit self, action: Action) {
     }
     :toggle_hint => @toggle_hint()
   }
+
+  @last_action = action
 }
 
 // The hint is for the selected call if that needs one, and otherwise for the most pressing.
@@ -87,9 +90,13 @@ fn Desk.next_call(self, direction: Int) -> Line? {
   none
 }
 
-// Goes round the calls that need the operator.
+// Returns the most pressing of the other calls. Asking again at once goes on down the list.
 fn Desk.most_pressing(self) -> Line? {
   lines = @shift.pressing_lines()
-  at = lines.find_where(line => line == @selected) else return lines.first() else @selected
-  lines[(at + 1) % lines.size]
+  if @last_action == :select_most_pressing
+      and lines.find_where(line => line == @selected) is some(at) {
+    return lines[(at + 1) % lines.size]
+  }
+
+  lines.first_where(line => line != @selected) else @selected
 }

@@ -259,8 +259,7 @@ fn keys(desk: Desk) -> List<(Text, Text)> {
   if desk.shift.hint?.chain.moves.first() is some(next) {
     key = if next.target is :middle(middle) { "{middle + 1}" } else { "Space" }
     return [
-      ("{town.letter(next.line)}", "and then"),
-      (key, "is the next move."),
+      ("{town.letter(next.line)} then {key}", "makes the next move"),
       ("?", "put the hint away"),
     ]
   }

@@ -11,7 +11,7 @@ fn ink(color: u8) -> Style {
 
 pub const plain = ink(252)
 pub const quiet = ink(245)
-pub const idle = ink(239)
+pub const idle = ink(240)
 pub const cabinet = ink(137)
 pub const brass = Style { ..ink(179), bold: true }
 pub const good = ink(114)

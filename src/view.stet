@@ -30,7 +30,7 @@ pub fn show(edit state: App) {
       ui.canvas((edit frame) => draw(edit frame, state))
     } else {
       ui.text(
-        "The board needs a terminal of {layout.min_columns} by {min_rows}, and this one is {columns} by {rows}. Enlarge it, or press q."
+        "The board needs a terminal of {layout.min_columns} by {min_rows}, and this one is {columns} by {rows}. Enlarge it to carry on, or press Ctrl-C to quit."
       )
     }
   })

@@ -74,6 +74,14 @@ test "the arrows go round all the calls, and Tab round those that need the opera
   }
 }
 
+test "Tab after a move goes to the most pressing of the other calls" {
+  var player = Player.on_duty(4)
+  for (keys, line) in [("c \t", 1), ("b\t", 2), ("\t", 1), ("\t", 11), ("\t", 2)] {
+    _ = player.press(keys)
+    expect player.desk().selected == line
+  }
+}
+
 test "every briefing fits on the desk" {
   index = each(0..roster.duties.size)
   var player = Player.on_duty(index)
@@ -104,7 +112,7 @@ test "the hint shows the whole chain, and the keys for its next move" {
   var player = Player.on_duty(2)
   screen = player.press("?")
   expect screen.contains("Hint for b Mr Bloom:  a→park b→1 e→1 a→2")
-  expect screen.contains("a and then  Space is the next move.")
+  expect screen.contains("a then Space makes the next move")
   expect player.press("a ").contains("Hint for b Mr Bloom:  b→1 e→1 a→2")
   expect not player.press("?").contains("Hint for")
 }
