@@ -36,3 +36,16 @@ test "it says so if there's no terminal" {
   Terminal.attached = false
   expect main() == 1 and Log.lines.any(line => line.contains("can't use the terminal"))
 }
+
+test "a timed shift runs by the real clock, and its first caller gives up if nobody answers" {
+  run_as_written()
+  Env.arguments = ["--seed", "1"]
+  Stdin.after(1s, "\x1b[A\r\r")
+  Stdin.after(40s, "qqq")
+  expect main() == 0 and Stdout.out.contains("gave up waiting")
+}
+
+test "a seed has to be a number" {
+  Env.arguments = ["--seed", "soon"]
+  expect main() == 2
+}

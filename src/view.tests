@@ -1,8 +1,9 @@
 // A Session runs the view with no terminal.
 import random
-import ./board { Line }
+import ./board { Board, Call, Line, max_lines }
 import ./desk { Desk }
 import ./roster
+import ./shift { Shift }
 
 const up = "\x1b[A"
 const down = "\x1b[B"
@@ -222,4 +223,89 @@ test "a whole shift can be worked by hints alone, and goes on the roster" {
   tally = player.desk().shift.tally
   expect tally.lost() == 0 and tally.connected == tally.hints
   expect player.screen().contains("★★☆") and player.press("q").contains("★★☆  {tally.score} points")
+}
+
+// Counts the calls on each link, with nothing of the board's own rules.
+fn has_shared_link(current: Board) -> Bool {
+  var links = Map<(Text, Int, Int), Int>()
+  for from, slot in current.calls {
+    some(Call { to, place: :through(middle) }) = slot else continue
+    links.increment(("in", from / current.shape.middles, middle))
+    links.increment(("out", to / current.shape.middles, middle))
+  }
+
+  links.values().any(calls => calls > 1)
+}
+
+// Checks what became of each conversation in one tick. `ticks_warned` is how long each line's
+// warning has been on the screen.
+fn expect_no_surprise(before: Shift, after: Shift, ticks_warned: [Int]) {
+  for line, call in before.board.calls {
+    if call is none or after.board.calls[line] == call { continue }
+    match call?.place {
+      some(:through(_)) => expect before.tickets[line].talk_left == 1
+      some(:on_hold) => expect ticks_warned[line] >= 10 * ticks_per_second
+      else => expect after.tally.gave_up > before.tally.gave_up
+    }
+  }
+}
+
+test "under random keys, no link is shared, and no conversation drops without ten seconds' warning" {
+  set_time_limit(120s)
+  var player = Player.on_duty(each(early_turn..roster.duties.size)), rng = random.new(1)
+  var ticks_warned = [0; max_lines]
+  _ = player.press("\r")
+  while not player.desk().shift.is_over() {
+    keys = if rng.below(4) == 0 {
+      "{town.letter(rng.below(12))}{Char("12341234  "[rng.below(10)])}"
+    } else {
+      ""
+    }
+
+    screen = player.press(if rng.below(300) == 0 { "?" } else { keys }).lower_ascii()
+    for line, caller in town.callers {
+      is_warned = screen.contains("{caller.name.lower_ascii()} drops in")
+      ticks_warned[line] = if is_warned { ticks_warned[line] + 1 } else { 0 }
+    }
+
+    before = player.desk().shift
+    player.session.advance(100ms)
+    _ = player.screen()
+    expect_no_surprise(before, player.desk().shift, ticks_warned)
+    expect not has_shared_link(player.desk().shift.board)
+  }
+
+  expect player.desk().shift.tally.connected > 0
+}
+
+test "any keys, at any size, leave the game standing" (choices: List<u8>, size: (u8, u8)) {
+  var player = Player.on_duty(choices.size % roster.duties.size)
+  player.session.resize((70 + size.0 % 70, 20 + size.1 % 30))
+  keys = [
+    "\r",
+    "\t",
+    "\x1b",
+    " ",
+    "?",
+    "p",
+    "q",
+    "r",
+    up,
+    down,
+    "a",
+    "b",
+    "c",
+    "l",
+    "z",
+    "0",
+    "1",
+    "2",
+    "4",
+    "9",
+    "é",
+  ]
+  for choice in choices.first_items(40) {
+    player.session.advance(100ms)
+    expect not player.press(keys[choice % keys.size]).is_blank()
+  }
 }

@@ -29,7 +29,15 @@ fn main() {
   wait_for(terminal, edit screen, "Number, Please")
   terminal.add("\ra1b2".bytes)
   wait_for(terminal, edit screen, "Everyone is through")
-  terminal.add("qq".bytes)
+
+  // The last shift has the largest board, and is above the first on the roster.
+  terminal.add("q\x1b[A\r".bytes)
+  wait_for(terminal, edit screen, "The shift lasts 3:00.")
+  terminal.add("\r".bytes)
+  wait_for(terminal, edit screen, "☼")
+  terminal.add("?".bytes)
+  wait_for(terminal, edit screen, "Hint for")
+  terminal.add("qqq".bytes)
 
   // Read to the end, since it can't end while the terminal's buffer is full.
   while tasks.limit_waits(10s, () => terminal.next()) is not none {}
