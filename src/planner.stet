@@ -25,8 +25,6 @@ fn search(start: Board, line: Line, max_moves: Int) -> Chain? {
     invariant every queued in queue { queued.start == start }
 
     for move in choices {
-      invariant every queued in queue { queued.start == start }
-
       key = arrangement(reached.end.after(move) else continue)
       if seen.has(key) { continue }
       seen.add(key)
