@@ -215,34 +215,38 @@ fn hint_chain(shown: Hint) -> List<Run> {
 }
 
 table verdict(stars: Stars) -> Str {
-  3    => "Not a word of complaint. I shall mention it to Head Office."
+  3    => "Not one complaint. Head Office shall hear of it."
   2    => "A creditable shift. I have seen far worse."
   1    => "There have been letters, operator."
-  else => "The town has gone back to shouting across the street."
+  else => "People are shouting across the street instead."
 }
 
 fn report(current: Shift) -> List<Run> {
   (stars, tally) = (current.stars(), current.tally)
   hints = tally.hints.with_noun("hint", "hints")
+  var runs: List<Run> = [lettering.stars(stars)]
   if current.pace() is none {
-    return [
-      lettering.stars(stars),
-      run("  Everyone is through, in {tally.moves} moves, with {hints}.\n", palette.good),
-      run("For three stars, do it in {current.par} moves with no hints.", palette.quiet),
-    ]
+    runs.push(run("  Everyone is through, in {tally.moves} moves, with {hints}.\n", palette.good))
+  } else {
+    runs.push(run("  The Postmistress: “{verdict(stars)}”\n", palette.brass))
+    runs.push(
+      run(
+        "{tally.connected} connected, {tally.gave_up} gave up, {tally.dropped} dropped, {hints}.\n"
+      )
+    )
   }
 
-  [
-    lettering.stars(stars),
-    run("  “{verdict(stars)}”\n", palette.good),
-    run(
-      "Score {tally.score}: {tally.connected} connected, {tally.gave_up} gave up, {tally.dropped} dropped, {hints}.\n"
-    ),
-    run(
-      "For two stars, lose two calls at most, and none of the doctor's.\nFor three, lose none, and take no hints.",
-      palette.quiet,
-    ),
-  ]
+  runs + [run(next_goal(current), palette.quiet)]
+}
+
+fn next_goal(current: Shift) -> Text {
+  match current.stars() {
+    3 => ""
+    _ if current.pace() is none => "For three stars, do it in {current.par} moves with no hints."
+    2 => "For three stars, lose no calls and take no hints."
+    1 => "For two stars, lose two calls at most, and none of the doctor's."
+    else => "For a star, connect two calls for each one that you lose."
+  }
 }
 
 fn keys(desk: Desk) -> List<(Text, Text)> {

@@ -221,8 +221,10 @@ test "a whole shift can be worked by hints alone, and goes on the roster" {
   }
 
   tally = player.desk().shift.tally
+  expect player.screen().contains("★★☆  The Postmistress")
   expect tally.lost() == 0 and tally.connected == tally.hints
-  expect player.screen().contains("★★☆") and player.press("q").contains("★★☆  {tally.score} points")
+  expect player.screen().contains("For three stars, lose no calls")
+    and player.press("q").contains("★★☆  {tally.score} points")
 }
 
 // Counts the calls on each link, with nothing of the board's own rules.
