@@ -18,3 +18,19 @@
    caller is through and nobody is left on hold.
 5. A move changes only the call that I chose, and one that's refused changes nothing.
 6. No clock runs in a lesson, or while I can't see the board.
+
+## Other rules that a player would notice
+- Every shift is open from the start. Stars and best scores last until the game quits, and nothing
+  is saved.
+- Only a conversation can be parked, and not a caller who is still waiting. Parking it again gives
+  it the whole countdown again, and time on hold doesn't shorten the conversation.
+- Two people hang up when they've finished talking. That isn't a drop, and costs nothing.
+- A caller rings only a free line, and keeps that line from others while waiting.
+- In a timed shift, only urgent calls go to the doctor.
+- Easygoing callers wait half as long again, and impatient or urgent ones 60% as long. Each move
+  beyond the first that a call needs when its lamp lights adds two seconds.
+- At closing time no more lamps light. The shift ends once nobody is waiting or on hold.
+- A hint is for the selected call if that's waiting or on hold, and otherwise for the most pressing.
+  Any other move than its next one puts it away, and starts the clock.
+- The board stays in view during a pause, but no moves can be made.
+- While a timed shift is under way, q, r and Esc only pause it.
