@@ -46,11 +46,12 @@ up costs 20 and a dropped call 40, or three times that for the doctor. A hint co
 
 ## What's only tested
 - That the screen shows all of this: the wires, the hint's keys, and the warning on a cord for at
-  least ten seconds before a drop. Also which key does what.
+  least ten seconds before a drop. Also which key does what, and that one stray key can't abandon
+  a shift.
 - That ticks follow the real clock, and stop while the terminal is too small.
 - That a hint is as short as can be, and that the search for a shorter one ends without a panic.
 - The scoring and the pacing. A simulated operator who makes the best move every 0.8 seconds gets
-  three stars on every timed shift.
+  three stars on every timed shift, with the seeds that the test tries.
 
 ## The code
 | In src/ | What it has |

@@ -1,7 +1,7 @@
 // A shift that's being worked, and what the player is doing in it.
 import ./board { Line, Move, Refusal, Target, max_lines }
 import ./roster { Duty }
-import ./shift { Shift }
+import ./shift { Shift, ticks_left }
 import ./traffic { Traffic }
 
 pub type Action =
@@ -37,6 +37,17 @@ pub fn Desk.is_live(self) -> Bool {
 
 pub fn Desk.tick(edit self) {
   claim if old @phase is not :working or old @shift.hint is not none { @shift == old @shift }
+  claim if old @shift.duty.kind is :lesson(_) { @shift == old @shift }
+
+  // A call with time in hand stays where it is, and loses one tick of that time at most.
+  claim every line in 0..max_lines {
+    if old @shift.board.calls[line] is not none
+        and ticks_left(old @shift.board, old @shift.tickets, line) > 1 {
+      @shift.board.calls[line] == old @shift.board.calls[line]
+        and ticks_left(@shift.board, @shift.tickets, line)
+          >= ticks_left(old @shift.board, old @shift.tickets, line) - 1
+    }
+  }
 
   if @phase is not :working { return }
   @shift.tick()

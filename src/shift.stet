@@ -215,7 +215,7 @@ pub fn Shift.tick(edit self) {
   for line in 0..max_lines { @tick_line(line) }
 }
 
-spec fn ticks_left(current: Board, tickets: [Ticket; max_lines], line: Line) -> Int {
+pub spec fn ticks_left(current: Board, tickets: [Ticket; max_lines], line: Line) -> Int {
   if current.calls[line]?.place is some(:through(_)) {
     tickets[line].talk_left
   } else {
