@@ -8,6 +8,8 @@ import ./leapfrog { leapfrog }
 pub fn shortest_chain(start: Board, line: Line) -> Chain {
   proved require start.calls[line] is not none
 
+  claim never panics
+  claim terminates
   claim result.start == start and result.connects(line)
 
   known = leapfrog(start, line)
@@ -19,20 +21,24 @@ fn search(start: Board, line: Line, max_moves: Int) -> Chain? {
   claim if result is some(found) { found.start == start and found.connects(line) }
 
   choices = moves_to_try(start, line)
-  var seen = Set.of([arrangement(start)]), queue = Deque<Chain>()
-  queue.push_back(Chain.new(start))
-  while queue.pop_front() is some(reached) and reached.moves.size < max_moves {
-    invariant every queued in queue { queued.start == start }
+  var seen = Set.of([arrangement(start)]), frontier: List<Chain> = [Chain.new(start)]
+  for _ in 0..max_moves {
+    invariant every reached in frontier { reached.start == start }
 
-    for move in choices {
-      key = arrangement(reached.end.after(move) else continue)
-      if seen.has(key) { continue }
-      seen.add(key)
-      var next = copy reached
-      next.add(move)
-      if next.connects(line) { return next }
-      queue.push_back(next)
+    var longer = List<Chain>()
+    for reached in frontier {
+      for move in choices {
+        key = arrangement(reached.end.after(move) else continue)
+        if seen.has(key) { continue }
+        seen.add(key)
+        var next = copy reached
+        next.add(move)
+        if next.connects(line) { return next }
+        longer.push(next)
+      }
     }
+
+    frontier = longer
   }
 
   none
