@@ -156,6 +156,12 @@ pub fn Board.refusal(self, move: Move) -> Refusal? {
         and (held_count(@calls) < cord_count or @calls[move.line]?.place == :on_hold))
   }
 
+  // Any conversation can be parked while a cord is free, and nothing else can be.
+  claim if move.target is :cord {
+    (result is none)
+      == (@calls[move.line]?.place is some(:through(_)) and held_count(@calls) < cord_count)
+  }
+
   place = @place_of(move.line) else return :no_call
 
   // While both cords are in use, nothing else may take the links that the second call left. So

@@ -1,7 +1,7 @@
 // A shift that's being worked, and what the player is doing in it.
 import ./board { Line, Move, Refusal, Target, max_lines }
 import ./roster { Duty }
-import ./shift { Shift, ticks_left }
+import ./shift { Shift, is_after_move, is_undisturbed, ticks_left }
 import ./traffic { Traffic }
 
 pub type Action =
@@ -23,6 +23,8 @@ pub type Desk {
   pub readonly refusal: Refusal? = none,
   last_action: Action? = none,
 }
+  claim if @selected is some(line) { @shift.board.calls[line] is not none }
+  claim every method { @shift.duty == old @shift.duty }
 
 pub fn Desk.open(duty: Duty, seed: i128) -> Desk {
   var current = Shift.open(duty)
@@ -66,6 +68,8 @@ pub fn Desk.act(edit self, action: Action) {
     @shift.board.calls[line]?.to == old @shift.board.calls[line]?.to
   }
 
+  claim is_after_action(self, old self, action)
+
   if @phase is not :working or @shift.is_over() { return }
   @refusal = none
   match action {
@@ -81,6 +85,33 @@ pub fn Desk.act(edit self, action: Action) {
   }
 
   @last_action = action
+}
+
+// The only action that touches a call or a clock is to send the selected call where the board
+// allows, and that always works.
+pub spec fn is_after_action(now: Desk, before: Desk, action: Action) -> Bool {
+  now.phase == before.phase
+    and if before.phase is not :working or before.shift.is_over() {
+      now.shift == before.shift and now.selected == before.selected
+    } else {
+      match action {
+        :send(target) => now.selected == before.selected
+          and if before.selected is some(line)
+              and before.shift.board.refusal(Move { line, target }) is none {
+                is_after_move(now.shift, before.shift, Move { line, target })
+              } else {
+                now.shift == before.shift
+              }
+        :select(line) => now.shift == before.shift
+          and if now.shift.board.calls[line] is none {
+            now.selected is none
+          } else {
+            now.selected == line
+          }
+        :step(_) | :select_most_pressing => now.shift == before.shift
+        :toggle_hint => is_undisturbed(now.shift, before.shift) and now.selected == before.selected
+      }
+    }
 }
 
 // The hint is for the selected call if that needs one, and otherwise for the most pressing.

@@ -43,6 +43,8 @@ pub type Shift {
     shown.chain.start == @board and shown.chain.connects(shown.line) and shown.chain.moves.size > 0
   }
 
+  claim every method { @duty == old @duty }
+
 pub fn Shift.open(duty: Duty) -> Shift {
   opening = match duty.kind {
     :lesson(lesson) => lesson_board(duty.shape, lesson)
@@ -111,7 +113,8 @@ pub fn Shift.offer(edit self, request: Request, moves_needed: Int) {
 // Makes a move, or says why it can't be made.
 pub fn Shift.make(edit self, move: Move) -> Refusal? {
   claim result == (old @board).refusal(move)
-  claim if result is none { (old @board).after(move) == some(@board) } else { self == old self }
+  claim if result is not none { self == old self }
+  claim if result is none { is_after_move(self, old self, move) }
 
   // Following a hint leaves the rest of the same chain.
   claim if old @hint is some(shown) and move == shown.chain.moves[0] {
@@ -122,13 +125,6 @@ pub fn Shift.make(edit self, move: Move) -> Refusal? {
         @board == shown.chain.end
       }
   }
-
-  // A call that's put on hold gets the whole of its countdown, and no other call's is touched.
-  claim if result is none and move.target is :cord and @pace() is some(pace) {
-    @tickets[move.line].countdown == pace.hold_limit * ticks_per_second
-  }
-
-  claim every line in 0..max_lines { line == move.line or @tickets[line] == old @tickets[line] }
 
   if @hint is some(shown) {
     proof chain.first_move_first(@board, shown.chain.moves)
@@ -157,6 +153,28 @@ pub fn Shift.make(edit self, move: Move) -> Refusal? {
   none
 }
 
+// The chosen call is where it was sent. If that's a cord it gets the whole of its countdown, and no
+// other time is touched, not even its own talking time.
+pub spec fn is_after_move(now: Shift, before: Shift, move: Move) -> Bool {
+  before.board.after(move) == some(now.board)
+    and now.ticks_worked == before.ticks_worked
+    and every line in 0..max_lines {
+      now.tickets[line]
+        == if line == move.line and move.target is :cord and now.pace() is some(pace) {
+          Ticket { ..before.tickets[line], countdown: pace.hold_limit * ticks_per_second }
+        } else {
+          before.tickets[line]
+        }
+    }
+}
+
+// Every call is where it was, with all the time that it had.
+pub spec fn is_undisturbed(now: Shift, before: Shift) -> Bool {
+  now.board == before.board
+    and now.tickets == before.tickets
+    and now.ticks_worked == before.ticks_worked
+}
+
 pub fn Shift.needs_operator(self, line: Line) -> Bool {
   @board.place_of(line) is some(:waiting | :on_hold)
 }
@@ -165,13 +183,17 @@ pub fn Shift.needs_operator(self, line: Line) -> Bool {
 pub fn Shift.ask_for_hint(edit self, line: Line) {
   require @needs_operator(line)
 
-  claim @hint?.line == line and @board == old @board
+  claim @hint?.line == line and is_undisturbed(self, old self)
 
   @hint = Hint { line, chain: shortest_chain(@board, line) }
   @tally.add_hint()
 }
 
-pub fn Shift.dismiss_hint(edit self) { @hint = none }
+pub fn Shift.dismiss_hint(edit self) {
+  claim @hint is none and is_undisturbed(self, old self)
+
+  @hint = none
+}
 
 pub fn Shift.lines_at(self, place: Place) -> List<Line> {
   var lines = List<Line>()
