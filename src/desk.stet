@@ -1,7 +1,7 @@
 // A shift that's being worked, and what the player is doing in it.
 import ./board { Line, Move, Refusal, Target, max_lines }
 import ./roster { Duty }
-import ./shift { Shift, is_after_move, is_undisturbed, ticks_left }
+import ./shift { Shift, is_after_move, is_after_tick, is_undisturbed, ticks_left }
 import ./traffic { Traffic }
 
 pub type Action =
@@ -38,18 +38,7 @@ pub fn Desk.is_live(self) -> Bool {
 }
 
 pub fn Desk.tick(edit self) {
-  claim if old @phase is not :working or old @shift.hint is not none { @shift == old @shift }
-  claim if old @shift.duty.kind is :lesson(_) { @shift == old @shift }
-
-  // A call with time in hand stays where it is, and loses one tick of that time at most.
-  claim every line in 0..max_lines {
-    if old @shift.board.calls[line] is not none
-        and ticks_left(old @shift.board, old @shift.tickets, line) > 1 {
-      @shift.board.calls[line] == old @shift.board.calls[line]
-        and ticks_left(@shift.board, @shift.tickets, line)
-          >= ticks_left(old @shift.board, old @shift.tickets, line) - 1
-    }
-  }
+  claim is_desk_after_tick(self, old self)
 
   if @phase is not :working { return }
   @shift.tick()
@@ -60,6 +49,23 @@ pub fn Desk.tick(edit self) {
   }
 
   @traffic.tick(edit @shift)
+}
+
+// A selection lasts as long as its call, and never passes to the next caller on that line.
+pub spec fn is_desk_after_tick(now: Desk, before: Desk) -> Bool {
+  now.phase == before.phase
+    and now.shift.duty == before.shift.duty
+    and if before.phase is :working and before.shift.is_clock_running() {
+      is_after_tick(now.shift, before.shift)
+        and if before.selected is some(line)
+            and ticks_left(before.shift.board, before.shift.tickets, line) > 1 {
+              now.selected == line
+            } else {
+              now.selected is none
+            }
+    } else {
+      now.shift == before.shift and now.selected == before.selected
+    }
 }
 
 pub fn Desk.act(edit self, action: Action) {

@@ -5,10 +5,13 @@ pub data Duty { title: Text, briefing: Text, shape: Shape, kind: Kind }
 
 pub type Kind = lesson(Lesson) | timed(Pace)
 
-// How busy a timed shift is. Times are in seconds.
+// Nothing in a shift takes longer than an hour.
+pub type Seconds = Int where 1 <= it <= 3600
+
+// How busy a timed shift is.
 pub data Pace {
   // How long new lamps keep lighting.
-  length: Int,
+  length: Seconds,
   // How long an ordinary caller waits for a call that isn't blocked.
   patience: Int,
   hold_limit: HoldLimit,

@@ -35,7 +35,7 @@ pub type Shift {
   pub readonly par: Int,
   pub readonly hint: Hint? = none,
   pub readonly tickets: [Ticket; max_lines] = [Ticket {}; max_lines],
-  pub readonly ticks_worked: Int = 0,
+  pub readonly ticks_worked: Size = 0,
   pub readonly news: News? = none,
 }
   // A hint on show always starts from the board as it stands, and ends with its caller through.
@@ -196,6 +196,8 @@ pub fn Shift.dismiss_hint(edit self) {
 }
 
 pub fn Shift.lines_at(self, place: Place) -> List<Line> {
+  claim every line in 0..max_lines { result.has(line) == (@board.calls[line]?.place == place) }
+
   var lines = List<Line>()
   for line in 0..max_lines {
     if @board.place_of(line) == place { lines.push(line) }
@@ -206,6 +208,8 @@ pub fn Shift.lines_at(self, place: Place) -> List<Line> {
 
 // Returns the calls that need the operator, with urgent ones first and then by the time left.
 pub fn Shift.pressing_lines(self) -> List<Line> {
+  claim every line in 0..max_lines { result.has(line) == @needs_operator(line) }
+
   (@lines_at(:on_hold) + @lines_at(:waiting)).sorted_by(
     line => (not @tickets[line].is_urgent, @tickets[line].countdown)
   )
@@ -217,24 +221,42 @@ pub fn Shift.is_clock_running(self) -> Bool {
 }
 
 pub fn Shift.tick(edit self) {
-  claim if old @duty.kind is :lesson(_) or old @hint is not none { self == old self }
+  claim is_after_tick(self, old self)
 
-  // A call leaves the board only when its own time has run out, and no call is ever moved.
+  // A call leaves the board just when its own time runs out, and no call is ever moved or added.
   claim every line in 0..max_lines {
-    @board.calls[line] == old @board.calls[line]
-      or (@board.calls[line] is none and ticks_left(old @board, old @tickets, line) <= 1)
-  }
-
-  // No countdown skips ahead, and the time on hold doesn't come out of the conversation.
-  claim every line in 0..max_lines {
-    @tickets[line].countdown >= old @tickets[line].countdown - 1
-      and @tickets[line].talk_left
-        >= old @tickets[line].talk_left - Int((old @board).is_connected(line))
+    if @ticks_worked != old @ticks_worked and ticks_left(old @board, old @tickets, line) <= 1 {
+      @board.calls[line] is none
+    } else {
+      @board.calls[line] == old @board.calls[line]
+    }
   }
 
   if not @is_clock_running() { return }
   @ticks_worked += 1
   for line in 0..max_lines { @tick_line(line) }
+}
+
+// While the clock runs, each call loses exactly one tick of the time that it's using, and keeps its
+// place until that runs out. Its line is then free, or has a new caller waiting.
+pub spec fn is_after_tick(now: Shift, before: Shift) -> Bool {
+  if before.duty.kind is :lesson(_) or before.hint is not none or before.is_over() {
+    now == before
+  } else {
+    now.ticks_worked == before.ticks_worked + 1
+      and now.hint is none
+      and every line in 0..max_lines {
+        if before.board.calls[line] is some(call)
+            and ticks_left(before.board, before.tickets, line) > 1 {
+          (was, ticket) = (before.tickets[line], now.tickets[line])
+          now.board.calls[line] == call
+            and ticket.talk_left == was.talk_left - Int(call.place is :through(_))
+            and ticket.countdown == was.countdown - Int(call.place is not :through(_))
+        } else {
+          now.board.calls[line]?.place is none | some(:waiting)
+        }
+      }
+  }
 }
 
 pub spec fn ticks_left(current: Board, tickets: [Ticket; max_lines], line: Line) -> Int {
@@ -275,9 +297,22 @@ pub fn Shift.seconds_to_closing(self) -> Int {
   max(pace.length - @ticks_worked / ticks_per_second, 0)
 }
 
-// A shift doesn't end while anyone is waiting or on hold. Its conversations pass to the next
-// operator.
-pub fn Shift.is_over(self) -> Bool { @seconds_to_closing() == 0 and @pressing_lines().is_empty() }
+// A shift doesn't end while anyone is waiting or on hold, or partway through a hint. Its
+// conversations pass to the next operator.
+pub fn Shift.is_over(self) -> Bool {
+  claim never panics
+  claim terminates
+  claim result
+    == (@hint is none
+      and not is_taking_calls(self)
+      and every call in @board.calls { call?.place is none | some(:through(_)) })
+
+  @seconds_to_closing() == 0 and @hint is none and @pressing_lines().is_empty()
+}
+
+pub spec fn is_taking_calls(current: Shift) -> Bool {
+  current.duty.kind is :timed(pace) and current.ticks_worked < pace.length * ticks_per_second
+}
 
 pub fn Shift.stars(self) -> Stars {
   match @duty.kind {

@@ -3,7 +3,7 @@ import random { Rng }
 import ./board { Board, Line, Move }
 import ./planner { shortest_chain }
 import ./roster { Pace }
-import ./shift { Request, Shift, ticks_per_second }
+import ./shift { Request, Shift, is_taking_calls, ticks_per_second }
 import ./town
 
 pub type Traffic { rng: Rng, ticks_to_next_lamp: Int = ticks_per_second }
@@ -32,7 +32,18 @@ pub fn Traffic.tick(edit self, edit current: Shift) {
       or (current.board.calls[line] == call and current.tickets[line] == old current.tickets[line])
   }
 
-  claim if old current.hint is not none { current == old current }
+  claim if old current.hint is not none or not is_taking_calls(old current) {
+    current == old current
+  }
+
+  claim current.hint == old current.hint
+    and current.ticks_worked == old current.ticks_worked
+    and current.duty == old current.duty
+
+  // A new caller is left for the operator to put through.
+  claim every line, call in current.board.calls {
+    call == old current.board.calls[line] or call?.place == :waiting
+  }
 
   pace = current.pace() else return
   if not current.is_clock_running() or current.seconds_to_closing() == 0 { return }
