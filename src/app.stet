@@ -1,5 +1,5 @@
 // The state of the interface, and what each command does to it. There are no ports here.
-import ./desk { Action, Desk }
+import ./desk { Action, Desk, is_after_action, is_desk_after_tick }
 import ./roster { duties }
 import ./scoring { Stars }
 
@@ -21,15 +21,50 @@ pub type App {
 pub fn App.new(seed: u64) -> App { App { seed } }
 
 pub fn App.is_clock_running(self) -> Bool {
+  // The view sends ticks just when they would do something.
+  claim result
+    == (@desk is some(open)
+      and open.phase is :working
+      and open.shift.duty.kind is :timed(_)
+      and open.shift.hint is none
+      and not open.shift.is_over())
+
   @desk is some(open) and open.is_live() and open.shift.is_clock_running()
 }
 
 pub fn App.tick(edit self) {
+  claim @has_quit == old @has_quit
+  claim match old @desk {
+    some(before) => @desk is some(now) and is_desk_after_tick(now, before)
+    none => @desk is none
+  }
+
   if edit @desk is some(open) { open.tick() }
   @keep_record()
 }
 
 pub fn App.handle(edit self, command: Command) {
+  // An action goes to the desk, and any other command can only pause the shift, resume it or end
+  // it.
+  claim if old @desk is some(before) {
+    if command is :act(action) {
+      @desk is some(now) and is_after_action(now, before, action)
+    } else {
+      ends_shift(before, command)
+        or (@desk is some(now) and now.shift == before.shift and now.selected == before.selected)
+    }
+  }
+
+  // A key that would end a shift that's under way pauses it instead.
+  claim if old @desk is some(before)
+      and before.is_live()
+      and command is :pause | :escape | :restart | :leave {
+    @desk?.phase == :paused
+  }
+
+  // Only the roster can be quit.
+  claim @has_quit == (old @has_quit or (old @desk is none and command is :leave))
+
   edit open = @desk else return @handle_on_roster(command)
   match command {
     :act(action) => open.act(action)
@@ -45,6 +80,18 @@ pub fn App.handle(edit self, command: Command) {
   }
 
   @keep_record()
+}
+
+// A timed shift can be left only while it's paused, before it has begun or when it's over.
+pub spec fn ends_shift(open: Desk, command: Command) -> Bool {
+  is_under_way =
+    open.shift.duty.kind is :timed(_) and open.phase is :working and not open.shift.is_over()
+  match command {
+    :leave | :restart => not is_under_way
+    :escape => not is_under_way and open.phase is not :paused
+    :confirm => open.shift.is_over()
+    :act(_) | :pause => false
+  }
 }
 
 fn App.handle_on_roster(edit self, command: Command) {

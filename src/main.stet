@@ -7,6 +7,7 @@ import screen_io { ScreenIo }
 import terminal
 import extra/term_ui as ui
 import ./app { App }
+import ./desk { Desk }
 import ./view
 
 // Work the switchboard of a small town's telephone exchange.
@@ -15,6 +16,10 @@ data Options {
 }
 
 Options is cli.Cli
+
+// Keys and ticks reach a shift only through App.handle and App.tick, whose claims say what they do.
+claim never uses Desk.act except [App.handle]
+claim never uses Desk.tick except [App.tick]
 
 // How long the program has to finish after a signal such as SIGTERM.
 const time_to_stop = 5s

@@ -16,6 +16,10 @@ const min_rows = 1 + layout.min_rows + desk_rows
 // This runs again after every key or timer, so it changes the state only inside a handler.
 pub fn show(edit state: App) {
   ui.with_size((columns, rows) => {
+    // No time passes while the board is hidden.
+    claim if columns < 80 or rows < 24 { App.tick never called }
+    claim App.tick.calls.size <= 1
+
     is_visible = columns >= layout.min_columns and rows >= min_rows
     ui.intercept_keys(event => {
       :key(key, :plain) = event else return false
