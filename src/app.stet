@@ -83,7 +83,7 @@ pub fn App.handle(edit self, command: Command) {
 }
 
 // A timed shift can be left only while it's paused, before it has begun or when it's over.
-pub spec fn ends_shift(open: Desk, command: Command) -> Bool {
+pub fn ends_shift(open: Desk, command: Command) -> Bool {
   is_under_way =
     open.shift.duty.kind is :timed(_) and open.phase is :working and not open.shift.is_over()
   match command {

@@ -115,9 +115,20 @@ pub spec fn is_after_action(now: Desk, before: Desk, action: Action) -> Bool {
             now.selected == line
           }
         :step(_) | :select_most_pressing => now.shift == before.shift
-        :toggle_hint => is_undisturbed(now.shift, before.shift) and now.selected == before.selected
+        :toggle_hint => is_undisturbed(now.shift, before.shift)
+          and now.selected == before.selected
+          and has_toggled_hint(now, before)
       }
     }
+}
+
+spec fn has_toggled_hint(now: Desk, before: Desk) -> Bool {
+  if before.shift.hint is not none { return now.shift.hint is none }
+  if before.selected is some(line) and before.shift.needs_operator(line) {
+    return now.shift.hint?.line == line
+  }
+
+  (now.shift.hint is not none) == any line in 0..max_lines { before.shift.needs_operator(line) }
 }
 
 // The hint is for the selected call if that needs one, and otherwise for the most pressing.

@@ -115,16 +115,7 @@ pub fn Shift.make(edit self, move: Move) -> Refusal? {
   claim result == (old @board).refusal(move)
   claim if result is not none { self == old self }
   claim if result is none { is_after_move(self, old self, move) }
-
-  // Following a hint leaves the rest of the same chain.
-  claim if old @hint is some(shown) and move == shown.chain.moves[0] {
-    result is none
-      and if @hint is some(rest) {
-        rest.chain.moves == shown.chain.moves[1..]
-      } else {
-        @board == shown.chain.end
-      }
-  }
+  claim if old @hint is some(shown) and move == shown.chain.moves[0] { result is none }
 
   if @hint is some(shown) {
     proof chain.first_move_first(@board, shown.chain.moves)
@@ -158,6 +149,7 @@ pub fn Shift.make(edit self, move: Move) -> Refusal? {
 pub spec fn is_after_move(now: Shift, before: Shift, move: Move) -> Bool {
   before.board.after(move) == some(now.board)
     and now.ticks_worked == before.ticks_worked
+    and has_rest_of_hint(now, before, move)
     and every line in 0..max_lines {
       now.tickets[line]
         == if line == move.line and move.target is :cord and now.pace() is some(pace) {
@@ -166,6 +158,21 @@ pub spec fn is_after_move(now: Shift, before: Shift, move: Move) -> Bool {
           before.tickets[line]
         }
     }
+}
+
+// Following a hint leaves the rest of the same chain, and any other move puts it away.
+spec fn has_rest_of_hint(now: Shift, before: Shift, move: Move) -> Bool {
+  if before.hint is some(shown) and shown.chain.moves.first() == move {
+    if now.hint is some(rest) {
+      rest.line == shown.line
+        and rest.chain.moves == shown.chain.moves[1..]
+        and rest.chain.end == shown.chain.end
+    } else {
+      shown.chain.moves.size == 1 and now.board == shown.chain.end
+    }
+  } else {
+    now.hint is none
+  }
 }
 
 // Every call is where it was, with all the time that it had.

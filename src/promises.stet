@@ -1,0 +1,130 @@
+// What a player can rely on over any stretch of play. Each function plays the game through the two
+// methods that the view calls, watches what happens, and is proved to return true from every state.
+// The game itself doesn't use this module.
+import ./app { App, Command, ends_shift }
+import ./board { Board, Call, Line, Move, max_lines }
+import ./chain { first_move_first }
+import ./shift { Shift, is_after_move }
+
+pub type Event = press(Command) | tick
+
+// Ten seconds. This is written out, so that it doesn't follow a change to the game's own numbers.
+const least_ticks_on_hold = 100
+
+// Whatever is pressed, and whenever, a conversation goes on between the same two people until
+// they've had all their talking time, it has been left on hold for ten seconds on end, or the
+// player leaves the shift.
+pub fn conversation_is_never_cut_short(take state: App, line: Line, events: [Event]) -> Bool {
+  claim result
+
+  first = state.desk?.shift else return true
+  some(Call { to, place: :through(_) }) = first.board.calls[line] else return true
+  talk_ticks = first.tickets[line].talk_left
+  var ticks_talked = 0, ticks_held = 0
+  for event in events {
+    invariant ticks_talked >= 0 and ticks_held >= 0
+    invariant state.desk is some(open)
+      and open.shift.board.calls[line] is some(call)
+      and call.to == to
+      and call.place is not :waiting
+      and open.shift.tickets[line].talk_left == talk_ticks - ticks_talked
+      and if call.place is :on_hold and open.shift.duty.kind is :timed(_) {
+        open.shift.tickets[line].countdown >= least_ticks_on_hold - ticks_held
+      }
+
+    before = state.desk else return false
+    is_talking = before.shift.board.is_connected(line)
+    if is_talking { ticks_held = 0 }
+    match event {
+      :press(command) if ends_shift(before, command) => return true
+      :press(command) => state.handle(command)
+      :tick => {
+        if state.is_clock_running() {
+          if is_talking { ticks_talked += 1 } else { ticks_held += 1 }
+        }
+
+        state.tick()
+      }
+    }
+
+    call = state.desk?.shift.board.calls[line]
+    if call?.to != to or call?.place == :waiting {
+      return event is :tick
+        and if is_talking { ticks_talked >= talk_ticks } else { ticks_held >= least_ticks_on_hold }
+    }
+  }
+
+  true
+}
+
+// Any call that's waiting or on hold can be put through, by selecting it, asking for a hint and
+// making the moves that are first shown, however slowly. Nobody is left on hold, and nobody is
+// lost.
+pub fn hint_always_works(take state: App, line: Line, ticks_per_key: Size) -> Bool {
+  claim result
+
+  start = state.desk else return true
+  if start.phase is not :working or not start.shift.needs_operator(line) { return true }
+  if start.shift.hint is not none { state.handle(:act(:toggle_hint)) }
+  state.handle(:act(:select(line)))
+  state.handle(:act(:toggle_hint))
+  shown = state.desk?.shift.hint else return false
+  for done, move in shown.chain.moves {
+    invariant state.desk is some(open) and has_same_people(open.shift, start.shift)
+    invariant has_moves_left(state, shown.chain.moves[done..], shown.chain.end)
+
+    make_slowly(edit state, move, ticks_per_key)
+  }
+
+  end = state.desk?.shift else return false
+  end.board.is_connected(line)
+    and end.board.count_at(:on_hold) == 0
+    and has_same_people(end, start.shift)
+}
+
+fn make_slowly(edit state: App, move: Move, ticks_per_key: Size) {
+  proved require state.desk is some(open)
+    and open.phase is :working
+    and open.shift.hint?.chain.moves.first() == move
+
+  claim old state.desk is some(before)
+    and state.desk is some(now)
+    and now.phase is :working
+    and is_after_move(now.shift, before.shift, move)
+
+  if state.desk?.shift.hint is some(shown) {
+    proof first_move_first(shown.chain.start, shown.chain.moves)
+  }
+
+  wait(edit state, ticks_per_key)
+  state.handle(:act(:select(move.line)))
+  wait(edit state, ticks_per_key)
+  state.handle(:act(:send(move.target)))
+}
+
+fn wait(edit state: App, ticks: Size) {
+  proved require state.desk?.shift.hint is not none
+
+  claim old state.desk is some(before)
+    and state.desk is some(now)
+    and now.shift == before.shift
+    and now.phase == before.phase
+    and now.selected == before.selected
+
+  for _ in 0..ticks { state.tick() }
+}
+
+// The hint on show has these moves, or there are none left and they have led to `end`.
+spec fn has_moves_left(state: App, moves: [Move], end: Board) -> Bool {
+  state.desk is some(open)
+    and open.phase is :working
+    and if moves.size > 0 {
+      open.shift.hint is some(rest) and rest.chain.moves == moves and rest.chain.end == end
+    } else {
+      open.shift.board == end
+    }
+}
+
+fn has_same_people(now: Shift, before: Shift) -> Bool {
+  every line in 0..max_lines { now.board.calls[line]?.to == before.board.calls[line]?.to }
+}
