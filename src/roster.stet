@@ -1,5 +1,6 @@
 // The shifts that the player can work, in order.
 import ./board { Line, Middle, Shape }
+import ./scoring { MovesNeeded }
 
 pub data Duty { title: Text, briefing: Text, shape: Shape, kind: Kind }
 
@@ -13,13 +14,13 @@ pub data Pace {
   // How long new lamps keep lighting.
   length: Seconds,
   // How long an ordinary caller waits for a call that isn't blocked.
-  patience: Int,
+  patience: Patience,
   hold_limit: HoldLimit,
   // The usual time from one lamp to the next.
-  lamp_gap: Int,
+  lamp_gap: Seconds,
   max_waiting: Int,
   // The most moves that a call may need when its lamp lights.
-  longest_chain: Int,
+  longest_chain: MovesNeeded,
   // How many of the calls are chosen for being hard to connect, and how many are for the doctor.
   tangle_percent: Int,
   urgent_percent: Int,
@@ -28,6 +29,7 @@ pub data Pace {
 // The countdown on a cord turns red for its last seconds, which are never all of it.
 pub const alarm_seconds = 5
 pub type HoldLimit = Int where 2 * alarm_seconds <= it <= 60
+pub type Patience = Int where 2 * alarm_seconds <= it <= 60
 
 // An untimed puzzle. Each call is an incoming line and an outgoing one, and a conversation also has
 // its middle switch.

@@ -2,8 +2,8 @@
 import ./board { Board, Line, Middle, Move, Place, Refusal, Shape, max_lines }
 import ./chain { Chain }
 import ./planner { shortest_chain }
-import ./roster { Duty, Lesson, Pace }
-import ./scoring { Loss, Stars, Tally }
+import ./roster { Duty, Lesson, Pace, alarm_seconds }
+import ./scoring { Loss, MovesNeeded, Stars, Tally, Worth, count_up, counter_is_full }
 import ./town
 
 // Time is counted in ticks, so it passes only while something is calling `tick`.
@@ -12,14 +12,14 @@ pub const ticks_per_second = 10
 // What the board doesn't know about a call.
 pub data Ticket {
   is_urgent: Bool = false,
-  worth: Int = 0,
+  worth: Worth = 0,
   // Ticks until a waiting caller gives up, or a call on hold drops.
-  countdown: Int = 0,
+  countdown: Size = 0,
   // Ticks until the two hang up. It runs down only while they're connected.
-  talk_left: Int = 0,
+  talk_left: Size = 0,
 }
 
-pub data Request { from: Line, to: Line, talk_ticks: Int, is_urgent: Bool = false }
+pub data Request { from: Line, to: Line, talk_ticks: Size, is_urgent: Bool = false }
 
 pub type Outcome = connected | lost(Loss)
 pub data News { outcome: Outcome, from: Line, to: Line, points: Int }
@@ -32,7 +32,7 @@ pub type Shift {
   pub readonly board: Board,
   pub readonly tally: Tally = Tally {},
   // How many moves it takes to connect the first callers, one after another.
-  pub readonly par: Int,
+  pub readonly par: Size,
   pub readonly hint: Hint? = none,
   pub readonly tickets: [Ticket; max_lines] = [Ticket {}; max_lines],
   pub readonly ticks_worked: Size = 0,
@@ -96,7 +96,15 @@ pub fn Shift.inherit(edit self, request: Request, middle: Middle) -> Bool {
 }
 
 // Lights a caller's lamp. `moves_needed` sets what the call is worth, and buys it a little time.
-pub fn Shift.offer(edit self, request: Request, moves_needed: Int) {
+pub fn Shift.offer(edit self, request: Request, moves_needed: MovesNeeded) {
+  proved require @duty.kind is :timed(_)
+    and @board.with_caller(request.from, request.to) is not none
+
+  claim never panics
+
+  // Nobody's lamp is already in alarm when it lights.
+  claim @tickets[request.from].countdown > alarm_seconds * ticks_per_second
+
   pace = @pace() else panic("a lesson has no new callers")
   @board = @board.with_caller(request.from, request.to) else panic("a busy line was offered")
   @hint = none
@@ -112,6 +120,8 @@ pub fn Shift.offer(edit self, request: Request, moves_needed: Int) {
 
 // Makes a move, or says why it can't be made.
 pub fn Shift.make(edit self, move: Move) -> Refusal? {
+  claim never panics except [counter_is_full]
+  claim terminates
   claim result == (old @board).refusal(move)
   claim if result is not none { self == old self }
   claim if result is none { is_after_move(self, old self, move) }
@@ -134,7 +144,7 @@ pub fn Shift.make(edit self, move: Move) -> Refusal? {
   }
 
   @board = next
-  @tally.moves += 1
+  count_up(edit @tally.moves)
   @hint = if @hint is some(shown) and move == shown.chain.moves[0] and shown.chain.moves.size > 1 {
     Hint { ..shown, chain: shown.chain.rest() }
   } else {
@@ -190,6 +200,8 @@ pub fn Shift.needs_operator(self, line: Line) -> Bool {
 pub fn Shift.ask_for_hint(edit self, line: Line) {
   require @needs_operator(line)
 
+  claim never panics except [counter_is_full]
+  claim terminates
   claim @hint?.line == line and is_undisturbed(self, old self)
 
   @hint = Hint { line, chain: shortest_chain(@board, line) }
@@ -228,6 +240,8 @@ pub fn Shift.is_clock_running(self) -> Bool {
 }
 
 pub fn Shift.tick(edit self) {
+  claim never panics except [counter_is_full]
+  claim terminates
   claim is_after_tick(self, old self)
 
   // A call leaves the board just when its own time runs out, and no call is ever moved or added.
@@ -240,7 +254,7 @@ pub fn Shift.tick(edit self) {
   }
 
   if not @is_clock_running() { return }
-  @ticks_worked += 1
+  count_up(edit @ticks_worked)
   for line in 0..max_lines { @tick_line(line) }
 }
 
@@ -280,13 +294,15 @@ fn Shift.tick_line(edit self, line: Line) {
   call = @board.calls[line] else return
   edit ticket = @tickets[line]
   if call.place is :through(_) {
-    ticket.talk_left -= 1
-    if ticket.talk_left <= 0 { @board.clear(line) }
+    if ticket.talk_left > 1 { ticket.talk_left -= 1 } else { @board.clear(line) }
     return
   }
 
-  ticket.countdown -= 1
-  if ticket.countdown > 0 { return }
+  if ticket.countdown > 1 {
+    ticket.countdown -= 1
+    return
+  }
+
   loss: Loss = if call.place is :on_hold { :dropped } else { :gave_up }
   points = @tally.add_loss(loss, ticket.is_urgent)
   @news = News { outcome: :lost(loss), from: line, to: call.to, points }

@@ -1,24 +1,27 @@
 // Decides who rings whom in a timed shift, and when.
 import random { Rng }
 import ./board { Board, Line, Move }
+import ./chain { takes_a_move_each }
 import ./planner { shortest_chain }
 import ./roster { Pace }
+import ./scoring { MovesNeeded }
 import ./shift { Request, Shift, is_taking_calls, ticks_per_second }
 import ./town
 
-pub type Traffic { rng: Rng, ticks_to_next_lamp: Int = ticks_per_second }
+pub type Traffic { rng: Rng, ticks_to_next_lamp: Size = ticks_per_second }
 
 // Starts a shift's traffic, with the conversations that the last operator left on the board.
 pub fn Traffic.begin(edit current: Shift, seed: i128) -> Traffic {
+  claim never panics
+  claim terminates
+
   var traffic = Traffic { rng: random.new(seed) }
   pace = current.pace() else return traffic
   shape = current.board.shape
   for (from, to) in traffic.free_pairs(current.board, is_urgent: false) {
     if current.board.calls.count(call => call is not none) >= shape.line_count() * 2 / 3 { break }
-    talk_ticks = traffic.rng.between(
-      5 * ticks_per_second,
-      pace.lamp_gap * shape.line_count() * ticks_per_second,
-    )
+    longest_talk = max(pace.lamp_gap * shape.line_count(), 5)
+    talk_ticks = traffic.rng.between(5 * ticks_per_second, longest_talk * ticks_per_second)
     _ = current.inherit(Request { from, to, talk_ticks }, traffic.rng.below(shape.middles))
   }
 
@@ -26,6 +29,9 @@ pub fn Traffic.begin(edit current: Shift, seed: i128) -> Traffic {
 }
 
 pub fn Traffic.tick(edit self, edit current: Shift) {
+  claim never panics
+  claim terminates
+
   // New callers never disturb the calls that are there, or a hint.
   claim every line, call in old current.board.calls {
     call is none
@@ -49,7 +55,8 @@ pub fn Traffic.tick(edit self, edit current: Shift) {
   if not current.is_clock_running() or current.seconds_to_closing() == 0 { return }
 
   // An operator who has nothing to do gets the next lamp sooner.
-  @ticks_to_next_lamp -= if current.pressing_lines().is_empty() { 2 } else { 1 }
+  step = if current.pressing_lines().is_empty() { 2 } else { 1 }
+  @ticks_to_next_lamp = max(@ticks_to_next_lamp - step, 0)
   if @ticks_to_next_lamp > 0 or current.board.count_at(:waiting) >= pace.max_waiting { return }
 
   is_urgent = current.board.caller_of(town.doctor) is none and @percent_chance(pace.urgent_percent)
@@ -74,14 +81,19 @@ fn Traffic.choose_call(
   current: Board,
   pace: Pace,
   is_urgent: Bool,
-) -> (Line, Line, Int)? {
+) -> (Line, Line, MovesNeeded)? {
+  claim never panics
+  claim if result is some((from, to, _)) { current.with_caller(from, to) is not none }
+
   wants_tangle = @percent_chance(pace.tangle_percent)
-  var candidates = List<(Line, Line, Int)>()
+  var candidates = List<(Line, Line, MovesNeeded)>()
   for (from, to) in @free_pairs(current, is_urgent) {
     ringing = current.with_caller(from, to) else panic("those lines were free")
 
     // Putting back the calls that are on hold isn't this caller's doing.
-    moves_needed = shortest_chain(ringing, from).moves.size - current.count_at(:on_hold)
+    found = shortest_chain(ringing, from)
+    proof takes_a_move_each(ringing, found.moves, from)
+    moves_needed = found.moves.size - current.count_at(:on_hold)
     if moves_needed <= pace.longest_chain { candidates.push((from, to, moves_needed)) }
   }
 
@@ -90,6 +102,8 @@ fn Traffic.choose_call(
 
 // Returns the pairs of free lines in random order. The doctor is rung only when it's urgent.
 fn Traffic.free_pairs(edit self, current: Board, is_urgent: Bool) -> List<(Line, Line)> {
+  claim every (from, to) in result { current.with_caller(from, to) is not none }
+
   var pairs = List<(Line, Line)>()
   for from in 0..current.shape.line_count() {
     for to in 0..current.shape.line_count() {

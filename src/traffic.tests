@@ -1,3 +1,4 @@
+import ./board { Shape }
 import ./roster { Duty, duties }
 
 const timed_duties: List<Duty> = duties.filter(duty => duty.kind is :timed(_))
@@ -72,4 +73,13 @@ test "a shift opens busy, and a seed always gives the same traffic" {
 
   shifts = [1, 1, 2].map(seed => work(duty, seed, 20, (_, _) => {}).shift)
   expect shifts[0] == shifts[1] and shifts[0] != shifts[2]
+}
+
+test "a shift can open on the smallest board, with a lamp every second" {
+  :timed(pace) = timed_duties[0].kind else panic("that shift isn't timed")
+  shape = Shape { switches: 2, middles: 2 }
+  var current =
+    Shift.open(Duty { ..timed_duties[0], shape, kind: :timed(Pace { ..pace, lamp_gap: 1 }) })
+  _ = Traffic.begin(edit current, 0)
+  expect current.board.calls.any(call => call is not none)
 }
