@@ -1,7 +1,13 @@
 // The state of the interface, and what each command does to it. There are no ports here.
 import ./desk { Action, Desk, is_after_action, is_desk_after_tick }
 import ./roster { duties }
-import ./scoring { Stars }
+import ./scoring { Stars, counter_is_full }
+import ./shift { Shift }
+
+// The build lays these out, so a lesson whose calls clash stops the build and not the game.
+const openings: List<Shift> = duties.map(duty => Shift.open(duty))
+
+type DutyIndex = Int where 0 <= it < duties.size
 
 pub type Command = act(Action) | confirm | pause | escape | restart | leave
 
@@ -10,9 +16,9 @@ pub data Record { stars: Stars, score: Int }
 
 pub type App {
   // Each shift that's opened gets the next seed.
-  seed: i128,
+  seed: u64,
   // The shift that's being worked, or that's highlighted on the roster.
-  pub readonly duty_index: Int = 0,
+  pub readonly duty_index: DutyIndex = 0,
   pub readonly desk: Desk? = none,
   pub readonly records: Map<Int, Record> = Map(),
   pub readonly has_quit: Bool = false,
@@ -33,6 +39,8 @@ pub fn App.is_clock_running(self) -> Bool {
 }
 
 pub fn App.tick(edit self) {
+  claim never panics except [counter_is_full]
+  claim terminates
   claim @has_quit == old @has_quit
   claim match old @desk {
     some(before) => @desk is some(now) and is_desk_after_tick(now, before)
@@ -44,6 +52,9 @@ pub fn App.tick(edit self) {
 }
 
 pub fn App.handle(edit self, command: Command) {
+  claim never panics except [counter_is_full]
+  claim terminates
+
   // An action goes to the desk, and any other command can only pause the shift, resume it or end
   // it.
   claim if old @desk is some(before) {
@@ -104,8 +115,8 @@ fn App.handle_on_roster(edit self, command: Command) {
 }
 
 fn App.open_duty(edit self) {
-  @desk = Desk.open(duties[@duty_index], @seed)
-  @seed += 1
+  @desk = Desk.open(openings[@duty_index], @seed)
+  @seed = @seed +% 1
 }
 
 // Starts the next shift, or goes back to the roster after the last.

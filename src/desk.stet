@@ -1,12 +1,14 @@
 // A shift that's being worked, and what the player is doing in it.
 import ./board { Line, Move, Refusal, Target, max_lines }
-import ./roster { Duty }
 import ./shift { Shift, is_after_move, is_after_tick, is_undisturbed, ticks_left }
 import ./traffic { Traffic }
 
+// Up is -1, and down is 1.
+pub type Direction = Int where it == -1 or it == 1
+
 pub type Action =
   | select(Line)
-  | step(Int)  // to the next call up (-1) or down (1)
+  | step(Direction)  // to the next call
   | select_most_pressing
   | send(Target)
   | toggle_hint
@@ -26,10 +28,10 @@ pub type Desk {
   claim if @selected is some(line) { @shift.board.calls[line] is not none }
   claim every method { @shift.duty == old @shift.duty }
 
-pub fn Desk.open(duty: Duty, seed: i128) -> Desk {
-  var current = Shift.open(duty)
+pub fn Desk.open(take current: Shift, seed: u64) -> Desk {
   traffic = Traffic.begin(edit current, seed)
-  Desk { shift: current, traffic, phase: if duty.kind is :timed(_) { :briefing } else { :working } }
+  phase: Phase = if current.duty.kind is :timed(_) { :briefing } else { :working }
+  Desk { shift: current, traffic, phase }
 }
 
 // Says whether a timed shift is under way, so that leaving would cut people off.
@@ -139,7 +141,7 @@ fn Desk.toggle_hint(edit self) {
   @shift.ask_for_hint(line)
 }
 
-fn Desk.next_call(self, direction: Int) -> Line? {
+fn Desk.next_call(self, direction: Direction) -> Line? {
   start: Int = @selected else if direction > 0 { -1 } else { max_lines }
   for distance in 1..=max_lines {
     line = (start + direction * distance).floor_mod(max_lines)
