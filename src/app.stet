@@ -81,13 +81,13 @@ pub fn App.handle(edit self, command: Command) {
     :act(action) => open.act(action)
 
     // One stray key never abandons a shift that's under way.
-    :pause | :escape | :restart | :leave if open.is_live() => open.phase = :paused
-    :pause | :escape if open.phase is :paused => open.phase = :working
+    :pause | :escape | :restart | :leave if open.is_live() => open.pause()
+    :pause | :escape if open.phase is :paused => open.resume()
     :pause => {}
     :escape | :leave => @desk = none
     :restart => @open_duty()
     :confirm if open.shift.is_over() => @go_on()
-    :confirm => open.phase = :working
+    :confirm => open.resume()
   }
 
   @keep_record()

@@ -13,18 +13,20 @@ pub type Action =
   | send(Target)
   | toggle_hint
 
-// A lesson has no clock to stop, so it's always `working`.
 pub type Phase = briefing | working | paused
 
 pub type Desk {
   pub readonly shift: Shift,
   traffic: Traffic,
-  pub phase: Phase,
+  pub readonly phase: Phase,
   pub readonly selected: Line? = none,
   // Why the last key did nothing.
   pub readonly refusal: Refusal? = none,
   last_action: Action? = none,
 }
+  // A lesson has no clock to stop.
+  claim @shift.duty.kind is :timed(_) or @phase is :working
+
   claim if @selected is some(line) { @shift.board.calls[line] is not none }
   claim every method { @shift.duty == old @shift.duty }
 
@@ -38,6 +40,14 @@ pub fn Desk.open(take current: Shift, seed: u64) -> Desk {
 pub fn Desk.is_live(self) -> Bool {
   @phase is :working and @shift.pace() is not none and not @shift.is_over()
 }
+
+pub fn Desk.pause(edit self) {
+  proved require @is_live()
+
+  @phase = :paused
+}
+
+pub fn Desk.resume(edit self) { @phase = :working }
 
 pub fn Desk.tick(edit self) {
   claim is_desk_after_tick(self, old self)

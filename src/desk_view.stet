@@ -11,18 +11,31 @@ import ./town
 
 pub const desk_rows = 6
 
+// The library's word wrapping isn't proved not to panic, so it's kept apart from all that is.
 pub fn draw(edit frame: Frame, desk: Desk) {
+  top = frame.rows - desk_rows
+  (row, runs) = paragraph(desk)
+  put_paragraph(edit frame, 0, top + row, frame.columns, runs)
+  draw_single_rows(edit frame, desk)
+}
+
+// Returns the text that may take several rows, and the row of the desk on which it starts.
+fn paragraph(desk: Desk) -> (Int, List<Run>) {
+  claim never panics
+
+  if desk.shift.is_over() { return (1, report(desk.shift)) }
+  if desk.phase is :working { (3, advice(desk.shift)) } else { (1, briefing(desk)) }
+}
+
+fn draw_single_rows(edit frame: Frame, desk: Desk) {
+  claim never panics
+
   draw_heading(edit frame, desk.shift)
   top = frame.rows - desk_rows
   draw_cords(edit frame, top, desk.shift)
-  if desk.shift.is_over() {
-    put_paragraph(edit frame, 0, top + 1, frame.columns, report(desk.shift))
-  } else if desk.phase is not :working {
-    put_paragraph(edit frame, 0, top + 1, frame.columns, briefing(desk))
-  } else {
+  if desk.phase is :working and not desk.shift.is_over() {
     frame.put_row(0, top + 1, selection(desk))
     if desk.selected is some(line) { frame.put_row(0, top + 2, choices(desk.shift, line)) }
-    put_paragraph(edit frame, 0, top + 3, frame.columns, advice(desk.shift))
   }
 
   frame.put_row(0, top + 5, key_help(keys(desk)))

@@ -311,6 +311,12 @@ fn Shift.tick_line(edit self, line: Line) {
 
 // Returns the whole seconds that a caller will still wait or hold, or none if there's no limit.
 pub fn Shift.seconds_to_spare(self, line: Line) -> Int? {
+  claim (result is not none)
+    == (@duty.kind is :timed(_) and @board.calls[line]?.place is some(:waiting | :on_hold))
+  claim if result is some(seconds) {
+    0 <= seconds * ticks_per_second - @tickets[line].countdown < ticks_per_second
+  }
+
   if @pace() is none or not @needs_operator(line) { return none }
   @tickets[line].countdown.ceil_div(ticks_per_second)
 }
