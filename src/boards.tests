@@ -14,6 +14,26 @@ pub fn played(start: Board, moves: [Move]) -> Board {
   current
 }
 
+// A hint can always put one call back in a single move, then the other call on hold, and then its
+// own caller. So the shortest is no longer than this.
+pub fn most_moves_in_hint(shape: Shape) -> Int { 1 + 2 * most_moves_for_one(shape) }
+
+// For a call that's waiting or on hold, when no other is on hold. planner.tests tries every case.
+pub fn most_moves_for_one(shape: Shape) -> Int { 2 * (shape.switches - 1) }
+
+pub const every_shape: List<Shape> = [
+  (2, 2),
+  (3, 2),
+  (4, 2),
+  (5, 2),
+  (6, 2),
+  (2, 3),
+  (3, 3),
+  (4, 3),
+  (2, 4),
+  (3, 4),
+].map(((switches, middles)) => Shape { switches, middles })
+
 // Each call is its incoming line, its outgoing line and its middle switch, or none if it's waiting.
 pub fn board_of(shape: Shape, calls: [(Line, Line, Middle?)]) -> Board {
   var current = Board.new(shape)

@@ -1,5 +1,7 @@
-import ./board { Shape }
-import ./boards { board_of, hold, played, plug, tangled_board }
+import ./board { Middle, Shape }
+import ./boards {
+  board_of, every_shape, hold, most_moves_for_one, most_moves_in_hint, played, plug, tangled_board,
+}
 
 test "a call that isn't blocked takes one move, and one that's through takes none" {
   start = board_of(Shape { switches: 2, middles: 2 }, [(0, 0, 0), (1, 2, none)])
@@ -57,6 +59,8 @@ fn expect_way_through(start: Board, line: Line) {
     end = played(start, found.moves)
     expect end.is_connected(line) and end.count_at(:on_hold) == 0
   }
+
+  expect shortest_chain(start, line).moves.size <= most_moves_in_hint(start.shape)
 }
 
 test "every caller on a large tangled board can be put through" {
@@ -106,4 +110,46 @@ test "no play on a small board leaves a caller with no way through" {
   }
 
   expect seen.size > 5000
+}
+
+// Returns every way of blocking the call on line 0, apart from those that differ only in how the
+// switches and their lines are numbered. So each conversation's place on its two switches is its
+// middle switch's number, and those on the first middle switch are laid in a fixed order.
+fn boards_that_block(shape: Shape, is_held: Bool) -> List<Board> {
+  var laid = board_of(shape, [(0, 1, none)]), found = List<Board>()
+  if is_held { laid = played(laid, [plug(0, 0), hold(0)]) }
+  for switch in 1..shape.switches {
+    laid = joined(laid, switch, switch - 1, 0) else panic("those switches were free")
+    found.push(laid)
+  }
+
+  for middle in 1..shape.middles {
+    for from in 0..shape.switches {
+      fuller = found.flat_map(
+        current => List
+          .filled_by(shape.switches, to => to)
+          .filter_map(to => joined(current, from, to, middle))
+      )
+      found.append(fuller)
+    }
+
+    found.retain(current => current.refusal(plug(0, middle)) is not none)
+  }
+
+  found
+}
+
+// Adds a conversation between two outer switches, if both have that link free.
+fn joined(current: Board, from: Int, to: Int, middle: Middle) -> Board? {
+  line = from * current.shape.middles + middle
+  current.with_caller(line, to * current.shape.middles + middle)?.after(plug(line, middle))
+}
+
+test "no board makes one call take more than two moves for each other switch on a side" {
+  set_time_limit(120s)
+  shape = every_shape[each(0..every_shape.size)]
+  sizes =
+    boards_that_block(shape, each(false, true)).map(start => shortest_chain(start, 0).moves.size)
+  expect sizes.min() is some(fewest) and fewest > 1
+  expect sizes.max() is some(most) and most <= most_moves_for_one(shape)
 }
