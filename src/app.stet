@@ -24,7 +24,8 @@ pub type App {
   pub readonly has_quit: Bool = false,
 }
 
-pub fn App.new(seed: u64) -> App { App { seed } }
+// Starts on the roster, unless it's given a desk. Tests do that, to play a board of their own.
+pub fn App.new(seed: u64, take desk: Desk? = none) -> App { App { seed, desk } }
 
 pub fn App.is_clock_running(self) -> Bool {
   // The view sends ticks just when they would do something.

@@ -1,9 +1,10 @@
 // A Session runs the view with no terminal.
 import random
-import ./board { Board, Call, Line, max_lines }
+import ./board { Board, Call, Line, Shape, max_lines }
+import ./boards { hold }
 import ./desk { Desk }
-import ./roster
-import ./shift { Shift }
+import ./roster { Duty }
+import ./shift { Request, Shift }
 
 const up = "\x1b[A"
 const down = "\x1b[B"
@@ -125,11 +126,8 @@ test "after any fumbling, typing what the hint shows puts its caller through" (s
   }
 
   keys = keys_in_hint(player.press("?"))
-  shown = player.desk().shift.hint else {
-    expect player.desk().shift.is_over()
-    return
-  }
-
+  expect (player.desk().shift.hint is none) == player.desk().shift.is_over()
+  shown = player.desk().shift.hint else return
   _ = player.press(keys)
   end = player.desk().shift.board
   expect end.is_connected(shown.line) and end.count_at(:on_hold) == 0
@@ -137,6 +135,7 @@ test "after any fumbling, typing what the hint shows puts its caller through" (s
 
 const early_turn = 5
 const influenza = 7
+const new_years_eve = 10
 
 // Lets time pass a tick at a time, as it does on a real terminal.
 fn Player.wait(edit self, time: Duration) -> Text {
@@ -225,6 +224,122 @@ test "a whole shift can be worked by hints alone, and goes on the roster" {
   expect tally.lost() == 0 and tally.connected == tally.hints
   expect player.screen().contains("For three stars, lose no calls")
     and player.press("q").contains("★★☆  {tally.score} points")
+}
+
+// A board with both cords in use and a caller waiting. Each call is its incoming line, its outgoing
+// line and its middle switch. The first conversation is parked before the others are laid, and the
+// last one afterward.
+data Tangle {
+  shape: Shape,
+  conversations: List<(Line, Line, Middle)>,
+  caller: (Line, Line),
+  hint_size: Int,
+}
+
+// These needed the longest hints among 150,000 random boards of each shape.
+const worst_tangles: List<Tangle> = [
+  Tangle {
+    shape: Shape { switches: 5, middles: 2 },
+    conversations: [
+      (5, 6, 0),
+      (1, 5, 0),
+      (3, 4, 1),
+      (4, 3, 0),
+      (6, 8, 0),
+      (7, 0, 1),
+      (8, 7, 1),
+      (9, 1, 0),
+      (0, 2, 1),
+    ],
+    caller: (2, 9),
+    hint_size: 10,
+  },
+  Tangle {
+    shape: Shape { switches: 4, middles: 3 },
+    conversations: [
+      (2, 6, 0),
+      (0, 9, 2),
+      (1, 8, 1),
+      (3, 3, 2),
+      (5, 11, 0),
+      (6, 1, 2),
+      (7, 7, 0),
+      (8, 10, 1),
+      (11, 5, 1),
+      (9, 2, 0),
+    ],
+    caller: (4, 4),
+    hint_size: 9,
+  },
+  Tangle {
+    shape: Shape { switches: 3, middles: 4 },
+    conversations: [
+      (1, 2, 0),
+      (3, 5, 0),
+      (4, 6, 3),
+      (5, 4, 1),
+      (6, 10, 2),
+      (9, 11, 0),
+      (10, 1, 1),
+      (11, 3, 3),
+      (0, 0, 2),
+    ],
+    caller: (2, 7),
+    hint_size: 8,
+  },
+]
+
+// Begins the last shift on that board, which gives a parked call ten seconds.
+fn Player.facing(tangle: Tangle) -> Player {
+  var current = Shift.open(Duty { ..roster.duties[new_years_eve], shape: tangle.shape })
+  for index, (from, to, middle) in tangle.conversations {
+    expect current.inherit(Request { from, to, talk_ticks: 600 }, middle)
+    if index == 0 or index == tangle.conversations.size - 1 {
+      expect current.make(hold(from)) is none
+    }
+  }
+
+  current.offer(Request { from: tangle.caller.0, to: tangle.caller.1, talk_ticks: 600 }, 5)
+  var player = Player {
+    state: App.new(1, Desk.open(current, 1)),
+    session: ui.Session.new((80, 24)),
+  }
+
+  _ = player.screen()
+  _ = player.press("\r")
+  player
+}
+
+test "a long hint is shown whole, and can be typed slowly with both cords a tick from dropping" {
+  tangle = worst_tangles[each(0..worst_tangles.size)]
+  var player = Player.facing(tangle)
+  _ = player.wait(9900ms)
+  screen = player.press("{town.letter(tangle.caller.0)}?")
+  keys = keys_in_hint(screen)
+  expect screen.count("DROPS IN 1s") == 2 and keys.size == 2 * tangle.hint_size
+  for done in 0..keys.size by 2 {
+    expect keys_in_hint(player.screen()) == keys[done..]
+    for key in keys[done..done + 2].chars {
+      _ = player.wait(500ms)
+      _ = player.press("{key}")
+    }
+  }
+
+  expect player.wait(1s).count("Cord free") == 2
+  end = player.desk().shift
+  expect end.board.is_connected(tangle.caller.0) and end.tally.lost() == 0
+  expect tangle.conversations.all(
+    ((from, to, _)) => end.board.is_connected(from) and end.board.calls[from]?.to == to
+  )
+}
+
+test "those calls do drop on the next tick, if the hint is put away" {
+  var player = Player.facing(worst_tangles[0])
+  _ = player.wait(9900ms)
+  _ = player.press("??")
+  expect player.desk().shift.tally.dropped == 0
+  _ = player.wait(100ms)
+  expect player.desk().shift.tally.dropped == 2
 }
 
 // Counts the calls on each link, with nothing of the board's own rules.
