@@ -11,15 +11,15 @@ const down = "\x1b[B"
 
 type Player { state: App, session: ui.Session }
 
-fn Player.new() -> Player {
-  var player = Player { state: App.new(1), session: ui.Session.new((80, 24)) }
+fn Player.new(seed: u64 = 1) -> Player {
+  var player = Player { state: App.new(seed), session: ui.Session.new((80, 24)) }
   _ = player.screen()
   player
 }
 
 // Chooses a shift on the roster, and takes it.
-fn Player.on_duty(index: Size) -> Player {
-  var player = Player.new()
+fn Player.on_duty(index: Size, seed: u64 = 1) -> Player {
+  var player = Player.new(seed)
   _ = player.press(down.repeat(index) + "\r")
   player
 }
@@ -342,6 +342,44 @@ test "those calls do drop on the next tick, if the hint is put away" {
   expect player.desk().shift.tally.dropped == 2
 }
 
+test "both cords warn for all ten seconds at any size, whatever else the desk is saying" {
+  var player = Player.facing(worst_tangles[each(0, 1)])
+  player.session.resize(each((80, 24), (81, 25), (80, 70), (133, 43), (250, 24)))
+  held = player.desk().shift.lines_at(:on_hold)
+
+  // These select calls, are refused, and pause or ask for a hint and then carry on.
+  chatter = ["\t", "b1", "l ", "p", "?"]
+  for seconds in reverse 1..=10 {
+    keys = chatter[seconds % chatter.size]
+    warning = "{if seconds > 5 { "drops in" } else { "DROPS IN" }} {seconds}s"
+    for screen in [player.press(keys), player.press(keys), player.wait(900ms)] {
+      expect held.all(
+        line => screen.contains("{town.letter(line)} {town.callers[line].name} {warning}")
+      )
+    }
+
+    _ = player.wait(100ms)
+  }
+
+  expect held.size == 2 and player.desk().shift.tally.dropped == 2
+}
+
+test "a call that's parked just before a tick loses less than that tick from its ten seconds" {
+  var player = Player.on_duty(new_years_eve)
+  _ = player.press("\r")
+  player.session.advance(99ms)
+  line = player.park_first_call()
+  for step in List.filled(1, 1ms) + List.filled(98, 100ms) + [99ms] {
+    player.session.advance(step)
+    expect player.screen()
+      .lower_ascii()
+      .contains("{town.callers[line].name.lower_ascii()} drops in")
+  }
+
+  player.session.advance(1ms)
+  expect player.screen().contains("dropped, after too long on hold")
+}
+
 // Counts the calls on each link, with nothing of the board's own rules.
 fn has_shared_link(current: Board) -> Bool {
   var links = Map<(Text, Int, Int), Int>()
@@ -367,32 +405,71 @@ fn expect_no_surprise(before: Shift, after: Shift, ticks_warned: [Int]) {
   }
 }
 
+// Presses some keys, and then lets a tick pass. A warning counts only while the clock is running.
+fn Player.watch_tick(edit self, keys: Str, edit ticks_warned: [Int; max_lines]) {
+  screen = @press(keys).lower_ascii()
+  before = @desk().shift
+  @session.advance(100ms)
+  _ = @screen()
+  after = @desk().shift
+  is_hidden = screen.contains("needs a terminal")
+  is_stopped = is_hidden or screen.contains("paused.") or screen.contains("hint for")
+  if is_stopped { expect after == before }
+  if is_hidden { return }
+  for line, caller in town.callers {
+    is_warned = screen.contains("{caller.name.lower_ascii()} drops in")
+    expect is_warned == (before.board.place_of(line) == :on_hold)
+    ticks_warned[line] = if is_warned { ticks_warned[line] + Int(not is_stopped) } else { 0 }
+  }
+
+  expect_no_surprise(before, after, ticks_warned)
+  expect not has_shared_link(after.board)
+}
+
+fn random_move(edit rng: random.Rng) -> Text {
+  "{town.letter(rng.below(12))}{Char("12341234  "[rng.below(10)])}"
+}
+
 test "under random keys, no link is shared, and no conversation drops without ten seconds' warning" {
   set_time_limit(120s)
   var player = Player.on_duty(each(early_turn..roster.duties.size)), rng = random.new(1)
   var ticks_warned = [0; max_lines]
   _ = player.press("\r")
   while not player.desk().shift.is_over() {
-    keys = if rng.below(4) == 0 {
-      "{town.letter(rng.below(12))}{Char("12341234  "[rng.below(10)])}"
-    } else {
-      ""
-    }
-
-    screen = player.press(if rng.below(300) == 0 { "?" } else { keys }).lower_ascii()
-    for line, caller in town.callers {
-      is_warned = screen.contains("{caller.name.lower_ascii()} drops in")
-      ticks_warned[line] = if is_warned { ticks_warned[line] + 1 } else { 0 }
-    }
-
-    before = player.desk().shift
-    player.session.advance(100ms)
-    _ = player.screen()
-    expect_no_surprise(before, player.desk().shift, ticks_warned)
-    expect not has_shared_link(player.desk().shift.board)
+    keys = if rng.below(4) == 0 { random_move(edit rng) } else { "" }
+    player.watch_tick(if rng.below(300) == 0 { "?" } else { keys }, edit ticks_warned)
   }
 
   expect player.desk().shift.tally.connected > 0
+}
+
+// Each run plays until a call drops, which is soon, since a call is parked whenever none is on
+// hold.
+test "nor does one drop unwarned with any seed, while the game is paused and resized" (seed: u64) {
+  set_time_limit(120s)
+  var rng = random.new(seed), ticks_warned = [0; max_lines]
+  var player = Player.on_duty(rng.between(new_years_eve - 2, new_years_eve), seed)
+  _ = player.press("\r")
+  while player.desk().shift.tally.dropped == 0 and not player.desk().shift.is_over() {
+    current = player.desk().shift
+    if rng.below(if player.screen().contains("needs a terminal") { 3 } else { 30 }) == 0 {
+      player.session.resize((rng.between(70, 120), rng.between(20, 40)))
+    }
+
+    talking = current.board.calls.find_where(call => call?.place is some(:through(_)))
+    keys: Text = match rng.below(40) {
+      _ if not player.state.is_clock_running() => if current.hint is none { "\r" } else { "\r?" }
+      _ if current.board.count_at(:on_hold) == 0 and talking is some(line) => "{town.letter(line)} "
+      0..=7 => random_move(edit rng)
+      8 => "p"
+      9 => "?"
+      else => ""
+    }
+
+    player.watch_tick(keys, edit ticks_warned)
+  }
+
+  expect player.desk().shift.tally.dropped > 0
 }
 
 test "any keys, at any size, leave the game standing" (choices: List<u8>, size: (u8, u8)) {
