@@ -1,6 +1,6 @@
 // A Session runs the view with no terminal.
 import random
-import ./board { Board, Call, Line, Shape, max_lines }
+import ./board { Board, Call, Line, Shape, Target, max_lines }
 import ./boards { hold }
 import ./desk { Desk }
 import ./roster { Duty }
@@ -81,6 +81,25 @@ test "Tab after a move goes to the most pressing of the other calls" {
   for (keys, line) in [("c \t", 1), ("b\t", 2), ("\t", 1), ("\t", 11), ("\t", 2)] {
     _ = player.press(keys)
     expect player.desk().selected == line
+  }
+}
+
+test "each letter selects its own line, each digit is its own switch, and no other key moves a call" {
+  for line, letter in "abcdefghijkl".char_list() {
+    expect command_for(:char(letter)) == :act(:select(line))
+  }
+
+  for code in 0..256 {
+    key = Char(u8(code))
+    target: Target? = if command_for(:char(key)) is some(:act(:send(sent))) { sent } else { none }
+    expect target == match key {
+      ' ' => :cord
+      '1' => :middle(0)
+      '2' => :middle(1)
+      '3' => :middle(2)
+      '4' => :middle(3)
+      else => none
+    }
   }
 }
 
