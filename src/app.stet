@@ -56,8 +56,7 @@ pub fn App.handle(edit self, command: Command) {
   claim never panics except [counter_is_full]
   claim terminates
 
-  // An action goes to the desk, and any other command can only pause the shift, resume it or end
-  // it.
+  // An action goes to the desk. Any other command can only pause the shift, resume it or end it.
   claim if old @desk is some(before) {
     if command is :act(action) {
       @desk is some(now) and is_after_action(now, before, action)
@@ -94,7 +93,8 @@ pub fn App.handle(edit self, command: Command) {
   @keep_record()
 }
 
-// A timed shift can be left only while it's paused, before it has begun or when it's over.
+// A timed shift can be left only while it's paused, before it has begun or when it's over. This is
+// for the claims, so `handle` mustn't call it.
 pub fn ends_shift(open: Desk, command: Command) -> Bool {
   is_under_way =
     open.shift.duty.kind is :timed(_) and open.phase is :working and not open.shift.is_over()

@@ -58,8 +58,7 @@ pub fn conversation_is_never_cut_short(take state: App, line: Line, events: [Eve
 }
 
 // Any call that's waiting or on hold can be put through, by selecting it, asking for a hint and
-// making the moves that are first shown, however slowly. Nobody is left on hold, and nobody is
-// lost.
+// making the moves that are first shown, however slowly. No call is lost or left on hold.
 pub fn hint_always_works(take state: App, line: Line, ticks_per_key: Size) -> Bool {
   claim result
 

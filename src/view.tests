@@ -337,7 +337,9 @@ test "a long hint is shown whole, and can be typed slowly with both cords a tick
   keys = keys_in_hint(screen)
   expect screen.count("DROPS IN 1s") == 2 and keys.size == 2 * tangle.hint_size
   for done in 0..keys.size by 2 {
+    (call, target) = (keys[done..done + 1], keys[done + 1..done + 2].replace(" ", "Space"))
     expect keys_in_hint(player.screen()) == keys[done..]
+    expect player.screen().contains("{call} then {target} makes the next move")
     for key in keys[done..done + 2].chars {
       _ = player.wait(500ms)
       _ = player.press("{key}")

@@ -1,0 +1,31 @@
+// The proofs cover every state. These run the same functions on real shifts, where none of their
+// early returns applies.
+
+// The last shift, two seconds in, when its first lamp is lit.
+fn under_way(seed: u64) -> App {
+  var state = App.new(seed)
+  for command in [Command.act(:step(-1)), :confirm, :confirm] { state.handle(command) }
+  for _ in 0..20 { state.tick() }
+  state
+}
+
+test "a conversation outlasts any keys, and is followed until it ends" (
+  seed: u64,
+  events: List<Event>,
+) {
+  state = under_way(seed)
+  line = state.desk?.shift.board.calls.find_where(call => call?.place is some(:through(_)))
+    else panic("nobody is talking")
+  park: List<Event> = [:press(:act(:select(line))), :press(:act(:send(:cord)))]
+  expect conversation_is_never_cut_short(
+    state,
+    line,
+    each(park, []) + events + List.filled(400, Event.tick),
+  )
+}
+
+test "the first lamp of a shift can be answered by a hint" (seed: u64) {
+  state = under_way(seed)
+  expect state.desk?.shift.pressing_lines().first() is some(line)
+    and hint_always_works(state, line, 300)
+}
