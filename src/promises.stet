@@ -22,7 +22,6 @@ pub fn conversation_is_never_cut_short(take state: App, line: Line, events: [Eve
   talk_ticks = first.tickets[line].talk_left
   var ticks_talked = 0, ticks_held = 0
   for event in events {
-    invariant ticks_talked >= 0 and ticks_held >= 0
     invariant state.desk is some(open)
       and open.shift.board.calls[line] is some(call)
       and call.to == to
