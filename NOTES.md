@@ -7,6 +7,9 @@
   the board, and strand a caller whose lamp was already lit.
 - **Does the clock run during a hint?** No. Otherwise a call could hang up or give up halfway
   through the chain, and the moves that were shown couldn't be made.
+- **Does leaving a shift cut off its conversations?** It ends the whole shift, and isn't counted as
+  a drop. A timed shift that's under way has to be paused first, so one stray key can't do it. A
+  lesson can be left at once, and Ctrl-C always quits.
 
 ## Rules that must always hold
 1. Two calls never share a link, and nobody is on two calls at once.
@@ -34,3 +37,6 @@
   Any other move than its next one puts it away, and starts the clock.
 - The board stays in view during a pause, but no moves can be made.
 - While a timed shift is under way, q, r and Esc only pause it.
+- The clock moves in tenths of a second, and parking doesn't wait for the next one. So a countdown
+  of ten seconds may last only 9.9.
+- While the terminal is too small to show the board, only q and Ctrl-C do anything.

@@ -32,26 +32,48 @@ for an impatient regular, or trebled for the doctor, and a streak adds up to 10.
 up costs 20 and a dropped call 40, or three times that for the doctor. A hint costs 15.
 
 ## What's proved
+The proofs about play reach `App.handle` and `App.tick`, which get each command and each tick, and
+are all that the screen calls to change the game. A tick stands for a tenth of a second.
+
 - Two calls never share a link, and no line is on two calls.
-- On every board that can arise, each call that's waiting or on hold can be put through, with
-  nobody left on hold. So no caller is offered who can't be connected, and you can't jam the board.
-- A hint starts from the board as it stands, each of its moves is allowed in turn, and it ends with
-  its caller through and nobody on hold. Making its next move leaves the rest of the same chain.
-- A move changes the place of the chosen call and no other, and a refused one changes nothing in the
-  shift. A free path is refused only if both cords are in use and the call isn't on one.
-- Selecting, moving, parking and asking for a hint never end a call, and nor does a new caller. In a
-  timed shift, parking starts the full countdown. A tick takes at most one step off a countdown, and
-  ends a call only if its countdown or its conversation has run out.
-- A tick changes nothing in the shift during a lesson, a pause or a hint.
+- Whatever commands are given, a conversation goes on between the same two people until they've had
+  all their talking time, it has been on hold for at least 100 ticks on end, or you leave the shift.
+  A timed shift that's under way can't be left or restarted without first being paused.
+- Any call that's waiting or on hold can be put through, by selecting it, asking for a hint and
+  making that hint's moves, however slowly. No call is lost meanwhile, or left on hold. So no caller
+  is offered who can't be connected, and you can't jam the board. Making a hint's next move leaves
+  the rest of the same chain.
+- Within a shift, the only command that touches a call or a clock is a move. It sends the selected
+  call and no other, and changes no time, except that parking starts the full countdown. A refused
+  move changes nothing in the shift.
+- A free path is refused only if both cords are in use and the call isn't on one, and any
+  conversation can be parked while a cord is free.
+- While the clock runs, a tick takes exactly one step off each call's countdown or talking time, and
+  moves no call. A selection ends with its call, and a new caller starts with over five seconds.
+- A tick changes nothing in the shift during a lesson, a pause or a hint. The code that's given the
+  terminal's size sends no tick if that's under 80 by 24.
+- No command or tick panics or loops forever, and that covers the traffic and the search for a hint.
+  Nor does anything panic in putting together the heading and the desk below the board. The one
+  exception is a count or a score that outgrows its number, which would take millions of years.
+
+The second and third are in src/promises.stet. The build itself checks that each lesson's calls fit
+on its board.
 
 ## What's only tested
-- That the screen shows all of this: the wires, the hint's keys, and the warning on a cord for at
-  least ten seconds before a drop. Also which key does what, and that one stray key can't abandon
-  a shift.
-- That ticks follow the real clock, and stop while the terminal is too small.
-- That a hint is as short as can be, and that the search for a shorter one ends without a panic.
-- The scoring and the pacing. A simulated operator who makes the best move every 0.8 seconds gets
-  three stars on every timed shift, with the seeds that the test tries.
+- Which key gives which command, and that ticks follow the real clock.
+- That the screen shows the warning on a cord for all of a countdown. That's tried at chosen sizes
+  up to 250 columns and 70 rows, and under random keys, pauses and resizing.
+- That a hint is as short as can be, and is shown whole. Every way of blocking one call is tried on
+  every shape of board, and none takes over 10 moves. So with two calls on hold as well, the
+  shortest chain has at most 21, and one that long fits at 80 by 24. The longest that a random
+  search found on the largest shifts' boards, of 8 to 10 moves, are read off the screen and typed,
+  with both cords a tick from dropping.
+- That the wires are drawn where the calls go, and that drawing the board and the roster, and
+  wrapping text, don't panic. The checks there stay in the program, and if one failed, that key or
+  tick would be undone. Every arrangement of cords in a switch is tried, and each width and each
+  height up to 300.
+- That lamps do light, and the scoring and the pacing. A simulated operator who makes the best move
+  every 0.8 seconds gets three stars on every timed shift, with the seeds that the test tries.
 
 ## The code
 | In src/ | What it has |
@@ -61,5 +83,6 @@ up costs 20 and a dropped call 40, or three times that for the doctor. A hint co
 | town, roster | The people and the shifts |
 | shift, traffic, scoring | A shift's clocks and hints, who rings when, and the points |
 | desk, app | What the player's commands do |
+| promises | Proofs about any stretch of play, which the game doesn't run |
 | wiring, layout | Where the switches and wires go |
 | view, board_view, desk_view, roster_view, lettering, palette | The keys and the screen |
