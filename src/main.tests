@@ -49,3 +49,19 @@ test "a seed has to be a number" {
   Env.arguments = ["--seed", "soon"]
   expect main() == 2
 }
+
+// Plays the last shift for two seconds, presses one key, and returns the game as that leaves it.
+fn after_pressing(key: [u8]) -> App {
+  run_as_written()
+  var app = App.new(1)
+  Stdin.after(1s, "\x1b[A\r\r")
+  Stdin.after(3s, key)
+  Stdin.after(4s, "\x03")
+  _ = run_on_screen(edit app)
+  app
+}
+
+// A terminal sends Alt and a letter as Esc and that letter.
+test "Alt with q or r doesn't end a shift that's under way" {
+  expect after_pressing(each("\x1bq", "\x1br")).desk is some(open) and open.shift.ticks_worked > 0
+}
