@@ -50,13 +50,13 @@ test "a seed has to be a number" {
   expect main() == 2
 }
 
-// Plays the last shift for two seconds, presses one key, and returns the game as that leaves it.
+// Plays the last shift for a moment, presses one key, and returns the game as that leaves it.
 fn after_pressing(key: [u8]) -> App {
   run_as_written()
   var app = App.new(1)
   Stdin.after(1s, "\x1b[A\r\r")
-  Stdin.after(3s, key)
-  Stdin.after(4s, "\x03")
+  Stdin.after(1200ms, key)
+  Stdin.after(1400ms, "\x03")
   _ = run_on_screen(edit app)
   app
 }
@@ -64,4 +64,29 @@ fn after_pressing(key: [u8]) -> App {
 // A terminal sends Alt and a letter as Esc and that letter.
 test "Alt with q or r doesn't end a shift that's under way" {
   expect after_pressing(each("\x1bq", "\x1br")).desk is some(open) and open.shift.ticks_worked > 0
+}
+
+// The keys that are sent as a sequence, apart from Alt with a character.
+const long_keys: List<Text> = [
+  "\x1b[A",      // Up
+  "\x1b\x1b[A",  // Alt-Up, on rxvt
+  "\x1b[1;3B",   // Alt-Down
+  "\x1b[Z",      // Shift-Tab
+  "\x1b[3~",     // Delete
+  "\x1bOP",      // F1
+  "\x1bOQ",      // F2
+  "\x1bOR",      // F3
+  "\x1b[1;2Q",   // Shift-F2
+  "\x1b[1;2R",   // Shift-F3
+  "\x1bOq",      // 1 and 2 on the keypad
+  "\x1bOr",
+  "\x1b[200~qqrr\x1b[201~",  // a paste
+]
+
+test "no single press of a key ends a shift that's under way, however the terminal sends it" {
+  set_time_limit(120s)
+  characters = List.filled_by(128, code => "{Char(u8(code))}").filter(key => key != "\x03")
+  keys = characters + characters.map(key => "\x1b{key}") + long_keys
+  app = after_pressing(keys[each(0..keys.size)])
+  expect app.desk is some(open) and open.shift.ticks_worked > 0 and not app.has_quit
 }
