@@ -37,6 +37,7 @@
   Any other move than its next one puts it away, and starts the clock.
 - The board stays in view during a pause, but no moves can be made.
 - While a timed shift is under way, q, r and Esc only pause it.
+- A key that's pressed with Alt does nothing.
 - The clock moves in tenths of a second, and parking doesn't wait for the next one. So a countdown
   of ten seconds may last only 9.9.
 - While the terminal is too small to show the board, only q and Ctrl-C do anything.

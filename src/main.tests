@@ -66,6 +66,11 @@ test "Alt with q or r doesn't end a shift that's under way" {
   expect after_pressing(each("\x1bq", "\x1br")).desk is some(open) and open.shift.ticks_worked > 0
 }
 
+test "Esc by itself pauses, and Alt with a letter does nothing" {
+  (key, phase) = each(("\x1b", desk.Phase.paused), ("\x1ba", desk.Phase.working))
+  expect after_pressing(key).desk is some(open) and open.phase == phase and open.selected is none
+}
+
 // The keys that are sent as a sequence, apart from Alt with a character.
 const long_keys: List<Text> = [
   "\x1b[A",      // Up
