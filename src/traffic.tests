@@ -1,4 +1,5 @@
 import ./board { Shape }
+import ./boards { hold }
 import ./roster { Duty, duties }
 
 const timed_duties: List<Duty> = duties.filter(duty => duty.kind is :timed(_))
@@ -82,4 +83,20 @@ test "a shift can open on the smallest board, with a lamp every second" {
     Shift.open(Duty { ..timed_duties[0], shape, kind: :timed(Pace { ..pace, lamp_gap: 1 }) })
   _ = Traffic.begin(edit current, 0)
   expect current.board.calls.any(call => call is not none)
+}
+
+// It takes two moves to put Mrs Abbott back, and then any new caller has a free path.
+test "a blocked call on hold doesn't add to the next caller's worth, or keep the lamp from lighting" {
+  :timed(pace) = timed_duties[0].kind else panic("that shift isn't timed")
+  kind = roster.Kind.timed(Pace { ..pace, longest_chain: each(2, 1) })
+  var current =
+    Shift.open(Duty { ..timed_duties[0], shape: Shape { switches: 3, middles: 2 }, kind })
+  expect current.inherit(Request { from: 0, to: 0, talk_ticks: 600 }, 0)
+  expect current.make(hold(0)) is none
+  expect current.inherit(Request { from: 1, to: 2, talk_ticks: 600 }, 0)
+  expect current.inherit(Request { from: 2, to: 1, talk_ticks: 600 }, 1)
+
+  var traffic = Traffic { rng: random.new(1), ticks_to_next_lamp: 1 }
+  traffic.tick(edit current)
+  expect current.lines_at(:waiting).map(line => current.tickets[line].worth) == [10]
 }
