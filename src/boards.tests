@@ -58,3 +58,32 @@ pub fn tangled_board(shape: Shape, seed: Int) -> Board {
 
   current
 }
+
+// A slow model of the planner, which tries every move of every call. Returns how many it takes to
+// have nobody on hold, and the goal's call through if there is one.
+pub fn fewest_moves(start: Board, goal: Line?) -> Int {
+  var seen = Set.of([start.calls]), boards: List<Board> = [start], moves = 0
+  while not boards.any(current => is_settled(current, goal)) {
+    var further = List<Board>()
+    for current in boards {
+      for line in 0..current.shape.line_count() {
+        for move in [hold(line), plug(line, 0), plug(line, 1), plug(line, 2), plug(line, 3)] {
+          next = current.after(move) else continue
+          if seen.has(next.calls) { continue }
+          seen.add(next.calls)
+          further.push(next)
+        }
+      }
+    }
+
+    if further.is_empty() { panic("there's no way through") }
+    (boards, moves) = (further, moves + 1)
+  }
+
+  moves
+}
+
+fn is_settled(current: Board, goal: Line?) -> Bool {
+  current.count_at(:on_hold) == 0
+    and if goal is some(line) { current.is_connected(line) } else { true }
+}

@@ -1,5 +1,5 @@
 import ./board { Shape }
-import ./boards { hold }
+import ./boards { fewest_moves, hold, tangled_board }
 import ./roster { Duty, duties }
 
 const timed_duties: List<Duty> = duties.filter(duty => duty.kind is :timed(_))
@@ -99,4 +99,29 @@ test "a blocked call on hold doesn't add to the next caller's worth, or keep the
   var traffic = Traffic { rng: random.new(1), ticks_to_next_lamp: 1 }
   traffic.tick(edit current)
   expect current.lines_at(:waiting).map(line => current.tickets[line].worth) == [10]
+}
+
+test "a caller counts for just the moves that it adds to the operator's work" (seed: Int) {
+  set_time_limit(120s)
+  var traffic = Traffic { rng: random.new(seed) }
+  duty = timed_duties[traffic.rng.below(timed_duties.size)]
+  :timed(pace) = duty.kind else panic("that shift isn't timed")
+
+  // The callers who were waiting have given up, which leaves lines free.
+  var current = tangled_board(duty.shape, seed)
+  for line in 0..duty.shape.line_count() {
+    if current.place_of(line) == :waiting { current.clear(line) }
+  }
+
+  if traffic.choose_call(current, pace, is_urgent: false) is some((from, to, moves_needed)) {
+    expect moves_needed == moves_added(current, from, to) <= pace.longest_chain
+  } else {
+    expect traffic.free_pairs(current, is_urgent: false)
+      .all(((from, to)) => moves_added(current, from, to) > pace.longest_chain)
+  }
+}
+
+fn moves_added(current: Board, from: Line, to: Line) -> Int {
+  ringing = current.with_caller(from, to) else panic("those lines aren't free")
+  fewest_moves(ringing, from) - fewest_moves(current, none)
 }
