@@ -32,6 +32,8 @@
 - In a timed shift, only urgent calls go to the doctor.
 - Easygoing callers wait half as long again, and impatient or urgent ones 60% as long. Each move
   beyond the first that a call needs when its lamp lights adds two seconds.
+- The moves that a call needs don't include those that it would take anyway to put back the calls on
+  hold.
 - At closing time no more lamps light. The shift ends once nobody is waiting or on hold.
 - A hint is for the selected call if that's waiting or on hold, and otherwise for the most pressing.
   Any other move than its next one puts it away, and starts the clock.

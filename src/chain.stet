@@ -1,5 +1,5 @@
 // A chain of moves, which can only be built from moves that the board allows.
-import ./board { Board, Line, Move, held_count, max_lines }
+import ./board { Board, Line, Move, max_lines }
 
 pub type Chain {
   pub readonly start: Board,
@@ -36,20 +36,6 @@ pub fn Chain.rest(self) -> Chain {
   proof first_move_first(@start, @moves)
   start = @start.after(@moves[0]) else panic("the first move was refused")
   Chain { start, moves: copy @moves[1..], end: @end }
-}
-
-// Each call that was on hold takes a move of its own, and so does a caller who was waiting.
-pub proof fn takes_a_move_each(start: Board, moves: [Move], line: Line) {
-  require outcome(start, moves) is not none
-
-  claim outcome(start, moves) is some(end)
-    and loose_count(start, line) <= loose_count(end, line) + moves.size
-
-  if moves.size > 0 { takes_a_move_each(start, moves[..moves.size - 1], line) }
-}
-
-pub spec fn loose_count(current: Board, line: Line) -> Int {
-  held_count(current.calls) + Int(current.calls[line]?.place == :waiting)
 }
 
 pub proof fn first_move_first(start: Board, moves: [Move]) {

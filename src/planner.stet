@@ -16,6 +16,12 @@ pub fn shortest_chain(start: Board, line: Line) -> Chain {
   search(start, line, known.moves.size - 1) else known
 }
 
+// Returns how many moves it takes to put back the calls that are on hold.
+pub fn moves_to_free_cords(start: Board) -> Size {
+  held = start.calls.find_where(call => call?.place == :on_hold) else return 0
+  shortest_chain(start, held).moves.size
+}
+
 // Searches breadth first for a chain of 1 to `max_moves` moves.
 fn search(start: Board, line: Line, max_moves: Int) -> Chain? {
   claim if result is some(found) { found.start == start and found.connects(line) }

@@ -1,8 +1,7 @@
 // Decides who rings whom in a timed shift, and when.
 import random { Rng }
 import ./board { Board, Line, Move }
-import ./chain { takes_a_move_each }
-import ./planner { shortest_chain }
+import ./planner { moves_to_free_cords, shortest_chain }
 import ./roster { Pace }
 import ./scoring { MovesNeeded }
 import ./shift { Request, Shift, is_taking_calls, ticks_per_second }
@@ -86,14 +85,14 @@ fn Traffic.choose_call(
   claim if result is some((from, to, _)) { current.with_caller(from, to) is not none }
 
   wants_tangle = @percent_chance(pace.tangle_percent)
+  moves_owed = moves_to_free_cords(current)
   var candidates = List<(Line, Line, MovesNeeded)>()
   for (from, to) in @free_pairs(current, is_urgent) {
     ringing = current.with_caller(from, to) else panic("those lines were free")
 
-    // Putting back the calls that are on hold isn't this caller's doing.
-    found = shortest_chain(ringing, from)
-    proof takes_a_move_each(ringing, found.moves, from)
-    moves_needed = found.moves.size - current.count_at(:on_hold)
+    // Putting back the calls that are on hold isn't this caller's doing. With shortest chains the
+    // difference is always at least 1, but that they're shortest is only tested.
+    moves_needed = max(shortest_chain(ringing, from).moves.size - moves_owed, 1)
     if moves_needed <= pace.longest_chain { candidates.push((from, to, moves_needed)) }
   }
 

@@ -19,7 +19,7 @@ fn work(duty: Duty, seed: Int, ticks_per_move: Int, check: fn(Shift, Line)) -> W
     traffic.tick(edit current)
     for line, call in current.board.calls {
       if call != before.calls[line] {
-        chains.push(shortest_chain(current.board, line).moves.size - before.count_at(:on_hold))
+        chains.push(shortest_chain(current.board, line).moves.size - moves_to_free_cords(before))
         check(current, line)
       }
     }
