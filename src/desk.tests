@@ -1,3 +1,4 @@
+import random
 import ./roster { Duty, Pace, duties }
 import ./shift { Request }
 import ./town
@@ -17,4 +18,32 @@ test "Tab goes to a call for the doctor that has come in since the last Tab" {
   for _ in 0..2 * shift.ticks_per_second { open.tick() }
   open.act(:select_most_pressing)
   expect open.selected is some(line) and open.shift.board.calls[line]?.to == town.doctor
+}
+
+test "Tab never passes over a more pressing call that it hasn't yet been to" (seed: u64) {
+  var open = Desk.open(Shift.open(last_duty), seed), rng = random.new(seed)
+  open.resume()
+
+  // The calls that have been selected since the last key that wasn't Tab.
+  var visited = List<Line>()
+  for _ in 0..300 {
+    open.tick()
+    visited.retain(line => open.shift.needs_operator(line))
+    match rng.below(40) {
+      0 => {
+        open.act(:select(rng.below(max_lines)))
+        open.act(:send(:cord))
+        visited.clear()
+      }
+      1..=5 => {
+        if open.selected is some(line) { visited.push(line) }
+        open.act(:select_most_pressing)
+        for line in open.shift.pressing_lines() {
+          if line == open.selected { break }
+          expect visited.has(line)
+        }
+      }
+      else => {}
+    }
+  }
 }
