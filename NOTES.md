@@ -35,6 +35,8 @@
 - The moves that a call needs don't include those that it would take anyway to put back the calls on
   hold.
 - At closing time no more lamps light. The shift ends once nobody is waiting or on hold.
+- Urgent calls are the most pressing, and then those with the least time left. Tab goes on down that
+  list, and starts from the top again once a new lamp has lit.
 - A hint is for the selected call if that's waiting or on hold, and otherwise for the most pressing.
   Any other move than its next one puts it away, and starts the clock.
 - The board stays in view during a pause, but no moves can be made.

@@ -22,7 +22,8 @@ pub type Desk {
   pub readonly selected: Line? = none,
   // Why the last key did nothing.
   pub readonly refusal: Refusal? = none,
-  last_action: Action? = none,
+  // The last action was to select a pressing call, and no lamp has lit since.
+  is_going_down_list: Bool = false,
 }
   // A lesson has no clock to stop.
   claim @shift.duty.kind is :timed(_) or @phase is :working
@@ -60,7 +61,9 @@ pub fn Desk.tick(edit self) {
     (@selected, @refusal) = (none, none)
   }
 
+  waiting_before = @shift.board.count_at(:waiting)
   @traffic.tick(edit @shift)
+  if @shift.board.count_at(:waiting) > waiting_before { @is_going_down_list = false }
 }
 
 // A selection lasts as long as its call, and never passes to the next caller on that line.
@@ -102,7 +105,7 @@ pub fn Desk.act(edit self, action: Action) {
     :toggle_hint => @toggle_hint()
   }
 
-  @last_action = action
+  @is_going_down_list = action is :select_most_pressing
 }
 
 // The only action that touches a call or a clock is to send the selected call where the board
@@ -161,11 +164,10 @@ fn Desk.next_call(self, direction: Direction) -> Line? {
   none
 }
 
-// Returns the most pressing of the other calls. Asking again at once goes on down the list.
+// Returns the most pressing of the other calls. Asking again goes on down the list.
 fn Desk.most_pressing(self) -> Line? {
   lines = @shift.pressing_lines()
-  if @last_action == :select_most_pressing
-      and lines.find_where(line => line == @selected) is some(at) {
+  if @is_going_down_list and lines.find_where(line => line == @selected) is some(at) {
     return lines[(at + 1) % lines.size]
   }
 
