@@ -1,6 +1,8 @@
 import ./board { Shape, max_lines }
 import ./boards { board_of, every_shape, hold, most_moves_in_hint, plug }
 import ./chain { Chain }
+import ./roster { duties }
+import ./shift { Request }
 
 // Parking takes more room than plugging in, but every call that's parked has to be put back. So no
 // hint is wider than one in which every other move is to a cord.
@@ -17,4 +19,21 @@ test "the longest hint that any board could need fits in its two rows of 80 colu
   expect rows.size == 2
   expect rows.flat_map(row => row).count(piece => piece.text is "a→park" | "a→1")
     == widest.moves.size
+}
+
+// The row that names the selected call, and says why a move was refused.
+fn selection_text(desk: Desk) -> Text { selection(desk).map(piece => piece.text).join("") }
+
+test "the desk stops blaming a call that has hung up" {
+  var current = Shift.open(duties[duties.size - 1])
+  expect current.inherit(Request { from: 0, to: 1, talk_ticks: 1 }, 0)
+  current.offer(Request { from: 1, to: 4, talk_ticks: 600 }, 1)
+  var open = Desk.open(current, 1)
+  open.resume()
+  open.act(:select(1))
+  open.act(:send(:middle(0)))
+  expect selection_text(open).contains("Mrs Abbott (a) is on a link that it needs.")
+
+  open.tick()
+  expect open.shift.board.calls[0] is none and not selection_text(open).contains("Mrs Abbott")
 }
