@@ -1,3 +1,4 @@
+import random
 import ./board { Shape, max_lines }
 import ./boards { board_of, every_shape, hold, most_moves_in_hint, plug }
 import ./chain { Chain }
@@ -36,4 +37,27 @@ test "the desk stops blaming a call that has hung up" {
 
   open.tick()
   expect open.shift.board.calls[0] is none and not selection_text(open).contains("Mrs Abbott")
+}
+
+test "the desk gives a refused move's reason for just as long as it's true" (seed: u64) {
+  var open = Desk.open(Shift.open(duties[duties.size - 1]), seed), rng = random.new(seed)
+  open.resume()
+  for _ in 0..12 {
+    line: Line = rng.below(max_lines)
+    move = if rng.below(3) == 0 { hold(line) } else { plug(line, rng.below(4)) }
+    is_refused = open.shift.board.refusal(move) is not none
+    open.act(:select(line))
+    plain = selection_text(open)
+    open.act(:send(move.target))
+    for _ in 0..40 {
+      if is_refused and open.selected is not none {
+        expect match open.shift.board.refusal(move) {
+          some(why) => selection_text(open).ends_with(explanation(why))
+          none => selection_text(open) == plain
+        }
+      }
+
+      open.tick()
+    }
+  }
 }
