@@ -20,8 +20,8 @@ pub type Desk {
   traffic: Traffic,
   pub readonly phase: Phase,
   pub readonly selected: Line? = none,
-  // Why the last key did nothing.
-  pub readonly refusal: Refusal? = none,
+  // Where the last key failed to send a call.
+  refused: Target? = none,
   // The last action was to select a pressing call, and no lamp has lit since.
   is_going_down_list: Bool = false,
 }
@@ -42,6 +42,13 @@ pub fn Desk.is_live(self) -> Bool {
   @phase is :working and @shift.pace() is not none and not @shift.is_over()
 }
 
+// Says why the last key's move can't be made. It asks the board, since calls may have ended since.
+pub fn Desk.refusal(self) -> Refusal? {
+  target = try @refused
+  line = @selected else return :no_call
+  @shift.board.refusal(Move { line, target })
+}
+
 pub fn Desk.pause(edit self) {
   proved require @is_live()
 
@@ -58,7 +65,7 @@ pub fn Desk.tick(edit self) {
 
   // The next caller on this line mustn't get a key that was meant for the last.
   if @selected is some(line) and @shift.board.calls[line] is none {
-    (@selected, @refusal) = (none, none)
+    (@selected, @refused) = (none, none)
   }
 
   waiting_before = @shift.board.count_at(:waiting)
@@ -92,15 +99,14 @@ pub fn Desk.act(edit self, action: Action) {
   claim is_after_action(self, old self, action)
 
   if @phase is not :working or @shift.is_over() { return }
-  @refusal = none
+  @refused = none
   match action {
     :select(line) => @selected = if @shift.board.calls[line] is none { none } else { line }
     :step(direction) => @selected = @next_call(direction)
     :select_most_pressing => @selected = @most_pressing()
-    :send(target) => @refusal = if @selected is some(line) {
-      @shift.make(Move { line, target })
-    } else {
-      :no_call
+    :send(target) => {
+      was_made = @selected is some(line) and @shift.make(Move { line, target }) is none
+      if not was_made { @refused = target }
     }
     :toggle_hint => @toggle_hint()
   }

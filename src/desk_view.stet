@@ -119,13 +119,13 @@ fn selection(desk: Desk) -> List<Run> {
   line = desk.selected else return [
     run(
       "Press a letter to select a call.",
-      if desk.refusal is none { palette.quiet } else { palette.alarm },
+      if desk.refusal() is none { palette.quiet } else { palette.alarm },
     ),
   ]
 
   call = desk.shift.board.calls[line] else panic("a call that has ended is still selected")
   var runs: List<Run> = [caller(line), run(" → {town.parties[call.to]}  ", palette.call(line))]
-  if desk.refusal is some(why) {
+  if desk.refusal() is some(why) {
     runs.push(run(explanation(why), palette.alarm))
   } else if call.place is :waiting {
     runs.push(run("“{town.callers[line].remark}”", palette.quiet))
