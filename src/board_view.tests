@@ -1,3 +1,4 @@
+import ./desk { Desk }
 import ./roster { duties }
 
 fn drawn(current: Shift, selected: Line?) -> Frame {
@@ -33,8 +34,13 @@ fn cells_in_color(frame: Frame, line: Line) -> Set<Point> {
   cells
 }
 
+// Each shift as it opens, with a few different seeds.
+fn each_opening() -> Shift {
+  Desk.open(Shift.open(duties[each(0..duties.size)]), each(1, 2, 3)).shift
+}
+
 test "the selected call is traced in its own color, without a break, from lamp to lamp" {
-  current = Shift.open(duties[each(1..5)])
+  current = each_opening()
   line = each(0..max_lines)
   some(Call { to, place: :through(_) }) = current.board.calls[line] else return
   plan = Layout.new(current.board.shape, 80, 17)
@@ -52,6 +58,29 @@ test "the selected call is traced in its own color, without a break, from lamp t
   }
 
   expect reached.has(Point { x: plan.outgoing[0].right() + 2, y: plan.line_row(to) })
+}
+
+// Returns the cells of the two links that a call is on, apart from their ends.
+fn link_cells(plan: Layout, current: Board, line: Line) -> List<Point> {
+  some(Call { to, place: :through(middle) }) = current.calls[line] else return []
+  middles = plan.shape.middles
+  [
+    plan.incoming_links[line / middles * middles + middle],
+    plan.outgoing_links[to / middles * middles + middle],
+  ].flat_map(link => copy link[1..link.size - 1])
+}
+
+test "every call colors its own two links, except where another crosses them, and no other link" {
+  current = each_opening()
+  (plan, frame) = (Layout.new(current.board.shape, 80, 17), drawn(current, none))
+  used = List.filled_by(max_lines, line => link_cells(plan, current.board, line))
+  for line, own in used {
+    colored = cells_in_color(frame, line)
+    expect own.all(cell => colored.has(cell) or used.count(cells => cells.has(cell)) > 1)
+    for link in plan.incoming_links + plan.outgoing_links {
+      expect link[1..link.size - 1].all(cell => own.has(cell) or not colored.has(cell))
+    }
+  }
 }
 
 test "a blocked caller's free links are lit at both ends" {
