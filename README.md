@@ -40,9 +40,9 @@ are all that the screen calls to change the game. A tick stands for a tenth of a
   all their talking time, it has been on hold for at least 100 ticks on end, or you leave the shift.
   A timed shift that's under way can't be left or restarted without first being paused.
 - Any call that's waiting or on hold can be put through, by selecting it, asking for a hint and
-  making that hint's moves, however slowly. No call is lost meanwhile, or left on hold. So no caller
-  is offered who can't be connected, and you can't jam the board. Making a hint's next move leaves
-  the rest of the same chain.
+  making that hint's moves, however slowly. From a pause, Enter comes first. No call is lost
+  meanwhile, or left on hold. So no caller is offered who can't be connected, and you can't jam the
+  board. Making a hint's next move leaves the rest of the same chain.
 - Within a shift, the only command that touches a call or a clock is a move. It sends the selected
   call and no other, and changes no time, except that parking starts the full countdown. A refused
   move changes nothing in the shift.

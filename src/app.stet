@@ -73,6 +73,11 @@ pub fn App.handle(edit self, command: Command) {
     @desk?.phase == :paused
   }
 
+  // Enter always gets a shift going, from its briefing or from a pause.
+  claim if old @desk is some(before) and not before.shift.is_over() and command is :confirm {
+    @desk?.phase == :working
+  }
+
   // Only the roster can be quit.
   claim @has_quit == (old @has_quit or (old @desk is none and command is :leave))
 

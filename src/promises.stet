@@ -57,12 +57,14 @@ pub fn conversation_is_never_cut_short(take state: App, line: Line, events: [Eve
 }
 
 // Any call that's waiting or on hold can be put through, by selecting it, asking for a hint and
-// making the moves that are first shown, however slowly. No call is lost or left on hold.
+// making the moves that are first shown, however slowly. No call is lost or left on hold. If the
+// shift is paused or hasn't begun, Enter comes first.
 pub fn hint_always_works(take state: App, line: Line, ticks_per_key: Size) -> Bool {
   claim result
 
   start = state.desk else return true
-  if start.phase is not :working or not start.shift.needs_operator(line) { return true }
+  if not start.shift.needs_operator(line) { return true }
+  if start.phase is not :working { state.handle(:confirm) }
   if start.shift.hint is not none { state.handle(:act(:toggle_hint)) }
   state.handle(:act(:select(line)))
   state.handle(:act(:toggle_hint))

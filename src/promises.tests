@@ -24,8 +24,9 @@ test "a conversation outlasts any keys, and is followed until it ends" (
   )
 }
 
-test "the first lamp of a shift can be answered by a hint" (seed: u64) {
-  state = under_way(seed)
+test "the first lamp of a shift can be answered by a hint, even from a pause" (seed: u64) {
+  var state = under_way(seed)
+  if each(false, true) { state.handle(:pause) }
   expect state.desk?.shift.pressing_lines().first() is some(line)
     and hint_always_works(state, line, 300)
 }
