@@ -49,7 +49,8 @@ are all that the screen calls to change the game. A tick stands for a tenth of a
 - A free path is refused only if both cords are in use and the call isn't on one, and any
   conversation can be parked while a cord is free.
 - While the clock runs, a tick takes exactly one step off each call's countdown or talking time, and
-  moves no call. A selection ends with its call, and a new caller starts with over five seconds.
+  moves no call. A selection ends with its call, and a new caller starts with over five seconds to
+  wait, and over one to talk.
 - A tick changes nothing in the shift during a lesson, a pause or a hint. The code that's given the
   terminal's size sends no tick if that's under 80 by 24.
 - No command or tick panics or loops forever, and that covers the traffic and the search for a hint.

@@ -274,10 +274,18 @@ pub spec fn is_after_tick(now: Shift, before: Shift) -> Bool {
             and ticket.talk_left == was.talk_left - Int(call.place is :through(_))
             and ticket.countdown == was.countdown - Int(call.place is not :through(_))
         } else {
-          now.board.calls[line]?.place is none | some(:waiting)
+          now.board.calls[line] is none or is_new_caller(now, line)
         }
       }
   }
+}
+
+// A new caller waits for over five seconds, and once through will talk for over one. The numbers
+// are written out, so that they don't follow a change to the game's own.
+pub spec fn is_new_caller(current: Shift, line: Line) -> Bool {
+  current.board.calls[line]?.place == :waiting
+    and current.tickets[line].countdown > 50
+    and current.tickets[line].talk_left > 10
 }
 
 pub spec fn ticks_left(current: Board, tickets: [Ticket; max_lines], line: Line) -> Int {

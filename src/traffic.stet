@@ -4,7 +4,7 @@ import ./board { Board, Line, Move }
 import ./planner { moves_to_free_cords, shortest_chain }
 import ./roster { Pace }
 import ./scoring { MovesNeeded }
-import ./shift { Request, Shift, is_taking_calls, ticks_per_second }
+import ./shift { Request, Shift, is_new_caller, is_taking_calls, ticks_per_second }
 import ./town
 
 pub type Traffic { rng: Rng, ticks_to_next_lamp: Size = ticks_per_second }
@@ -47,7 +47,7 @@ pub fn Traffic.tick(edit self, edit current: Shift) {
 
   // A new caller is left for the operator to put through.
   claim every line, call in current.board.calls {
-    call == old current.board.calls[line] or call?.place == :waiting
+    call == old current.board.calls[line] or is_new_caller(current, line)
   }
 
   pace = current.pace() else return
