@@ -1,6 +1,7 @@
 import ./board { Middle, Shape }
 import ./boards {
-  board_of, every_shape, hold, most_moves_for_one, most_moves_in_hint, played, plug, tangled_board,
+  board_of, every_shape, fewest_moves, hold, most_moves_for_one, most_moves_in_hint, played, plug,
+  tangled_board,
 }
 
 test "a call that isn't blocked takes one move, and one that's through takes none" {
@@ -48,6 +49,16 @@ test "no chain is shorter than the one that's found" (seed: Int) {
     if start.place_of(line) is some(:waiting | :on_hold) {
       found = shortest_chain(start, line)
       expect not can_connect_within(start, line, min(found.moves.size - 1, 4))
+    }
+  }
+}
+
+test "nor on any other shape, however many moves it takes" {
+  set_time_limit(120s)
+  start = tangled_board(every_shape[each(0..every_shape.size)], each(0..60))
+  for line in 0..max_lines {
+    if start.place_of(line) is some(:waiting | :on_hold) {
+      expect shortest_chain(start, line).moves.size == fewest_moves(start, line)
     }
   }
 }
