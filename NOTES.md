@@ -1,6 +1,14 @@
 # Notes
 
 ## Open questions about the spec
+- **Should the clock stop while the terminal is frozen,** as it is when a remote connection stalls?
+  It doesn't, so a parked call can drop without its countdown being seen. The briefing is then the
+  only warning. The game could ask the terminal to confirm each frame, and wait for that, but it
+  would then run slowly on a slow connection, and not at all on a terminal that doesn't answer.
+- **Is hanging up a drop that needs a warning?** It's taken not to be. A conversation that has had
+  its talking time leaves the board with no message, and costs nothing. The desk could announce it.
+- **Must ten seconds on hold be a full ten?** The clock moves in tenths of a second, and parking
+  doesn't wait for the next one, so it may be 9.9. The countdown could start a tenth higher.
 - **How many holding cords are there?** The spec speaks of "a holding cord". There are two, because
   with one, a long chain of calls that block each other can't be shifted at all. While both are in
   use, the only move is to put one of those two calls back. Without that rule, a player could jam
@@ -9,7 +17,9 @@
   through the chain, and the moves that were shown couldn't be made.
 - **Does leaving a shift cut off its conversations?** It ends the whole shift, and isn't counted as
   a drop. A timed shift that's under way has to be paused first, so one stray key can't do it. A
-  lesson can be left at once, and Ctrl-C always quits.
+  lesson can be left at once, and Ctrl-C always quits. A q that's held down until it repeats does
+  leave, and so do two while the terminal is too small to show the pause. Leaving could ask for a
+  different key.
 
 ## Rules that must always hold
 1. Two calls never share a link, and nobody is on two calls at once.
@@ -20,20 +30,22 @@
 4. A hint starts from the board as it stands. I can make every move in it, in order, and then the
    caller is through and nobody is left on hold.
 5. A move changes only the call that I chose, and one that's refused changes nothing.
-6. No clock runs in a lesson, or while I can't see the board.
+6. No clock runs in a lesson, while the game is suspended, or while the terminal is too small to
+   show the board.
 
 ## Other rules that a player would notice
 - Every shift is open from the start. Stars and best scores last until the game quits, and nothing
   is saved.
 - Only a conversation can be parked, and not a caller who is still waiting. Parking it again gives
   it the whole countdown again, and time on hold doesn't shorten the conversation.
-- Two people hang up when they've finished talking. That isn't a drop, and costs nothing.
 - A caller rings only a free line, and keeps that line from others while waiting.
 - In a timed shift, only urgent calls go to the doctor.
 - Easygoing callers wait half as long again, and impatient or urgent ones 60% as long. Each move
   beyond the first that a call needs when its lamp lights adds two seconds.
 - The moves that a call needs don't include those that it would take anyway to put back the calls on
   hold.
+- A terminal with only 16 colors has too few for every call to have its own, and some calls are as
+  red as a warning.
 - At closing time no more lamps light. The shift ends once nobody is waiting or on hold.
 - Urgent calls are the most pressing, and then those with the least time left. Tab goes on down that
   list, and starts from the top again once a new lamp has lit.
@@ -42,6 +54,4 @@
 - The board stays in view during a pause, but no moves can be made.
 - While a timed shift is under way, q, r and Esc only pause it.
 - A key that's pressed with Alt does nothing.
-- The clock moves in tenths of a second, and parking doesn't wait for the next one. So a countdown
-  of ten seconds may last only 9.9.
 - While the terminal is too small to show the board, only q and Ctrl-C do anything.

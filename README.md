@@ -61,14 +61,17 @@ The second and third are in src/promises.stet. The build itself checks that each
 on its board.
 
 ## What's only tested
-- Which key gives which command, and that ticks follow the real clock.
+- Which key gives which command, that no single press ends a shift that's under way, and that ticks
+  follow the real clock. They go on if the terminal freezes.
+- Which call Tab selects, and that the reason for a refused move is shown just while it's true.
 - That the screen shows the warning on a cord for all of a countdown. That's tried at chosen sizes
   up to 250 columns and 70 rows, and under random keys, pauses and resizing.
-- That a hint is as short as can be, and is shown whole. Every way of blocking one call is tried on
-  every shape of board, and none takes over 10 moves. So with two calls on hold as well, the
-  shortest chain has at most 21, and one that long fits at 80 by 24. The longest that a random
-  search found on the largest shifts' boards, of 8 to 10 moves, are read off the screen and typed,
-  with both cords a tick from dropping.
+- That a hint is as short as can be, and is shown whole. Its length is compared with a slow model's
+  on tangled boards of every shape. Every way of blocking one call is tried on every shape of board,
+  and none takes over 10 moves. So with two calls on hold as well, the shortest chain has at most
+  21, and one that long fits at 80 by 24. The longest that a random search found on the largest
+  shifts' boards, of 8 to 10 moves, are read off the screen and typed, with both cords a tick from
+  dropping.
 - That the wires are drawn where the calls go, and that drawing the board and the roster, and
   wrapping text, don't panic. The checks there stay in the program, and if one failed, that key or
   tick would be undone. Every arrangement of cords in a switch is tried, and each width and each

@@ -29,7 +29,8 @@ pub fn show(edit state: App) {
     })
 
     if is_visible {
-      // `every` skips the beats that it misses, so a stall can't use up a countdown unseen.
+      // `every` skips the beats that it misses, so no time passes while the program is stopped. It
+      // does keep beating if only the terminal is frozen.
       if state.is_clock_running() and ui.every("clock", 1s / ticks_per_second) { state.tick() }
       ui.canvas((edit frame) => draw(edit frame, state))
     } else {
