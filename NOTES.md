@@ -44,8 +44,8 @@
   beyond the first that a call needs when its lamp lights adds two seconds.
 - The moves that a call needs don't include those that it would take anyway to put back the calls on
   hold.
-- A terminal with only 16 colors has too few for every call to have its own, and some calls are as
-  red as a warning.
+- In 16 colors or more, no caller's own color is a red, and callers on the same incoming switch
+  never share a color. In 256 colors all twelve differ.
 - At closing time no more lamps light. The shift ends once nobody is waiting or on hold.
 - Urgent calls are the most pressing, and then those with the least time left. Tab goes on down that
   list, and starts from the top again once a new lamp has lit.

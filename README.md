@@ -76,6 +76,7 @@ on its board.
   wrapping text, don't panic. The checks there stay in the program, and if one failed, that key or
   tick would be undone. Every arrangement of cords in a switch is tried, and each width and each
   height up to 300.
+- That no caller's color is a red or is shared on an incoming switch, in 16 colors, 256 or more.
 - That lamps do light, and the scoring and the pacing. A simulated operator who makes the best move
   every 0.8 seconds gets three stars on every timed shift, with the seeds that the test tries.
 

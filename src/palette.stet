@@ -2,8 +2,9 @@
 import extra/tui { Style }
 import ./board { Line, max_lines }
 
-// Neighbors on a switch get colors that are far apart. Bright red is kept for warnings.
-const call_colors: [u8; max_lines] = [214, 45, 120, 213, 227, 75, 209, 86, 141, 154, 218, 159]
+// Neighbors on a switch get colors that are far apart, even among 16. Red is kept for warnings, and
+// that rules out pink and salmon, which a terminal with 16 colors shows as red.
+const call_colors: [u8; max_lines] = [214, 45, 120, 213, 227, 75, 40, 86, 141, 154, 165, 159]
 
 fn ink(color: u8) -> Style {
   Style { color: :numbered(color), background: :numbered(233) }
