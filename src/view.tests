@@ -524,3 +524,51 @@ test "any keys, at any size, leave the game standing" (choices: List<u8>, size: 
     expect not player.press(keys[choice % keys.size]).is_blank()
   }
 }
+
+// New Year's Eve with `--seed 3`, two seconds in.
+fn Player.under_way() -> Player {
+  var player = Player.on_duty(new_years_eve, 3)
+  _ = player.press("\r")
+  _ = player.wait(2s)
+  player
+}
+
+test "a held q only asks whether to leave, and it takes y to do that" {
+  var player = Player.under_way()
+  before = player.screen()
+  asked = player.press("q".repeat(30))
+  expect asked.contains("Leave the shift?") and not player.session.has_quit()
+  expect asked.lines()[..19] == before.lines()[..19]  // the heading, the board and the cords
+  expect asked.lines()[23] == "y leave the shift  Enter carry on"
+  expect player.wait(5s) == asked
+  expect player.press("\r") == before and player.press("y") == before
+
+  screen = player.press("q" + "y".repeat(30))
+  expect screen.contains("take the shift") and not player.session.has_quit()
+  expect not screen.contains("★") and not screen.contains("☆")
+}
+
+test "a held r only asks whether to start again, and no moves are made meanwhile" {
+  var player = Player.under_way()
+  asked = player.press("pq" + "r".repeat(30))
+  expect asked.contains("Start the shift again?") and not asked.contains("Leave the shift?")
+  expect asked.lines()[23] == "y start again  Enter carry on"
+  expect player.press("a2") == asked and player.desk().shift.tally.moves == 0
+
+  screen = player.press("y")
+  expect screen.contains("The shift lasts 3:00.") and screen.lines()[0].ends_with("3:00")
+  expect player.press("q").contains("take the shift")
+}
+
+test "q and y do nothing while the terminal is too small" {
+  var player = Player.under_way()
+  for (asking, unseen) in [("", "qqy"), ("q", "y")] {
+    before = player.press(asking)
+    expect before.contains("Leave the shift?") == (asking == "q")
+    player.session.resize((60, 20))
+    _ = player.press(unseen)
+    _ = player.wait(1s)
+    player.session.resize((80, 24))
+    expect player.screen() == before
+  }
+}
