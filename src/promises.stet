@@ -56,6 +56,26 @@ pub fn conversation_is_never_cut_short(take state: App, line: Line, events: [Eve
   true
 }
 
+// No key abandons a timed shift that's under way or paused, however often it repeats.
+pub fn held_key_never_abandons(take state: App, command: Command, repeats: Size) -> Bool {
+  claim result
+
+  start = state.desk else return true
+  if start.shift.duty.kind is :lesson(_) or start.shift.is_over() { return true }
+  if start.phase is not :working | :paused { return true }
+  for _ in 0..repeats {
+    invariant state.desk is some(open)
+      and open.phase is not :briefing
+      and open.shift.duty == start.shift.duty
+      and has_same_people(open.shift, start.shift)
+      and (command is :act(_) or open.shift == start.shift)
+
+    state.handle(command)
+  }
+
+  state.desk is some(end) and end.phase is not :briefing and has_same_people(end.shift, start.shift)
+}
+
 // Any call that's waiting or on hold can be put through, by selecting it, asking for a hint and
 // making the moves that are first shown, however slowly. No call is lost or left on hold. If the
 // shift is paused or hasn't begun, Enter comes first.

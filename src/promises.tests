@@ -30,3 +30,9 @@ test "the first lamp of a shift can be answered by a hint, even from a pause" (s
   expect state.desk?.shift.pressing_lines().first() is some(line)
     and hint_always_works(state, line, 300)
 }
+
+test "a shift outlasts any held key, even from a pause" (command: Command) {
+  var state = under_way(3)
+  if each(false, true) { state.handle(:pause) }
+  expect held_key_never_abandons(state, command, 30)
+}

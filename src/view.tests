@@ -572,3 +572,25 @@ test "q and y do nothing while the terminal is too small" {
     expect player.screen() == before
   }
 }
+
+test "whatever is pressed at any size, a shift is abandoned just by y at a question on the screen" (
+  seed: u64,
+) {
+  set_time_limit(120s)
+  keys = ["q", "Q", "r", "R", "y", "Y", "p", "\r", "\x1b", "n", "a", " ", "1", "?"]
+  var player = Player.on_duty(new_years_eve, seed), rng = random.new(seed)
+  _ = player.press("\r")
+  _ = player.wait(100ms)
+  for _ in 0..20 {
+    player.session.resize(if rng.below(4) == 0 { (60, 20) } else { (80, 24) })
+    key = keys[rng.below(keys.size)]
+    var screen = player.screen()
+    for _ in 0..rng.between(1, 3) {
+      is_asked = screen.contains("Leave the shift?") or screen.contains("Start the shift again?")
+      screen = player.press(key)
+      is_abandoned = (player.state.desk?.shift.ticks_worked else 0) == 0
+      expect is_abandoned == (is_asked and key is "y" | "Y")
+      if is_abandoned { return }
+    }
+  }
+}
