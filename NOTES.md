@@ -16,10 +16,10 @@
 - **Does the clock run during a hint?** No. Otherwise a call could hang up or give up halfway
   through the chain, and the moves that were shown couldn't be made.
 - **Does leaving a shift cut off its conversations?** It ends the whole shift, and isn't counted as
-  a drop. A timed shift that's under way has to be paused first, so one stray key can't do it. A
-  lesson can be left at once, and Ctrl-C always quits. A q that's held down until it repeats does
-  leave, and so do two while the terminal is too small to show the pause. Leaving could ask for a
-  different key.
+  a drop.
+- **Does q quit from the roster while the terminal is too small?** The owner said both that q does
+  nothing then, and that it acts at once on the roster. It does nothing there, or on any other
+  screen, since the player can't see which one is up. The message offers Ctrl-C.
 
 ## Rules that must always hold
 1. Two calls never share a link, and nobody is on two calls at once.
@@ -32,6 +32,9 @@
 5. A move changes only the call that I chose, and one that's refused changes nothing.
 6. No clock runs in a lesson, while the game is suspended, or while the terminal is too small to
    show the board.
+7. A timed shift that has begun is abandoned only when I say yes to a question on the screen, or
+   press Ctrl-C. No other single key does it, however often it repeats.
+8. A pause or a question changes no call, countdown, score or hint.
 
 ## Other rules that a player would notice
 - Every shift is open from the start. Stars and best scores last until the game quits, and nothing
@@ -51,7 +54,9 @@
   list, and starts from the top again once a new lamp has lit.
 - A hint is for the selected call if that's waiting or on hold, and otherwise for the most pressing.
   Any other move than its next one puts it away, and starts the clock.
-- The board stays in view during a pause, but no moves can be made.
-- While a timed shift is under way, q, r and Esc only pause it.
+- The board stays in view during a pause or a question, but no moves can be made.
+- Esc pauses and carries on, as p does. Enter, p and Esc all withdraw a question and carry on.
+  Another q or r asks its own question, and other keys do nothing.
+- In a lesson, on a briefing, on a report and on the roster, q and r act at once.
 - A key that's pressed with Alt does nothing.
-- While the terminal is too small to show the board, only q and Ctrl-C do anything.
+- While the terminal is too small to show the board, no key plays the game. Ctrl-C always quits.

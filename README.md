@@ -25,7 +25,8 @@ It needs a terminal of at least 80 by 24.
 | Space | Parks it on one of two holding cords. In a timed shift it drops if you leave it there |
 | ? | Shows a chain of moves, and stops the clock while you follow it |
 | p | Pauses |
-| Enter, r, q | Go on, try the shift again, and leave |
+| Enter, r, q | Go on, try the shift again, and leave. In the middle of a timed shift, r and q ask first |
+| y | Says yes to that question |
 
 A call is worth 5 points, and 5 more for each move that it needed when its lamp lit. That's doubled
 for an impatient regular, or trebled for the doctor, and a streak adds up to 10. A caller who gives
@@ -38,7 +39,9 @@ are all that the screen calls to change the game. A tick stands for a tenth of a
 - Two calls never share a link, and no line is on two calls.
 - Whatever commands are given, a conversation goes on between the same two people until they've had
   all their talking time, it has been on hold for at least 100 ticks on end, or you leave the shift.
-  A timed shift that's under way can't be left or restarted without first being paused.
+- A timed shift that has begun and isn't over is left or restarted only by a yes to that question.
+  From play or from a pause, no one command does it, however often it's repeated. Pausing, asking
+  and carrying on change no call, countdown, score or hint.
 - Any call that's waiting or on hold can be put through, by selecting it, asking for a hint and
   making that hint's moves, however slowly. From a pause, Enter comes first. No call is lost
   meanwhile, or left on hold. So no caller is offered who can't be connected, and you can't jam the
@@ -51,18 +54,19 @@ are all that the screen calls to change the game. A tick stands for a tenth of a
 - While the clock runs, a tick takes exactly one step off each call's countdown or talking time, and
   moves no call. A selection ends with its call, and a new caller starts with over five seconds to
   wait, and over one to talk.
-- A tick changes nothing in the shift during a lesson, a pause or a hint. The code that's given the
-  terminal's size sends no tick if that's under 80 by 24.
+- A tick changes nothing in the shift during a lesson, a pause, a question or a hint. The code
+  that's given the terminal's size sends no tick and no command if that's under 80 by 24.
 - No command or tick panics or loops forever, and that covers the traffic and the search for a hint.
   Nor does anything panic in putting together the heading and the desk below the board. The one
   exception is a count or a score that outgrows its number, which would take millions of years.
 
-The second and third are in src/promises.stet. The build itself checks that each lesson's calls fit
-on its board.
+The promises about conversations, repeated commands and hints are in src/promises.stet. The build
+itself checks that each lesson's calls fit on its board.
 
 ## What's only tested
-- Which key gives which command, that no single press ends a shift that's under way, and that ticks
-  follow the real clock. They go on if the terminal freezes.
+- Which key gives which command, that no single press ends a shift that's under way, that the
+  question is on the screen when y answers it, and that ticks follow the real clock. They go on if
+  the terminal freezes.
 - Which call Tab selects, and that the reason for a refused move is shown just while it's true.
 - That the screen shows the warning on a cord for all of a countdown. That's tried at chosen sizes
   up to 250 columns and 70 rows, and under random keys, pauses and resizing.

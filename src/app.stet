@@ -1,5 +1,5 @@
 // The state of the interface, and what each command does to it. There are no ports here.
-import ./desk { Action, Desk, is_after_action, is_desk_after_tick }
+import ./desk { Action, Desk, Phase, is_after_action, is_desk_after_tick }
 import ./roster { duties }
 import ./scoring { Stars, counter_is_full }
 import ./shift { Shift }
@@ -9,7 +9,7 @@ const openings: List<Shift> = duties.map(duty => Shift.open(duty))
 
 type DutyIndex = Int where 0 <= it < duties.size
 
-pub type Command = act(Action) | confirm | pause | escape | restart | leave
+pub type Command = act(Action) | confirm | pause | escape | restart | leave | yes
 
 // The best stars and the best score, which may come from different tries.
 pub data Record { stars: Stars, score: Int }
@@ -56,7 +56,8 @@ pub fn App.handle(edit self, command: Command) {
   claim never panics except [counter_is_full]
   claim terminates
 
-  // An action goes to the desk. Any other command can only pause the shift, resume it or end it.
+  // An action goes to the desk. Any other command can only stop the clock, start it or end the
+  // shift.
   claim if old @desk is some(before) {
     if command is :act(action) {
       @desk is some(now) and is_after_action(now, before, action)
@@ -66,14 +67,27 @@ pub fn App.handle(edit self, command: Command) {
     }
   }
 
-  // A key that would end a shift that's under way pauses it instead.
-  claim if old @desk is some(before)
-      and before.is_live()
-      and command is :pause | :escape | :restart | :leave {
-    @desk?.phase == :paused
+  // In the middle of a shift, these keys only pause it, carry on or ask their own question.
+  claim if old @desk is some(before) and is_unfinished(before) {
+    match command {
+      :pause | :escape => @desk?.phase
+        == if before.phase is :working { Phase.paused } else { Phase.working }
+      :leave => @desk?.phase == :asking(:leave)
+      :restart => @desk?.phase == :asking(:restart)
+      else => true
+    }
   }
 
-  // Enter always gets a shift going, from its briefing or from a pause.
+  // Yes does what was asked, and otherwise nothing.
+  claim if old @desk is some(before) and command is :yes {
+    match before.phase {
+      :asking(:leave) => @desk is none
+      :asking(:restart) => @desk?.shift.duty == openings[old @duty_index].duty
+      else => @desk?.phase == before.phase
+    }
+  }
+
+  // Enter always gets a shift going, from its briefing, a pause or a question.
   claim if old @desk is some(before) and not before.shift.is_over() and command is :confirm {
     @desk?.phase == :working
   }
@@ -85,10 +99,14 @@ pub fn App.handle(edit self, command: Command) {
   match command {
     :act(action) => open.act(action)
 
-    // One stray key never abandons a shift that's under way.
-    :pause | :escape | :restart | :leave if open.is_live() => open.pause()
-    :pause | :escape if open.phase is :paused => open.resume()
-    :pause => {}
+    // The key that asks never answers, so holding it down does no harm.
+    :leave if open.is_mid_shift() => open.ask(:leave)
+    :restart if open.is_mid_shift() => open.ask(:restart)
+    :yes if open.phase is :asking(:leave) => @desk = none
+    :yes if open.phase is :asking(:restart) => @open_duty()
+    :pause | :escape if open.is_live() => open.pause()
+    :pause | :escape if open.is_mid_shift() => open.resume()
+    :pause | :yes => {}
     :escape | :leave => @desk = none
     :restart => @open_duty()
     :confirm if open.shift.is_over() => @go_on()
@@ -98,17 +116,19 @@ pub fn App.handle(edit self, command: Command) {
   @keep_record()
 }
 
-// A timed shift can be left only while it's paused, before it has begun or when it's over. This is
-// for the claims, so `handle` mustn't call it.
+// A timed shift can be left only before it has begun, when it's over, or by saying yes to a
+// question. These two are for the claims, so `handle` mustn't call them.
 pub fn ends_shift(open: Desk, command: Command) -> Bool {
-  is_under_way =
-    open.shift.duty.kind is :timed(_) and open.phase is :working and not open.shift.is_over()
   match command {
-    :leave | :restart => not is_under_way
-    :escape => not is_under_way and open.phase is not :paused
+    :leave | :restart | :escape => not is_unfinished(open)
+    :yes => open.phase is :asking(_)
     :confirm => open.shift.is_over()
     :act(_) | :pause => false
   }
+}
+
+fn is_unfinished(open: Desk) -> Bool {
+  open.shift.duty.kind is :timed(_) and open.phase is not :briefing and not open.shift.is_over()
 }
 
 fn App.handle_on_roster(edit self, command: Command) {
@@ -116,7 +136,7 @@ fn App.handle_on_roster(edit self, command: Command) {
     :act(:step(direction)) => @duty_index = (@duty_index + direction).floor_mod(duties.size)
     :confirm => @open_duty()
     :leave => @has_quit = true
-    :act(_) | :pause | :escape | :restart => {}
+    :act(_) | :pause | :escape | :restart | :yes => {}
   }
 }
 

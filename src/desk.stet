@@ -13,7 +13,10 @@ pub type Action =
   | send(Target)
   | toggle_hint
 
-pub type Phase = briefing | working | paused
+// The two ways to abandon a shift.
+pub type Question = leave | restart
+
+pub type Phase = briefing | working | paused | asking(Question)
 
 pub type Desk {
   pub readonly shift: Shift,
@@ -28,6 +31,9 @@ pub type Desk {
   // A lesson has no clock to stop.
   claim @shift.duty.kind is :timed(_) or @phase is :working
 
+  // A report never covers a pause or a question.
+  claim if @phase is :paused | :asking(_) { not @shift.is_over() }
+
   claim if @selected is some(line) { @shift.board.calls[line] is not none }
   claim every method { @shift.duty == old @shift.duty }
 
@@ -37,10 +43,13 @@ pub fn Desk.open(take current: Shift, seed: u64) -> Desk {
   Desk { shift: current, traffic, phase }
 }
 
-// Says whether a timed shift is under way, so that leaving would cut people off.
-pub fn Desk.is_live(self) -> Bool {
-  @phase is :working and @shift.pace() is not none and not @shift.is_over()
+// Says whether a timed shift has begun and isn't over, so that leaving would throw it away.
+pub fn Desk.is_mid_shift(self) -> Bool {
+  @phase is not :briefing and @shift.pace() is not none and not @shift.is_over()
 }
+
+// Says whether a timed shift is under way, with no pause or question.
+pub fn Desk.is_live(self) -> Bool { @phase is :working and @is_mid_shift() }
 
 // Says why the last key's move can't be made. It asks the board, since calls may have ended since.
 pub fn Desk.refusal(self) -> Refusal? {
@@ -53,6 +62,12 @@ pub fn Desk.pause(edit self) {
   proved require @is_live()
 
   @phase = :paused
+}
+
+pub fn Desk.ask(edit self, question: Question) {
+  proved require @is_mid_shift()
+
+  @phase = :asking(question)
 }
 
 pub fn Desk.resume(edit self) { @phase = :working }
@@ -154,6 +169,8 @@ spec fn has_toggled_hint(now: Desk, before: Desk) -> Bool {
 
 // The hint is for the selected call if that needs one, and otherwise for the most pressing.
 fn Desk.toggle_hint(edit self) {
+  proved require @phase is :working
+
   if @shift.hint is not none { return @shift.dismiss_hint() }
   lines = @shift.pressing_lines()
   line = lines.first_where(each => each == @selected) else lines.first() else return

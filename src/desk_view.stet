@@ -98,10 +98,11 @@ fn hold_warning(current: Shift, line: Line) -> Run {
 
 fn briefing(desk: Desk) -> List<Run> {
   pace = desk.shift.pace() else panic("a lesson has no clock to stop")
-  heading = if desk.phase is :paused {
-    "Paused."
-  } else {
-    "The shift lasts {lettering.clock(pace.length)}."
+  heading: Text = match desk.phase {
+    :paused => "Paused."
+    :asking(:leave) => "Leave the shift?"
+    :asking(:restart) => "Start the shift again?"
+    :briefing | :working => "The shift lasts {lettering.clock(pace.length)}."
   }
 
   [
@@ -270,6 +271,8 @@ fn keys(desk: Desk) -> List<(Text, Text)> {
   match desk.phase {
     :briefing => return [("Enter", "begin"), ("q", "roster")]
     :paused => return [("Enter", "carry on"), ("r", "start again"), ("q", "leave the shift")]
+    :asking(:leave) => return [("y", "leave the shift"), ("Enter", "carry on")]
+    :asking(:restart) => return [("y", "start again"), ("Enter", "carry on")]
     :working => {}
   }
 

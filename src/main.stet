@@ -27,7 +27,7 @@ const time_to_stop = 5s
 // Takes over the terminal, runs the view until it ends, and then puts the terminal back.
 fn run_on_screen(edit app: App) -> ui.Ending {
   (ending, received) = terminal.full_screen(time_to_stop, screen => with ScreenIo = screen.io() {
-    // Leave `uses_alt` on, or Alt-q would arrive as Esc and q, which pause a shift and leave it.
+    // Leave `uses_alt` on, or Alt-q would arrive as Esc and q, which would stop the shift.
     options = ui.Options { uses_mouse: false }
     ui.run(edit app, options, (edit draft, edit provider) => with ui.View = edit provider {
       view.show(edit draft)

@@ -41,7 +41,7 @@ test "a timed shift runs by the real clock, and its first caller gives up if nob
   run_as_written()
   Env.arguments = ["--seed", "1"]
   Stdin.after(1s, "\x1b[A\r\r")
-  Stdin.after(40s, "qqq")
+  Stdin.after(40s, "qyq")
   expect main() == 0 and Stdout.out.contains("gave up waiting")
 }
 

@@ -66,7 +66,7 @@ pub fn held_key_never_abandons(take state: App, command: Command, repeats: Size)
   for _ in 0..repeats {
     invariant state.desk is some(open)
       and open.phase is not :briefing
-      and open.shift.duty == start.shift.duty
+      and (open.phase is not :asking(_) or command is :leave | :restart)
       and has_same_people(open.shift, start.shift)
       and (command is :act(_) or open.shift == start.shift)
 

@@ -16,15 +16,15 @@ const min_rows = 1 + layout.min_rows + desk_rows
 // This runs again after every key or timer, so it changes the state only inside a handler.
 pub fn show(edit state: App) {
   ui.with_size((columns, rows) => {
-    // No time passes while the board is hidden.
-    claim if columns < 80 or rows < 24 { App.tick never called }
+    // No time passes while the board is hidden, and no key does anything.
+    claim if columns < 80 or rows < 24 { App.tick never called and App.handle never called }
     claim App.tick.calls.size <= 1
 
     is_visible = columns >= layout.min_columns and rows >= min_rows
     ui.intercept_keys(event => {
       :key(key, :plain) = event else return false
       command = command_for(key) else return false
-      if is_visible or command is :leave { state.handle(command) }
+      if is_visible { state.handle(command) }
       true
     })
 
@@ -53,6 +53,7 @@ fn command_for(key: Key) -> Command? {
     :char('p' | 'P') => :pause
     :char('q' | 'Q') => :leave
     :char('r' | 'R') => :restart
+    :char('y' | 'Y') => :yes
     :char('?' | '/') => :act(:toggle_hint)
     :char(' ') => :act(:send(:cord))
     :char(digit) if digit.is_digit() => :act(:send(:middle(try Middle.of(Int(digit) - Int('1')))))

@@ -220,14 +220,16 @@ test "a stall of any length counts as one tick" {
   expect player.desk().shift.ticks_worked == 1
 }
 
-test "q or r first pauses a shift that's under way, and no moves are made while it's paused" {
+test "no moves are made during a pause or a question" {
   var player = Player.on_duty(early_turn)
   _ = player.press("\r")
   _ = player.wait(2s)
-  expect player.press(each("q", "r")).contains("Paused.")
+  (key, heading) =
+    each(("p", "Paused."), ("q", "Leave the shift?"), ("r", "Start the shift again?"))
+  expect player.press(key).contains(heading)
   _ = player.park_first_call()
   expect player.desk().shift.tally.moves == 0 and player.desk().shift.ticks_worked == 20
-  expect player.press("q").contains("take the shift")
+  expect player.press("qY").contains("take the shift")
 }
 
 test "a whole shift can be worked by hints alone, and goes on the roster" {
@@ -505,6 +507,7 @@ test "any keys, at any size, leave the game standing" (choices: List<u8>, size: 
     "p",
     "q",
     "r",
+    "y",
     up,
     down,
     "a",
@@ -558,6 +561,15 @@ test "a held r only asks whether to start again, and no moves are made meanwhile
   screen = player.press("y")
   expect screen.contains("The shift lasts 3:00.") and screen.lines()[0].ends_with("3:00")
   expect player.press("q").contains("take the shift")
+}
+
+test "Enter, p and Esc withdraw a question, which has changed nothing, and other keys leave it up" {
+  var player = Player.under_way()
+  _ = player.park_first_call()
+  before = player.press("?")
+  asked = player.press(each("q", "r", "rq", "pr"))
+  expect player.press("n?b1 \t" + up) == asked and player.wait(1s) == asked
+  expect player.press(each("\r", "p", "\x1b")) == before and before.contains("Hint for")
 }
 
 test "q and y do nothing while the terminal is too small" {

@@ -38,6 +38,8 @@ fn main() {
   terminal.add("?".bytes)
   wait_for(terminal, edit screen, "Hint for")
   terminal.add("qqq".bytes)
+  wait_for(terminal, edit screen, "Leave the shift?")
+  terminal.add("yq".bytes)
 
   // Read to the end, since it can't end while the terminal's buffer is full.
   while tasks.limit_waits(10s, () => terminal.next()) is not none {}
