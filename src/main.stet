@@ -39,7 +39,7 @@ fn run_on_screen(edit app: App) -> ui.Ending {
   ending
 }
 
-fn main() -> u8 {
+pub fn main() -> u8 {
   options = cli.read<Options>("busy-exchange") catch e { return cli.report(e) }
   var app = App.new(options.seed else Random.bytes(8).load_le64(0))
   ending = run_on_screen(edit app) catch e {

@@ -1,0 +1,95 @@
+// These tests play the real main from the far end of a connection that can lag or freeze.
+import tasks
+import extra/tui
+import server/scenarios { HostProcess, start_command }
+import ./main as program
+
+type RemoteTerminal {
+  game: HostProcess,
+  // How late everything reaches the terminal.
+  lag: Duration = 0s,
+  answers: Bool = true,
+  pane: tui.Pane = tui.Pane.new(80, 24, 0),
+  // What the game has written that hasn't been shown yet, with the time of each piece.
+  in_transit: Deque<(MonotonicTime, List<u8>)> = Deque(),
+  bytes_written: Size = 0,
+}
+
+const step = 50ms
+
+// Starts the game with `--seed 3`, and takes New Year's Eve as far as pressing Enter to begin.
+fn RemoteTerminal.on_duty(lag: Duration = 0s, answers: Bool = true) -> RemoteTerminal {
+  var remote = RemoteTerminal { game: start_command("--seed 3", has_terminal: true), lag, answers }
+  expect remote.wait(lag + 100ms).contains("take the shift")
+  _ = remote.press("\x1b[A\r")
+  expect remote.wait(lag).contains("The shift lasts 3:00.")
+  remote.game.type_text("\r")
+  remote
+}
+
+fn RemoteTerminal.screen(self) -> Text { @pane.frame(0).text() }
+
+fn RemoteTerminal.press(edit self, keys: Str) -> Text {
+  @game.type_text(keys)
+  @wait(2 * step)
+}
+
+fn RemoteTerminal.wait(edit self, time: Duration) -> Text {
+  for _ in 0..time.ms() / step.ms() {
+    @freeze(step)
+    while @in_transit.first() is some((written_at, output))
+        and written_at + @lag <= Clock.monotonic() {
+      reply = @pane.push(output)
+      if @answers and not reply.is_empty() { @game.type_text(reply) }
+      _ = @in_transit.pop_front()
+    }
+  }
+
+  @screen()
+}
+
+// Lets time pass, while the terminal shows and answers nothing.
+fn RemoteTerminal.freeze(edit self, time: Duration) {
+  start = Clock.monotonic()
+  _ = tasks.sleep(time)
+  output = @game.terminal_output()
+  @in_transit.push_back((start + step, copy output.bytes[@bytes_written..]))
+  @bytes_written = output.size
+}
+
+// Reads the clock in the heading.
+fn seconds_left(screen: Str) -> Int {
+  clock = screen.lines()[0].last_bytes(4)
+  (minutes, seconds) = (clock[..1].to_int(), clock[2..].to_int())
+  60 * (minutes else panic("there's no clock")) + (seconds else panic("there's no clock"))
+}
+
+test "a freeze pauses the shift before a parked call drops, and so does the next" with scenarios {
+  scenarios.run(program.main, autostart: false, () => {
+    var remote = RemoteTerminal.on_duty()
+    _ = remote.press("a ")
+    _ = remote.wait(1s)
+    remote.freeze(14s)
+    paused = remote.wait(200ms)
+    expect paused.contains("Paused.") and paused.contains("Score 0") and paused.contains("Lost 0")
+    expect [6, 7, 8, 9].any(seconds => paused.contains("Mrs Abbott drops in {seconds}s"))
+    expect remote.wait(5s) == paused
+    expect remote.press("\ra1").contains("[1] here")
+
+    before = remote.wait(1s)
+    remote.freeze(14s)
+    after = remote.wait(200ms)
+    expect after.contains("Paused.") and after.contains("Lost 0")
+    expect seconds_left(before) - seconds_left(after) <= 3
+  })
+}
+
+test "a terminal that lags or never answers plays at full speed" with scenarios {
+  set_time_limit(120s)
+  (lag, answers) = each((800ms, true), (0s, false))
+  scenarios.run(program.main, autostart: false, () => {
+    var remote = RemoteTerminal.on_duty(lag, answers)
+    expect 159 <= seconds_left(remote.wait(20s)) <= 161
+    expect not remote.game.terminal_output().contains("Paused.")
+  })
+}
