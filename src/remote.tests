@@ -93,3 +93,47 @@ test "a terminal that lags or never answers plays at full speed" with scenarios 
     expect not remote.game.terminal_output().contains("Paused.")
   })
 }
+
+type Lag = Int where 0 <= it <= 20  // in steps, up to a second
+type Steps = Int where 0 <= it <= 20
+
+// The clock is read as the terminal last showed it, so what the lag hid counts against the freeze.
+test "any freeze of two seconds pauses the shift and costs at most three, whatever is typed blind" (
+  lag: Lag,
+  lead: Steps,
+  overrun: Steps,
+) with scenarios {
+  set_time_limit(120s)
+  blind_keys = each("", "\r", "p", "\x1b", "qy")
+  scenarios.run(program.main, autostart: false, () => {
+    var remote = RemoteTerminal.on_duty(step * lag)
+    before = remote.wait(remote.lag + step * lead)
+    remote.freeze(2s)
+    for _ in 0..overrun {
+      remote.game.type_text(blind_keys)
+      remote.freeze(500ms)
+    }
+
+    paused = remote.wait(remote.lag + 200ms)
+    expect paused.contains("Paused.") and seconds_left(before) - seconds_left(paused) <= 3
+    expect remote.wait(2s) == paused
+    remote.game.type_text("\r")
+    expect seconds_left(remote.wait(remote.lag + 1200ms)) < seconds_left(paused)
+  })
+}
+
+test "a lag that comes and goes, of up to a second, never pauses the shift" (lags: [Lag; 4])
+    with scenarios {
+  set_time_limit(120s)
+  scenarios.run(program.main, autostart: false, () => {
+    var remote = RemoteTerminal.on_duty()
+    for lag in lags {
+      remote.lag = step * lag
+      _ = remote.wait(1250ms)
+    }
+
+    remote.lag = 0s
+    expect seconds_left(remote.wait(500ms)) == 175
+    expect not remote.game.terminal_output().contains("Paused.")
+  })
+}
