@@ -1,10 +1,9 @@
 # Notes
 
 ## Open questions about the spec
-- **Should the clock stop while the terminal is frozen,** as it is when a remote connection stalls?
-  It doesn't, so a parked call can drop without its countdown being seen. The briefing is then the
-  only warning. The game could ask the terminal to confirm each frame, and wait for that, but it
-  would then run slowly on a slow connection, and not at all on a terminal that doesn't answer.
+- **What if a terminal that has answered stops for good, but still sends keys?** The game can't tell
+  that from a frozen screen with a live keyboard, which mustn't cost more than three seconds. So the
+  shift stays paused until an answer comes, and Ctrl-C is the way out.
 - **Is hanging up a drop that needs a warning?** It's taken not to be. A conversation that has had
   its talking time leaves the board with no message, and costs nothing. The desk could announce it.
 - **Must ten seconds on hold be a full ten?** The clock moves in tenths of a second, and parking
@@ -30,8 +29,10 @@
 4. A hint starts from the board as it stands. I can make every move in it, in order, and then the
    caller is through and nobody is left on hold.
 5. A move changes only the call that I chose, and one that's refused changes nothing.
-6. No clock runs in a lesson, while the game is suspended, or while the terminal is too small to
-   show the board.
+6. No clock runs in a lesson, while the game is suspended, or while I can't see the board because
+   the terminal is too small or frozen. A freeze of two seconds pauses the shift until I carry on,
+   and none takes over three seconds off any clock. A lag of up to a second never pauses or slows
+   it. Where the game can't tell, as on a terminal that has never answered it, the clock runs on.
 7. A timed shift that has begun is abandoned only when I say yes to a question on the screen, or
    press Ctrl-C. No other single key does it, however often it repeats.
 8. A pause or a question changes no call, countdown, score or hint.
@@ -58,5 +59,8 @@
 - Esc pauses and carries on, as p does. Enter, p and Esc all withdraw a question and carry on.
   Another q or r asks its own question, and other keys do nothing.
 - In a lesson, on a briefing, on a report and on the roster, q and r act at once.
+- A freeze pauses a shift during a hint too, and leaves a pause or a question as it is. Once the game
+  has noticed it, the keys that are typed before the terminal comes back don't play the shift, since
+  they were typed blind.
 - A key that's pressed with Alt does nothing.
 - While the terminal is too small to show the board, no key plays the game. Ctrl-C always quits.

@@ -32,6 +32,12 @@ A call is worth 5 points, and 5 more for each move that it needed when its lamp 
 for an impatient regular, or trebled for the doctor, and a streak adds up to 10. A caller who gives
 up costs 20 and a dropped call 40, or three times that for the doctor. A hint costs 15.
 
+If the terminal freezes for two seconds, as on a stalled connection, the shift pauses until you
+carry on. However long the freeze lasts, it takes at most three seconds off any clock. A lag of up
+to a second changes nothing. The game tells by asking the terminal for its status five times a
+second during a timed shift. So it can't tell on a terminal that has never answered, or where
+something nearer answers for it, as tmux on the far machine does. There the clock runs on.
+
 ## What's proved
 The proofs about play reach `App.handle` and `App.tick`, which get each command and each tick, and
 are all that the screen calls to change the game. A tick stands for a tenth of a second.
@@ -55,7 +61,9 @@ are all that the screen calls to change the game. A tick stands for a tenth of a
   moves no call. A selection ends with its call, and a new caller starts with over five seconds to
   wait, and over one to talk.
 - A tick changes nothing in the shift during a lesson, a pause, a question or a hint. The code
-  that's given the terminal's size sends no tick and no command if that's under 80 by 24.
+  that's given the terminal's size sends no tick and no key if that's under 80 by 24.
+- Once the screen's code is told of a freeze, it sends no tick. The command that it sends for one
+  pauses a shift that's under way, and never resumes or ends one. Noticing a freeze is only tested.
 - No command or tick panics or loops forever, and that covers the traffic and the search for a hint.
   Nor does anything panic in putting together the heading and the desk below the board. The one
   exception is a count or a score that outgrows its number, which would take millions of years.
@@ -65,8 +73,9 @@ itself checks that each lesson's calls fit on its board.
 
 ## What's only tested
 - Which key gives which command, that no single press ends a shift that's under way, that the
-  question is on the screen when y answers it, and that ticks follow the real clock. They go on if
-  the terminal freezes.
+  question is on the screen when y answers it, and that ticks follow the real clock.
+- The two seconds, the three and the one second of lag, and that keys typed into a freeze do nothing.
+  The real main is played on a simulated terminal, with lags and freezes of random lengths.
 - Which call Tab selects, and that the reason for a refused move is shown just while it's true.
 - That the screen shows the warning on a cord for all of a countdown. That's tried at chosen sizes
   up to 250 columns and 70 rows, and under random keys, pauses and resizing.
@@ -92,6 +101,7 @@ itself checks that each lesson's calls fit on its board.
 | town, roster | The people and the shifts |
 | shift, traffic, scoring | A shift's clocks and hints, who rings when, and the points |
 | desk, app | What the player's commands do |
+| pulse, watchdog | Whether the terminal is frozen, and the tasks that keep asking it |
 | promises | Proofs about any stretch of play, which the game doesn't run |
 | wiring, layout | Where the switches and wires go |
 | view, board_view, desk_view, roster_view, lettering, palette | The keys and the screen |

@@ -9,7 +9,8 @@ const openings: List<Shift> = duties.map(duty => Shift.open(duty))
 
 type DutyIndex = Int where 0 <= it < duties.size
 
-pub type Command = act(Action) | confirm | pause | escape | restart | leave | yes
+// Each is a key, apart from `freeze`, which says that the terminal has stopped answering.
+pub type Command = act(Action) | confirm | pause | escape | restart | leave | yes | freeze
 
 // The best stars and the best score, which may come from different tries.
 pub data Record { stars: Stars, score: Int }
@@ -37,6 +38,11 @@ pub fn App.is_clock_running(self) -> Bool {
       and not open.shift.is_over())
 
   @desk is some(open) and open.is_live() and open.shift.is_clock_running()
+}
+
+// Says whether a timed shift is open, from its briefing until its report.
+pub fn App.is_in_timed_shift(self) -> Bool {
+  @desk is some(open) and open.shift.pace() is not none and not open.shift.is_over()
 }
 
 pub fn App.tick(edit self) {
@@ -78,6 +84,16 @@ pub fn App.handle(edit self, command: Command) {
     }
   }
 
+  // A freeze stops the clock, and never starts it or withdraws a question.
+  claim if old @desk is some(before) and command is :freeze {
+    @desk?.phase
+      == if is_unfinished(before) and before.phase is :working {
+        Phase.paused
+      } else {
+        before.phase
+      }
+  }
+
   // Yes does what was asked, and otherwise nothing.
   claim if old @desk is some(before) and command is :yes {
     match before.phase {
@@ -104,9 +120,9 @@ pub fn App.handle(edit self, command: Command) {
     :restart if open.is_mid_shift() => open.ask(:restart)
     :yes if open.phase is :asking(:leave) => @desk = none
     :yes if open.phase is :asking(:restart) => @open_duty()
-    :pause | :escape if open.is_live() => open.pause()
+    :pause | :escape | :freeze if open.is_live() => open.pause()
     :pause | :escape if open.is_mid_shift() => open.resume()
-    :pause | :yes => {}
+    :pause | :yes | :freeze => {}
     :escape | :leave => @desk = none
     :restart => @open_duty()
     :confirm if open.shift.is_over() => @go_on()
@@ -123,7 +139,7 @@ pub fn ends_shift(open: Desk, command: Command) -> Bool {
     :leave | :restart | :escape => not is_unfinished(open)
     :yes => open.phase is :asking(_)
     :confirm => open.shift.is_over()
-    :act(_) | :pause => false
+    :act(_) | :pause | :freeze => false
   }
 }
 
@@ -136,7 +152,7 @@ fn App.handle_on_roster(edit self, command: Command) {
     :act(:step(direction)) => @duty_index = (@duty_index + direction).floor_mod(duties.size)
     :confirm => @open_duty()
     :leave => @has_quit = true
-    :act(_) | :pause | :escape | :restart | :yes => {}
+    :act(_) | :pause | :escape | :restart | :yes | :freeze => {}
   }
 }
 

@@ -13,25 +13,32 @@ import ./town
 
 const min_rows = 1 + layout.min_rows + desk_rows
 
-// This runs again after every key or timer, so it changes the state only inside a handler.
-pub fn show(edit state: App) {
+// This runs again after every key or timer, so it changes the state only inside a handler, or in a
+// way that's safe to repeat.
+pub fn show(edit state: App, is_frozen: Bool) {
+  if is_frozen { state.handle(:freeze) }
+
   ui.with_size((columns, rows) => {
     // No time passes while the board is hidden, and no key does anything.
     claim if columns < 80 or rows < 24 { App.tick never called and App.handle never called }
+    claim if is_frozen { App.tick never called }
     claim App.tick.calls.size <= 1
 
     is_visible = columns >= layout.min_columns and rows >= min_rows
     ui.intercept_keys(event => {
       :key(key, :plain) = event else return false
       command = command_for(key) else return false
-      if is_visible { state.handle(command) }
+      is_blind = is_frozen and state.desk is some(open) and open.is_mid_shift()
+      if is_visible and not is_blind { state.handle(command) }
       true
     })
 
     if is_visible {
-      // `every` skips the beats that it misses, so no time passes while the program is stopped. It
-      // does keep beating if only the terminal is frozen.
-      if state.is_clock_running() and ui.every("clock", 1s / ticks_per_second) { state.tick() }
+      // `every` skips the beats that it misses, so no time passes while the program is stopped.
+      if not is_frozen and state.is_clock_running() and ui.every("clock", 1s / ticks_per_second) {
+        state.tick()
+      }
+
       ui.canvas((edit frame) => draw(edit frame, state))
     } else {
       ui.text(

@@ -9,7 +9,7 @@ import ./shift { Request, Shift }
 const up = "\x1b[A"
 const down = "\x1b[B"
 
-type Player { state: App, session: ui.Session }
+type Player { state: App, session: ui.Session, is_frozen: Bool = false }
 
 fn Player.new(seed: u64 = 1) -> Player {
   var player = Player { state: App.new(seed), session: ui.Session.new((80, 24)) }
@@ -25,7 +25,9 @@ fn Player.on_duty(index: Size, seed: u64 = 1) -> Player {
 }
 
 fn Player.screen(edit self) -> Text {
-  @session.render((edit provider) => with ui.View = edit provider { show(edit @state) }).text()
+  @session
+    .render((edit provider) => with ui.View = edit provider { show(edit @state, @is_frozen) })
+    .text()
 }
 
 fn Player.press(edit self, keys: Str) -> Text {
@@ -605,4 +607,18 @@ test "whatever is pressed at any size, a shift is abandoned just by y at a quest
       if is_abandoned { return }
     }
   }
+}
+
+test "a freeze pauses a hint too, leaves a question up, and lets no key through" {
+  var player = Player.under_way()
+  (key, heading) =
+    each(("", "Paused."), ("?", "Paused."), ("p", "Paused."), ("q", "Leave the shift?"))
+  _ = player.press(key)
+  before = player.desk().shift
+  player.is_frozen = true
+  frozen = player.screen()
+  expect frozen.contains(heading) and player.press("yry\rp") == frozen
+
+  player.is_frozen = false
+  expect player.wait(1s) == frozen and player.desk().shift == before
 }
