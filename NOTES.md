@@ -62,5 +62,9 @@
 - A freeze pauses a shift during a hint too, and leaves a pause or a question as it is. Once the game
   has noticed it, the keys that are typed before the terminal comes back don't play the shift, since
   they were typed blind.
+- Nothing that the terminal says in reply counts as a key. Quitting or suspending waits up to 1.6
+  seconds for replies that are on their way, so that they aren't typed at the shell. While one is on
+  its way, Esc waits for it too.
+- A lag that stays over a second, with no gap in the replies, isn't taken for a freeze.
 - A key that's pressed with Alt does nothing.
 - While the terminal is too small to show the board, no key plays the game. Ctrl-C always quits.

@@ -76,6 +76,8 @@ itself checks that each lesson's calls fit on its board.
   question is on the screen when y answers it, and that ticks follow the real clock.
 - The two seconds, the three and the one second of lag, and that keys typed into a freeze do nothing.
   The real main is played on a simulated terminal, with lags and freezes of random lengths.
+- That a reply is never a key, wherever it's split, and isn't left for the shell. Until a terminal's
+  first reply, which is asked for before the roster is drawn, an Esc that comes alone is a key.
 - Which call Tab selects, and that the reason for a refused move is shown just while it's true.
 - That the screen shows the warning on a cord for all of a countdown. That's tried at chosen sizes
   up to 250 columns and 70 rows, and under random keys, pauses and resizing.

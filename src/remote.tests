@@ -9,6 +9,9 @@ type RemoteTerminal {
   // How late everything reaches the terminal.
   lag: Duration = 0s,
   answers: Bool = true,
+  // How many bytes of each reply are kept back until the next reply is sent.
+  bytes_behind: Size = 0,
+  kept_back: Text = "",
   pane: tui.Pane = tui.Pane.new(80, 24, 0),
   // What the game has written that hasn't been shown yet, with the time of each piece.
   in_transit: Deque<(MonotonicTime, List<u8>)> = Deque(),
@@ -40,12 +43,18 @@ fn RemoteTerminal.wait(edit self, time: Duration) -> Text {
     while @in_transit.first() is some((written_at, output))
         and written_at + @lag <= Clock.monotonic() {
       reply = @pane.push(output)
-      if @answers and not reply.is_empty() { @game.type_text(reply) }
+      if @answers and not reply.is_empty() { @answer(reply) }
       _ = @in_transit.pop_front()
     }
   }
 
   @screen()
+}
+
+fn RemoteTerminal.answer(edit self, reply: Str) {
+  cut = reply.size - @bytes_behind
+  @game.type_text(@kept_back + reply[..cut])
+  @kept_back = reply[cut..]
 }
 
 // Lets time pass, while the terminal shows and answers nothing.
@@ -135,5 +144,61 @@ test "a lag that comes and goes, of up to a second, never pauses the shift" (lag
     remote.lag = 0s
     expect seconds_left(remote.wait(500ms)) == 175
     expect not remote.game.terminal_output().contains("Paused.")
+  })
+}
+
+test "a reply is never a key, wherever a delay or a freeze splits it" with scenarios {
+  bytes_behind = each(1..=3)
+  (key, shown) = each(("a", "p pause"), ("p", "Paused."), ("q", "Leave the shift?"))
+  scenarios.run(program.main, autostart: false, () => {
+    var remote = RemoteTerminal.on_duty()
+    _ = remote.press(key)
+    remote.bytes_behind = bytes_behind
+    for _ in 0..10 { expect remote.wait(100ms).contains(shown) }
+
+    remote.freeze(3s)
+    after = remote.wait(500ms)
+    expect after.contains(if key == "a" { "Paused." } else { shown })
+    expect remote.wait(1s) == after
+  })
+}
+
+test "Esc is still a key while replies are due, and so is the key after it" with scenarios {
+  (lag, answers) = each((0s, true), (1s, true), (0s, false))
+  lead = step * each(0..4)
+  scenarios.run(program.main, autostart: false, () => {
+    var remote = RemoteTerminal.on_duty(lag, answers)
+    _ = remote.wait(lead)
+    _ = remote.press("\x1b")
+    expect remote.wait(lag + 300ms).contains("Paused.")
+    _ = remote.press("\x1b")
+    _ = remote.press("a")
+    expect remote.wait(lag + 300ms).contains("a Mrs Abbott →")
+    _ = remote.press("\x1b")
+    _ = remote.press("\x03")
+    _ = remote.wait(lag + 100ms)
+    expect remote.game.exit_code() == 130
+  })
+}
+
+test "it ends only once the replies are in, so that none is typed at the shell" with scenarios {
+  keys = each("qyq", "\x03", "")
+  scenarios.run(program.main, autostart: false, () => {
+    var remote = RemoteTerminal.on_duty(1s)
+    _ = remote.wait(1s)
+    if keys == "" { remote.game.signal(:term) } else { remote.game.type_text(keys) }
+    _ = remote.wait(700ms)
+    expect remote.game.exit_code() is none
+    _ = remote.wait(500ms)
+    expect remote.game.exit_code() is not none
+  })
+}
+
+test "Ctrl-C quits on a terminal that never comes back" with scenarios {
+  scenarios.run(program.main, autostart: false, () => {
+    var remote = RemoteTerminal.on_duty()
+    remote.freeze(5s)
+    remote.game.type_text("\x03")
+    expect remote.game.wait_for_exit(2s) == 130
   })
 }

@@ -9,7 +9,8 @@ import extra/tui
 fn wait_for(terminal: net.Conn, edit screen: tui.Pane, text: Str) {
   while not screen.frame(0).text().contains(text) {
     output = tasks.limit_waits(10s, () => terminal.next()) catch _ { none }
-    _ = screen.push(output else panic("it didn't show {text}, but {screen.frame(0).text()}"))
+    reply = screen.push(output else panic("it didn't show {text}, but {screen.frame(0).text()}"))
+    terminal.add(reply.bytes)
   }
 }
 
@@ -35,7 +36,11 @@ fn main() {
   wait_for(terminal, edit screen, "The shift lasts 3:00.")
   terminal.add("\r".bytes)
   wait_for(terminal, edit screen, "☼")
-  terminal.add("?".bytes)
+
+  // The terminal freezes.
+  _ = tasks.sleep(3s)
+  wait_for(terminal, edit screen, "Paused.")
+  terminal.add("\r?".bytes)
   wait_for(terminal, edit screen, "Hint for")
   terminal.add("qqq".bytes)
   wait_for(terminal, edit screen, "Leave the shift?")
