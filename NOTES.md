@@ -4,18 +4,6 @@
 - **What if a terminal that has answered stops for good, but still sends keys?** The game can't tell
   that from a frozen screen with a live keyboard, which mustn't cost more than three seconds. So the
   shift stays paused until an answer comes, and Ctrl-C is the way out.
-- **Is hanging up a drop that needs a warning?** It's taken not to be. A conversation that has had
-  its talking time leaves the board with no message, and costs nothing. The desk could announce it.
-- **Must ten seconds on hold be a full ten?** The clock moves in tenths of a second, and parking
-  doesn't wait for the next one, so it may be 9.9. The countdown could start a tenth higher.
-- **How many holding cords are there?** The spec speaks of "a holding cord". There are two, because
-  with one, a long chain of calls that block each other can't be shifted at all. While both are in
-  use, the only move is to put one of those two calls back. Without that rule, a player could jam
-  the board, and strand a caller whose lamp was already lit.
-- **Does the clock run during a hint?** No. Otherwise a call could hang up or give up halfway
-  through the chain, and the moves that were shown couldn't be made.
-- **Does leaving a shift cut off its conversations?** It ends the whole shift, and isn't counted as
-  a drop.
 - **Does q quit from the roster while the terminal is too small?** The owner said both that q does
   nothing then, and that it acts at once on the roster. It does nothing there, or on any other
   screen, since the player can't see which one is up. The message offers Ctrl-C.
@@ -40,6 +28,12 @@
 ## Other rules that a player would notice
 - Every shift is open from the start. Stars and best scores last until the game quits, and nothing
   is saved.
+- A conversation that has had its talking time hangs up with no message, and costs nothing.
+- There are two holding cords. While both are in use, the only move is to put one of those two calls
+  back, so that the board can't be jammed.
+- Ten seconds on hold may be 9.9, since the clock moves in tenths and parking doesn't wait for one.
+- The clock stops for a hint, so that no call in its chain can end halfway through.
+- Leaving a shift ends the whole shift, and isn't counted as a drop.
 - Only a conversation can be parked, and not a caller who is still waiting. Parking it again gives
   it the whole countdown again, and time on hold doesn't shorten the conversation.
 - A caller rings only a free line, and keeps that line from others while waiting.
