@@ -62,8 +62,9 @@ are all that the screen calls to change the game. A tick stands for a tenth of a
   wait, and over one to talk.
 - A tick changes nothing in the shift during a lesson, a pause, a question or a hint. The code
   that's given the terminal's size sends no tick and no key if that's under 80 by 24.
-- Once the screen's code is told of a freeze, it sends no tick. The command that it sends for one
-  pauses a shift that's under way, and never resumes or ends one. Noticing a freeze is only tested.
+- Once the screen's code is told of a freeze, it sends no tick. The command for a freeze pauses a
+  shift that's under way, and never resumes or ends one. Noticing a freeze, and giving that command,
+  are only tested.
 - No command or tick panics or loops forever, and that covers the traffic and the search for a hint.
   Nor does anything panic in putting together the heading and the desk below the board. The one
   exception is a count or a score that outgrows its number, which would take millions of years.
@@ -74,8 +75,9 @@ itself checks that each lesson's calls fit on its board.
 ## What's only tested
 - Which key gives which command, that no single press ends a shift that's under way, that the
   question is on the screen when y answers it, and that ticks follow the real clock.
-- The two seconds, the three and the one second of lag, and that keys typed into a freeze do nothing.
-  The real main is played on a simulated terminal, with lags and freezes of random lengths.
+- The two seconds, the three and the one second of lag, and that keys typed into a freeze do nothing
+  once it's noticed. The real main is played on a simulated terminal, with lags and freezes of
+  random lengths.
 - That a reply is never a key, wherever it's split, and isn't left for the shell. Until a terminal's
   first reply, which is asked for before the roster is drawn, an Esc that comes alone is a key.
 - Which call Tab selects, and that the reason for a refused move is shown just while it's true.
