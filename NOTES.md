@@ -1,12 +1,8 @@
 # Notes
 
 ## Open questions about the spec
-- **What if a terminal that has answered stops for good, but still sends keys?** The game can't tell
-  that from a frozen screen with a live keyboard, which mustn't cost more than three seconds. So the
-  shift stays paused until an answer comes, and Ctrl-C is the way out.
-- **Does q quit from the roster while the terminal is too small?** The owner said both that q does
-  nothing then, and that it acts at once on the roster. It does nothing there, or on any other
-  screen, since the player can't see which one is up. The message offers Ctrl-C.
+- **Should a failed last write change the exit status?** The ticket only asks for a report on standard
+  error. So q still exits with 0 and Ctrl-C with 130, and a script can't tell from the status.
 
 ## Rules that must always hold
 1. Two calls never share a link, and nobody is on two calls at once.
@@ -22,12 +18,30 @@
    and none takes over three seconds off any clock. A lag of up to a second never pauses or slows
    it. Where the game can't tell, as on a terminal that has never answered it, the clock runs on.
 7. A timed shift that has begun is abandoned only when I say yes to a question on the screen, or
-   press Ctrl-C. No other single key does it, however often it repeats.
+   press Ctrl-C when it can't be saved. No other single key does it, however often it repeats.
 8. A pause or a question changes no call, countdown, score or hint.
+9. A shift that I come back to plays on exactly as if I had only paused it, and every rule here still
+   holds in it.
+10. However and whenever the game stops, the logbook still opens, and no saved star or best score is
+    ever lowered.
+11. Outside practice, no keys start a locked shift.
 
 ## Other rules that a player would notice
-- Every shift is open from the start. Stars and best scores last until the game quits, and nothing
-  is saved.
+- Lessons are always open. A star in Hold the Line opens Early Turn, and a star in each timed shift
+  opens the next. Practice opens them all, and reads and writes nothing.
+- At launch the roster highlights the first shift with no star, or else the last. If the next shift
+  is locked, Enter at a report shows the roster with that shift highlighted.
+- A timed shift that has begun and isn't over is saved by s in a pause, Ctrl-C, SIGTERM or closing
+  the terminal, and a kill forgets at most five seconds of it. It comes back paused, with no question
+  up. One that's finished, or left or restarted by y, never comes back, and nor does a lesson.
+- A shift that comes back keeps its own callers. `--seed` is for the shifts that are opened after it,
+  and starting it again counts as one of those.
+- The game refuses a logbook that's in use, unreadable or damaged, or whose folder is missing, and
+  leaves it untouched. One that can be read but not written is played, with "Not saved".
+- A logbook is also damaged if it has a result or a shift under way that its stars haven't opened, or
+  a countdown, a count or a hint that its shift couldn't have given.
+- After a failed write, the roster, pauses and reports say "Not saved" until one succeeds. s quits
+  only if its write succeeds. Any other way out tries once more, if there's anything to save.
 - A conversation that has had its talking time hangs up with no message, and costs nothing.
 - There are two holding cords. While both are in use, the only move is to put one of those two calls
   back, so that the board can't be jammed.
@@ -60,5 +74,7 @@
   seconds for replies that are on their way, so that they aren't typed at the shell. While one is on
   its way, Esc waits for it too.
 - A lag that stays over a second, with no gap in the replies, isn't taken for a freeze.
+- A terminal that has answered and then stops for good stays paused, and Ctrl-C is the way out.
 - A key that's pressed with Alt does nothing.
-- While the terminal is too small to show the board, no key plays the game. Ctrl-C always quits.
+- While the terminal is too small to show the board, no key plays the game, and q does nothing on any
+  screen. Ctrl-C always quits.
