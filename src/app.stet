@@ -1,19 +1,15 @@
 // The state of the interface, and what each command does to it. There are no ports here.
+import ./career { Career, Record, has_earned, is_no_worse }
 import ./desk { Action, Desk, Phase, is_after_action, is_desk_after_tick }
-import ./roster { duties }
-import ./scoring { Stars, counter_is_full }
+import ./roster { DutyIndex, duties }
+import ./scoring { counter_is_full }
 import ./shift { Shift }
 
 // The build lays these out, so a lesson whose calls clash stops the build and not the game.
 const openings: List<Shift> = duties.map(duty => Shift.open(duty))
 
-type DutyIndex = Int where 0 <= it < duties.size
-
 // Each is a key, apart from `freeze`, which says that the terminal has stopped answering.
 pub type Command = act(Action) | confirm | pause | escape | restart | leave | yes | freeze
-
-// The best stars and the best score, which may come from different tries.
-pub data Record { stars: Stars, score: Int }
 
 pub type App {
   // Each shift that's opened gets the next seed.
@@ -21,12 +17,36 @@ pub type App {
   // The shift that's being worked, or that's highlighted on the roster.
   pub readonly duty_index: DutyIndex = 0,
   pub readonly desk: Desk? = none,
-  pub readonly records: Map<Int, Record> = Map(),
+  pub readonly career: Career = Career {},
+  pub readonly is_practice: Bool = false,
   pub readonly has_quit: Bool = false,
+}
+  // Outside practice, nobody is ever at the desk of a locked shift.
+  claim if not @is_practice and @desk is some(open) {
+    open.shift.duty == duties[@duty_index] and has_earned(@career, @duty_index)
+  }
+
+  claim every method {
+    @is_practice == old @is_practice and is_no_worse(@career, old @career)
+  }
+
+pub fn App.new(seed: u64, career: Career) -> App {
+  App { seed, duty_index: career.next_goal(), career }
 }
 
 // Starts on the roster, unless it's given a desk. Tests do that, to play a board of their own.
-pub fn App.new(seed: u64, take desk: Desk? = none) -> App { App { seed, desk } }
+pub fn App.practice(seed: u64, take desk: Desk? = none) -> App {
+  App { seed, desk, is_practice: true }
+}
+
+// Returns the shift in which a star would open this one, or none if it's open already.
+pub fn App.locked_by(self, index: DutyIndex) -> DutyIndex? {
+  if @is_practice { none } else { @career.locked_by(index) }
+}
+
+pub fn App.is_next_shift_locked(self) -> Bool {
+  DutyIndex.of(@duty_index + 1) is some(next) and @locked_by(next) is not none
+}
 
 pub fn App.is_clock_running(self) -> Bool {
   // The view sends ticks just when they would do something.
@@ -148,6 +168,8 @@ fn is_unfinished(open: Desk) -> Bool {
 }
 
 fn App.handle_on_roster(edit self, command: Command) {
+  proved require @desk is none
+
   match command {
     :act(:step(direction)) => @duty_index = (@duty_index + direction).floor_mod(duties.size)
     :confirm => @open_duty()
@@ -157,11 +179,12 @@ fn App.handle_on_roster(edit self, command: Command) {
 }
 
 fn App.open_duty(edit self) {
+  if @locked_by(@duty_index) is not none { return }
   @desk = Desk.open(openings[@duty_index], @seed)
   @seed = @seed +% 1
 }
 
-// Starts the next shift, or goes back to the roster after the last.
+// Starts the next shift, or goes back to the roster if that's locked or this was the last.
 fn App.go_on(edit self) {
   @desk = none
   if @duty_index + 1 < duties.size {
@@ -172,8 +195,6 @@ fn App.go_on(edit self) {
 
 fn App.keep_record(edit self) {
   if @desk is some(open) and open.shift.is_over() {
-    (stars, score) = (open.shift.stars(), open.shift.tally.score)
-    edit best = @records.get_or_insert(@duty_index, Record { stars, score })
-    best = Record { stars: max(best.stars, stars), score: max(best.score, score) }
+    @career.add(@duty_index, Record { stars: open.shift.stars(), score: open.shift.tally.score })
   }
 }

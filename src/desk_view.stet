@@ -1,5 +1,6 @@
 // Draws what surrounds the board: a heading above it, and the operator's desk below.
 import extra/tui { Frame, Run }
+import ./app { App }
 import ./board { Call, Line, Move, Refusal, cord_count }
 import ./desk { Desk }
 import ./lettering { caller, key_help, put_paragraph, run }
@@ -12,11 +13,11 @@ import ./town
 pub const desk_rows = 6
 
 // The library's word wrapping isn't proved not to panic, so it's kept apart from all that is.
-pub fn draw(edit frame: Frame, desk: Desk) {
+pub fn draw(edit frame: Frame, desk: Desk, state: App) {
   top = frame.rows - desk_rows
   (row, runs) = paragraph(desk)
   put_paragraph(edit frame, 0, top + row, frame.columns, runs)
-  draw_single_rows(edit frame, desk)
+  draw_single_rows(edit frame, desk, state)
 }
 
 // Returns the text that may take several rows, and the row of the desk on which it starts.
@@ -27,7 +28,7 @@ fn paragraph(desk: Desk) -> (Int, List<Run>) {
   if desk.phase is :working { (3, advice(desk.shift)) } else { (1, briefing(desk)) }
 }
 
-fn draw_single_rows(edit frame: Frame, desk: Desk) {
+fn draw_single_rows(edit frame: Frame, desk: Desk, state: App) {
   claim never panics
 
   draw_heading(edit frame, desk.shift)
@@ -38,7 +39,7 @@ fn draw_single_rows(edit frame: Frame, desk: Desk) {
     if desk.selected is some(line) { frame.put_row(0, top + 2, choices(desk.shift, line)) }
   }
 
-  frame.put_row(0, top + 5, key_help(keys(desk)))
+  frame.put_row(0, top + 5, key_help(keys(desk, state)))
 }
 
 fn draw_heading(edit frame: Frame, current: Shift) {
@@ -263,9 +264,10 @@ fn next_goal(current: Shift) -> Text {
   }
 }
 
-fn keys(desk: Desk) -> List<(Text, Text)> {
+fn keys(desk: Desk, state: App) -> List<(Text, Text)> {
   if desk.shift.is_over() {
-    return [("Enter", "next shift"), ("r", "try again"), ("q", "roster")]
+    onward = if state.is_next_shift_locked() { "roster" } else { "next shift" }
+    return [("Enter", onward), ("r", "try again"), ("q", "roster")]
   }
 
   match desk.phase {

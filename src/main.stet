@@ -8,6 +8,7 @@ import tasks
 import terminal
 import extra/term_ui as ui
 import ./app { App }
+import ./career { Career }
 import ./desk { Desk }
 import ./pulse { Pulse }
 import ./view
@@ -15,7 +16,8 @@ import ./watchdog { Listener, Watchdog }
 
 // Work the switchboard of a small town's telephone exchange.
 data Options {
-  seed: u64?,  // get the same callers each time, if you play the same way
+  seed: u64?,      // get the same callers each time, if you play the same way
+  practice: Bool,  // open every shift, and keep no logbook
 }
 
 Options is cli.Cli
@@ -52,7 +54,8 @@ fn run_view(edit app: App, on_freeze: tasks.Notify) -> ui.Ending {
 
 pub fn main() -> u8 {
   options = cli.read<Options>("busy-exchange") catch e { return cli.report(e) }
-  var app = App.new(options.seed else Random.bytes(8).load_le64(0))
+  seed = options.seed else Random.bytes(8).load_le64(0)
+  var app = if options.practice { App.practice(seed) } else { App.new(seed, Career {}) }
   ending = run_on_screen(edit app) catch e {
     return io.report(1, "busy-exchange: can't use the terminal: {e}")
   }

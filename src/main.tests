@@ -39,7 +39,7 @@ test "it says so if there's no terminal" {
 
 test "a timed shift runs by the real clock, and its first caller gives up if nobody answers" {
   run_as_written()
-  Env.arguments = ["--seed", "1"]
+  Env.arguments = ["--practice", "--seed", "1"]
   Stdin.after(1s, "\x1b[A\r\r")
   Stdin.after(40s, "qyq")
   expect main() == 0 and Stdout.out.contains("gave up waiting")
@@ -53,7 +53,7 @@ test "a seed has to be a number" {
 // Plays the last shift for a moment, presses one key, and returns the game as that leaves it.
 fn after_pressing(key: [u8]) -> App {
   run_as_written()
-  var app = App.new(1)
+  var app = App.practice(1)
   Stdin.after(1s, "\x1b[A\r\r")
   Stdin.after(1200ms, key)
   Stdin.after(1400ms, "\x03")

@@ -3,7 +3,7 @@
 
 // The last shift, two seconds in, when its first lamp is lit.
 fn under_way(seed: u64) -> App {
-  var state = App.new(seed)
+  var state = App.practice(seed)
   for command in [Command.act(:step(-1)), :confirm, :confirm] { state.handle(command) }
   for _ in 0..20 { state.tick() }
   state

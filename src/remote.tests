@@ -20,9 +20,14 @@ type RemoteTerminal {
 
 const step = 50ms
 
-// Starts the game with `--seed 3`, and takes New Year's Eve as far as pressing Enter to begin.
+// Starts a practice with `--seed 3`, and takes New Year's Eve as far as pressing Enter to begin.
 fn RemoteTerminal.on_duty(lag: Duration = 0s, answers: Bool = true) -> RemoteTerminal {
-  var remote = RemoteTerminal { game: start_command("--seed 3", has_terminal: true), lag, answers }
+  var remote = RemoteTerminal {
+    game: start_command("--practice --seed 3", has_terminal: true),
+    lag,
+    answers,
+  }
+
   expect remote.wait(lag + 100ms).contains("take the shift")
   _ = remote.press("\x1b[A\r")
   expect remote.wait(lag).contains("The shift lasts 3:00.")

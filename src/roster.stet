@@ -35,6 +35,17 @@ pub type Patience = Int where 2 * alarm_seconds <= it <= 60
 // its middle switch.
 pub data Lesson { conversations: List<(Line, Line, Middle)>, callers: List<(Line, Line)> }
 
+pub type DutyIndex = Int where 0 <= it < duties.size
+
+// The lesson that teaches parking, which is all that the first timed shift needs.
+const hold_the_line: DutyIndex = 2
+
+// Returns the shift in which it takes a star to open this one.
+pub fn prerequisite(index: DutyIndex) -> DutyIndex? {
+  if duties[index].kind is :lesson(_) { return none }
+  if duties[index - 1].kind is :timed(_) { index - 1 } else { hold_the_line }
+}
+
 pub const duties: List<Duty> = [
   Duty {
     title: "Number, Please",

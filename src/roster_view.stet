@@ -32,18 +32,23 @@ pub fn draw(edit frame: Frame, state: App) {
       run(title, if is_chosen { palette.inverse(palette.brass) } else { palette.plain }),
       run("  {length}".pad_end(9) + "{duty.shape.line_count()} lines".pad_start(8), palette.quiet),
     ])
-    if state.records.get(index) is some(best) {
+    if state.locked_by(index) is not none {
+      frame.put(left + 44, top + 5 + index, "locked", palette.quiet)
+    } else if state.career.records.get(index) is some(best) {
       score = if duty.kind is :timed(_) { "  {best.score} points" } else { "" }
       frame.put_row(left + 44, top + 5 + index, [lettering.stars(best.stars), run(score)])
     }
   }
 
-  put_paragraph(edit frame, left, top + duties.size + 6, list_width, [
-    run(duties[state.duty_index].briefing),
-  ])
+  put_paragraph(edit frame, left, top + duties.size + 6, list_width, [run(briefing(state))])
   put_centered(edit frame, top + height - 1, key_help([
     ("↑ ↓", "choose"),
     ("Enter", "take the shift"),
     ("q", "quit"),
   ]))
+}
+
+fn briefing(state: App) -> Text {
+  needed = state.locked_by(state.duty_index) else return duties[state.duty_index].briefing
+  "Earn a star in {duties[needed].title} to open this shift."
 }

@@ -76,5 +76,5 @@ fn draw(edit frame: Frame, state: App) {
   lettering.fill_background(edit panel)
   board_view.draw(edit panel, desk.shift, desk.selected)
   frame.put_frame(0, 1, panel)
-  desk_view.draw(edit frame, desk)
+  desk_view.draw(edit frame, desk, state)
 }

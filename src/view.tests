@@ -2,6 +2,7 @@
 import random
 import ./board { Board, Call, Line, Shape, Target, max_lines }
 import ./boards { hold }
+import ./career { Career, Record }
 import ./desk { Desk }
 import ./roster { Duty }
 import ./shift { Request, Shift }
@@ -12,7 +13,7 @@ const down = "\x1b[B"
 type Player { state: App, session: ui.Session, is_frozen: Bool = false }
 
 fn Player.new(seed: u64 = 1) -> Player {
-  var player = Player { state: App.new(seed), session: ui.Session.new((80, 24)) }
+  var player = Player { state: App.practice(seed), session: ui.Session.new((80, 24)) }
   _ = player.screen()
   player
 }
@@ -324,7 +325,7 @@ fn Player.facing(tangle: Tangle) -> Player {
 
   current.offer(Request { from: tangle.caller.0, to: tangle.caller.1, talk_ticks: 600 }, 5)
   var player = Player {
-    state: App.new(1, Desk.open(current, 1)),
+    state: App.practice(1, Desk.open(current, 1)),
     session: ui.Session.new((80, 24)),
   }
 
@@ -621,4 +622,44 @@ test "a freeze pauses a hint too, leaves a question up, and lets no key through"
 
   player.is_frozen = false
   expect player.wait(1s) == frozen and player.desk().shift == before
+}
+
+const hold_the_line = 2
+
+// Starts outside practice, with a star in each of these shifts.
+fn Player.with_stars(starred: [roster.DutyIndex]) -> Player {
+  var earned = Career {}
+  for index in starred { earned.add(index, Record { stars: 1, score: 0 }) }
+  var player = Player { state: App.new(3, earned), session: ui.Session.new((80, 24)) }
+  _ = player.screen()
+  player
+}
+
+test "a locked shift says what would open it, and Enter does nothing there" {
+  var player = Player.with_stars([])
+  expect player.screen().contains("☼ Number, Please") and player.screen().count("locked") == 6
+  _ = player.press(down.repeat(4))
+  for needed in [
+    "Hold the Line", "Early Turn", "Market Day", "Influenza", "The Gale", "Election Night",
+  ] {
+    screen = player.press(down)
+    expect screen.contains("Earn a star in {needed} to open this shift.")
+    expect player.press("\rr") == screen
+  }
+}
+
+test "a star in Hold the Line opens Early Turn, and nothing else" {
+  var player = Player.with_stars([])
+  expect player.press(down.repeat(2) + "\ra b1e1a2q").count("locked") == 5
+  expect player.press(down.repeat(3) + "\r").contains("The shift lasts 1:30.")
+}
+
+test "a report offers the roster if the next shift is locked" {
+  is_locked = each(true, false)
+  var player = Player.with_stars(if is_locked { [3] } else { [hold_the_line] })
+  _ = player.press(down.repeat(4) + "\r")
+  while not player.desk().shift.is_over() { _ = player.press(keys_in_hint(player.press("?"))) }
+  expect player.screen().contains(if is_locked { "Enter roster" } else { "Enter next shift" })
+  expect player.press("\r")
+    .contains(if is_locked { "☼ Early Turn" } else { "The shift lasts 1:30." })
 }
