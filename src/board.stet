@@ -2,6 +2,7 @@
 //
 // A call goes from an incoming switch, through a middle switch, to an outgoing switch. Each outer
 // switch has one link to each middle switch, and a link carries one call.
+import json { Json }
 
 // The most lines on each side that fit on a terminal of 80 by 24.
 pub const max_lines = 12
@@ -62,6 +63,9 @@ pub type Board { pub readonly shape: Shape, pub readonly calls: [Call?; max_line
   claim held_count(@calls) < cord_count or any line in 0..max_lines {
     any middle in 0..@shape.middles { can_return(@shape, @calls, line, middle) }
   }
+
+// Reading a board tests all of those claims.
+pub Board is Json
 
 pub spec fn held_count(calls: [Call?; max_lines]) -> Int {
   calls.count(call => call?.place == :on_hold)

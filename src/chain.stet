@@ -26,6 +26,17 @@ pub fn Chain.add(edit self, move: Move) {
   @moves.push(move)
 }
 
+// Returns the chain of these moves, or none if the board refuses any of them.
+pub fn Chain.of(start: Board, moves: [Move]) -> Chain? {
+  var made = Chain.new(start)
+  for move in moves {
+    if made.end.refusal(move) is not none { return none }
+    made.add(move)
+  }
+
+  made
+}
+
 // Returns what's left of the chain once its first move has been made.
 pub fn Chain.rest(self) -> Chain {
   proved require not @moves.is_empty()

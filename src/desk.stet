@@ -1,6 +1,7 @@
 // A shift that's being worked, and what the player is doing in it.
 import ./board { Line, Move, Refusal, Target, max_lines }
-import ./shift { Shift, is_after_move, is_after_tick, is_undisturbed, ticks_left }
+import ./roster { Duty }
+import ./shift { SavedShift, Shift, is_after_move, is_after_tick, is_undisturbed, ticks_left }
 import ./traffic { Traffic }
 
 // Up is -1, and down is 1.
@@ -41,6 +42,44 @@ pub fn Desk.open(take current: Shift, seed: u64) -> Desk {
   traffic = Traffic.begin(edit current, seed)
   phase: Phase = if current.duty.kind is :timed(_) { :briefing } else { :working }
   Desk { shift: current, traffic, phase }
+}
+
+// A desk as the logbook keeps it. There's no phase, since it always comes back paused.
+pub data SavedDesk {
+  shift: SavedShift,
+  traffic: Traffic,
+  selected: Line?,
+  refused: Target?,
+  is_going_down_list: Bool,
+}
+
+pub fn Desk.saved(self) -> SavedDesk {
+  SavedDesk {
+    shift: @shift.saved(),
+    traffic: @traffic,
+    selected: @selected,
+    refused: @refused,
+    is_going_down_list: @is_going_down_list,
+  }
+}
+
+// Returns none unless this is the middle of a timed shift, with a hint and a selection that hold.
+pub fn Desk.restore(duty: Duty, saved: SavedDesk) -> Desk? {
+  claim if result is some(open) {
+    open.shift.duty == duty and open.phase is :paused and open.is_mid_shift()
+  }
+
+  current = try Shift.restore(duty, saved.shift)
+  if duty.kind is :lesson(_) or current.is_over() { return none }
+  if saved.selected is some(line) and current.board.calls[line] is none { return none }
+  Desk {
+    shift: current,
+    traffic: saved.traffic,
+    phase: :paused,
+    selected: saved.selected,
+    refused: saved.refused,
+    is_going_down_list: saved.is_going_down_list,
+  }
 }
 
 // Says whether a timed shift has begun and isn't over, so that leaving would throw it away.

@@ -1,6 +1,9 @@
+import json
 import random
+import ./boards { hold, plug }
+import ./desks { fumble, hinted_desk }
 import ./roster { Duty, Pace, duties }
-import ./shift { Request }
+import ./shift { Request, SavedHint }
 import ./town
 
 const last_duty = duties[duties.size - 1]
@@ -46,4 +49,33 @@ test "Tab never passes over a more pressing call that it hasn't yet been to" (se
       else => {}
     }
   }
+}
+
+test "a desk that's saved at any moment comes back as a pause would leave it" (seed: u64) {
+  fumble(last_duty, seed, 200, open => {
+    back = Desk.restore(last_duty, open.saved()) else panic("it didn't come back")
+    expect back.shift == open.shift and back.phase is :paused
+    expect back.selected == open.selected and back.refused == open.refused
+    expect back.is_going_down_list == open.is_going_down_list
+    expect json.encode(back.traffic) == json.encode(open.traffic)
+  })
+}
+
+test "a hint doesn't come back if it's empty, is refused or leaves someone out" {
+  open = hinted_desk()
+  var saved = open.saved()
+  saved.shift.hint = each(
+    SavedHint { line: 2, moves: [] },
+    SavedHint { line: 0, moves: [plug(0, 1)] },
+    SavedHint { line: 0, moves: [plug(0, 0), hold(2)] },
+    SavedHint { line: 5, moves: [plug(0, 0)] },
+    SavedHint { line: 11, moves: [plug(0, 0)] },
+  )
+  expect Desk.restore(open.shift.duty, saved) is none
+}
+
+test "nor does a lesson come back, or a selection with no call" {
+  open = hinted_desk()
+  expect Desk.restore(duties[0], open.saved()) is none
+  expect Desk.restore(open.shift.duty, SavedDesk { ..open.saved(), selected: 11 }) is none
 }

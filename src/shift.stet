@@ -83,6 +83,50 @@ fn par_for(opening: Board) -> Int {
   par
 }
 
+// A timed shift as the logbook keeps it. The roster has the rest.
+pub data SavedShift {
+  board: Board,
+  tickets: [Ticket; max_lines],
+  ticks_worked: Size,
+  tally: Tally,
+  news: News?,
+  hint: SavedHint?,
+}
+
+pub data SavedHint { line: Line, moves: List<Move> }
+
+pub fn Shift.saved(self) -> SavedShift {
+  SavedShift {
+    board: @board,
+    tickets: @tickets,
+    ticks_worked: @ticks_worked,
+    tally: @tally,
+    news: @news,
+    hint: @hint.map(shown => SavedHint { line: shown.line, moves: shown.chain.moves }),
+  }
+}
+
+// Returns none if the hint doesn't work.
+pub fn Shift.restore(duty: Duty, saved: SavedShift) -> Shift? {
+  var hint: Hint? = none
+  if saved.hint is some(shown) {
+    moves = try Chain.of(saved.board, shown.moves)
+    if shown.moves.is_empty() or not moves.connects(shown.line) { return none }
+    hint = Hint { line: shown.line, chain: moves }
+  }
+
+  Shift {
+    duty,
+    board: saved.board,
+    tickets: saved.tickets,
+    ticks_worked: saved.ticks_worked,
+    tally: saved.tally,
+    news: saved.news,
+    hint,
+    par: 0,
+  }
+}
+
 pub fn Shift.pace(self) -> Pace? {
   if @duty.kind is :timed(pace) { pace } else { none }
 }

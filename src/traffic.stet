@@ -1,4 +1,5 @@
 // Decides who rings whom in a timed shift, and when.
+import json { Json }
 import random { Rng }
 import ./board { Board, Line, Move }
 import ./planner { moves_to_free_cords, shortest_chain }
@@ -8,6 +9,8 @@ import ./shift { Request, Shift, is_new_caller, is_taking_calls, ticks_per_secon
 import ./town
 
 pub type Traffic { rng: Rng, ticks_to_next_lamp: Size = ticks_per_second }
+
+pub Traffic is Json
 
 // Starts a shift's traffic, with the conversations that the last operator left on the board.
 pub fn Traffic.begin(edit current: Shift, seed: i128) -> Traffic {

@@ -1,0 +1,39 @@
+// Desks for the tests of other modules.
+import random
+import ./desk { Desk }
+import ./roster { Duty, duties }
+import ./shift { Shift }
+
+// Early Turn with `--seed 3`, three seconds in. Mrs Abbott is on hold, and the hint is a→1.
+pub fn hinted_desk() -> Desk {
+  var open = Desk.open(Shift.open(duties[5]), 3)
+  open.resume()
+  open.act(:select(0))
+  open.act(:send(:cord))
+  for _ in 0..30 { open.tick() }
+  open.act(:toggle_hint)
+  open
+}
+
+// Works a timed shift at random, and shows `check` the desk before each key or tick.
+pub fn fumble(duty: Duty, seed: u64, max_steps: Size, check: fn(Desk)) {
+  var open = Desk.open(Shift.open(duty), seed), rng = random.new(seed)
+  open.resume()
+  for _ in 0..max_steps {
+    if open.shift.is_over() { return }
+    check(open)
+    match rng.below(40) {
+      0 => open.act(:toggle_hint)
+      1 => open.act(:select(rng.below(duty.shape.line_count())))
+      2 => open.act(:select_most_pressing)
+      3 => open.act(:send(:cord))
+      4 => open.act(:send(:middle(rng.below(4))))
+      5..=20 if open.shift.hint is not none => open.act(:toggle_hint)
+      _ if open.shift.hint?.chain.moves.first() is some(move) and seed % 2 == 0 => {
+        open.act(:select(move.line))
+        open.act(:send(move.target))
+      }
+      else => open.tick()
+    }
+  }
+}
