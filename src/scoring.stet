@@ -39,6 +39,21 @@ pub fn counter_is_full() -> never { panic("a count or the score is out of range"
 
 pub fn Tally.lost(self) -> Int { @gave_up + @dropped }
 
+// No call earns or costs more than this.
+pub const most_points = worth(50, :impatient, is_urgent: true) + max_streak_bonus
+
+// No shift gets this far, and a count that's read from the logbook needs room to grow.
+pub const max_saved_count = 1 << 48
+
+// Says whether the counts and the score could have come about together.
+pub fn Tally.adds_up(self) -> Bool {
+  if max(max(@moves, @hints), @lost()) > max_saved_count { return false }
+  spent = hint_cost * @hints
+  @streak <= @connected <= @moves
+    and @urgent_lost <= @lost()
+    and -most_points * @lost() - spent <= @score <= most_points * @connected - spent
+}
+
 // Returns the points that the call earned.
 pub fn Tally.add_connection(edit self, call_worth: Worth) -> Int {
   points = call_worth + min(@streak, max_streak_bonus)

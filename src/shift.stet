@@ -152,14 +152,21 @@ pub fn Shift.offer(edit self, request: Request, moves_needed: MovesNeeded) {
   pace = @pace() else panic("a lesson has no new callers")
   @board = @board.with_caller(request.from, request.to) else panic("a busy line was offered")
   @hint = none
-  temper = if request.is_urgent { town.Temper.impatient } else { town.callers[request.from].temper }
-  seconds = pace.patience * temper.patience_percent / 100 + 2 * (moves_needed - 1)
+  temper = temper_of(request.from, request.is_urgent)
   @tickets[request.from] = Ticket {
     is_urgent: request.is_urgent,
     worth: scoring.worth(moves_needed, temper, request.is_urgent),
-    countdown: seconds * ticks_per_second,
+    countdown: patience_ticks(pace, temper, moves_needed),
     talk_left: request.talk_ticks,
   }
+}
+
+pub fn temper_of(line: Line, is_urgent: Bool) -> town.Temper {
+  if is_urgent { :impatient } else { town.callers[line].temper }
+}
+
+pub fn patience_ticks(pace: Pace, temper: town.Temper, moves_needed: MovesNeeded) -> Size {
+  (pace.patience * temper.patience_percent / 100 + 2 * (moves_needed - 1)) * ticks_per_second
 }
 
 // Makes a move, or says why it can't be made.

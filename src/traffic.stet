@@ -8,7 +8,7 @@ import ./scoring { MovesNeeded }
 import ./shift { Request, Shift, is_new_caller, is_taking_calls, ticks_per_second }
 import ./town
 
-pub type Traffic { rng: Rng, ticks_to_next_lamp: Size = ticks_per_second }
+pub type Traffic { rng: Rng, pub readonly ticks_to_next_lamp: Size = ticks_per_second }
 
 pub Traffic is Json
 
@@ -121,5 +121,8 @@ fn Traffic.free_pairs(edit self, current: Board, is_urgent: Bool) -> List<(Line,
 fn Traffic.percent_chance(edit self, percent: Int) -> Bool { @rng.below(100) < percent }
 
 fn Traffic.ticks_around(edit self, seconds: Int) -> Int {
-  @rng.between(seconds * ticks_per_second * 6 / 10, seconds * ticks_per_second * 14 / 10)
+  @rng.between(seconds * ticks_per_second * 6 / 10, longest_draw(seconds))
 }
+
+// The most ticks that are drawn for something that usually takes this many seconds.
+pub fn longest_draw(seconds: Int) -> Int { seconds * ticks_per_second * 14 / 10 }

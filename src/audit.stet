@@ -1,0 +1,62 @@
+// Checks that a shift from the logbook has only the times, counts and hint that play could give it.
+// The rules of the board itself, and that a hint works, are checked by their own types.
+import ./board { Call, Line, max_lines }
+import ./planner { shortest_chain }
+import ./roster { Pace }
+import ./scoring { max_saved_count, most_points }
+import ./shift { Shift, patience_ticks, temper_of, ticks_per_second }
+import ./town
+import ./traffic { Traffic, longest_draw }
+
+pub fn is_possible(current: Shift, coming: Traffic) -> Bool {
+  claim never panics
+  claim terminates
+
+  pace = current.pace() else return false
+  for line, slot in current.board.calls {
+    if slot is some(call) and not is_ticket_possible(current, pace, line, call) { return false }
+  }
+
+  current.board.shape == current.duty.shape
+    and current.board.count_at(:waiting) <= pace.max_waiting
+    and coming.ticks_to_next_lamp <= longest_draw(pace.lamp_gap)
+    and is_tally_possible(current)
+    and is_news_possible(current)
+    and is_hint_possible(current)
+}
+
+fn is_ticket_possible(current: Shift, pace: Pace, line: Line, call: Call) -> Bool {
+  ticket = current.tickets[line]
+  temper = temper_of(line, ticket.is_urgent)
+  has_fair_countdown = match call.place {
+    :waiting => 0 < ticket.countdown <= patience_ticks(pace, temper, pace.longest_chain)
+    :on_hold => 0 < ticket.countdown <= pace.hold_limit * ticks_per_second
+    :through(_) => true
+  }
+
+  has_fair_countdown
+    and 0 < ticket.talk_left <= longest_draw(pace.lamp_gap) * max_lines
+    and ticket.is_urgent == (call.to == town.doctor)
+    and ticket.worth <= scoring.worth(pace.longest_chain, temper, ticket.is_urgent)
+}
+
+// At most one lamp lights in a tick.
+fn is_tally_possible(current: Shift) -> Bool {
+  tally = current.tally
+  tally.connected + tally.gave_up <= current.ticks_worked <= max_saved_count
+    and tally.dropped <= tally.connected + max_lines
+    and tally.adds_up()
+}
+
+fn is_news_possible(current: Shift) -> Bool {
+  news = current.news else return true
+  max(news.from, news.to) < current.board.shape.line_count() and 0 < news.points <= most_points
+}
+
+// A hint has been paid for, and is as short as can be, or it might not fit on the screen.
+fn is_hint_possible(current: Shift) -> Bool {
+  shown = current.hint else return true
+  current.tally.hints > 0
+    and current.board.calls[shown.line] is not none
+    and shown.chain.moves.size <= shortest_chain(current.board, shown.line).moves.size
+}
