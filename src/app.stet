@@ -1,6 +1,7 @@
 // The state of the interface, and what each command does to it. There are no ports here.
 import ./career { Career, Record, has_earned, is_no_worse }
 import ./desk { Action, Desk, Phase, is_after_action, is_desk_after_tick }
+import ./logbook { Logbook, Unfinished }
 import ./roster { DutyIndex, duties }
 import ./scoring { counter_is_full }
 import ./shift { Shift }
@@ -30,13 +31,28 @@ pub type App {
     @is_practice == old @is_practice and is_no_worse(@career, old @career)
   }
 
-pub fn App.new(seed: u64, career: Career) -> App {
-  App { seed, duty_index: career.next_goal(), career }
+// Starts on the logbook's unfinished shift, paused, or else on the roster.
+pub fn App.new(seed: u64, kept: Logbook) -> App {
+  left = kept.unfinished
+    else return App { seed, duty_index: kept.career.next_goal(), career: kept.career }
+  var open = left.desk
+  open.pause()
+  App { seed, duty_index: left.duty_index, desk: open, career: kept.career }
 }
 
 // Starts on the roster, unless it's given a desk. Tests do that, to play a board of their own.
 pub fn App.practice(seed: u64, take desk: Desk? = none) -> App {
   App { seed, desk, is_practice: true }
+}
+
+// Returns what the next launch should start from, or none in practice.
+pub fn App.logbook(self) -> Logbook? {
+  if @is_practice { return none }
+  if @desk is some(open) and open.is_mid_shift() {
+    Logbook.new(@career, Unfinished { duty_index: @duty_index, desk: open })
+  } else {
+    Logbook.new(@career)
+  }
 }
 
 // Returns the shift in which a star would open this one, or none if it's open already.

@@ -98,7 +98,7 @@ pub fn Desk.refusal(self) -> Refusal? {
 }
 
 pub fn Desk.pause(edit self) {
-  proved require @is_live()
+  proved require @is_mid_shift()
 
   @phase = :paused
 }

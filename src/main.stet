@@ -8,8 +8,8 @@ import tasks
 import terminal
 import extra/term_ui as ui
 import ./app { App }
-import ./career { Career }
 import ./desk { Desk }
+import ./logbook { Logbook }
 import ./pulse { Pulse }
 import ./view
 import ./watchdog { Listener, Watchdog }
@@ -55,7 +55,7 @@ fn run_view(edit app: App, on_freeze: tasks.Notify) -> ui.Ending {
 pub fn main() -> u8 {
   options = cli.read<Options>("busy-exchange") catch e { return cli.report(e) }
   seed = options.seed else Random.bytes(8).load_le64(0)
-  var app = if options.practice { App.practice(seed) } else { App.new(seed, Career {}) }
+  var app = if options.practice { App.practice(seed) } else { App.new(seed, Logbook.new()) }
   ending = run_on_screen(edit app) catch e {
     return io.report(1, "busy-exchange: can't use the terminal: {e}")
   }

@@ -4,6 +4,7 @@ import ./board { Board, Call, Line, Shape, Target, max_lines }
 import ./boards { hold }
 import ./career { Career, Record }
 import ./desk { Desk }
+import ./logbook { Logbook }
 import ./roster { Duty }
 import ./shift { Request, Shift }
 
@@ -630,7 +631,11 @@ const hold_the_line = 2
 fn Player.with_stars(starred: [roster.DutyIndex]) -> Player {
   var earned = Career {}
   for index in starred { earned.add(index, Record { stars: 1, score: 0 }) }
-  var player = Player { state: App.new(3, earned), session: ui.Session.new((80, 24)) }
+  Player.with_logbook(Logbook.new(earned))
+}
+
+fn Player.with_logbook(kept: Logbook, seed: u64 = 3) -> Player {
+  var player = Player { state: App.new(seed, kept), session: ui.Session.new((80, 24)) }
   _ = player.screen()
   player
 }
@@ -662,4 +667,59 @@ test "a report offers the roster if the next shift is locked" {
   expect player.screen().contains(if is_locked { "Enter roster" } else { "Enter next shift" })
   expect player.press("\r")
     .contains(if is_locked { "☼ Early Turn" } else { "The shift lasts 1:30." })
+}
+
+fn Player.logbook_text(self) -> Text { @state.logbook()?.encode() else panic("this is practice") }
+
+fn Player.on_early_turn() -> Player {
+  var player = Player.with_stars([0, 1, 2, 3, 4])
+  _ = player.press("\r\r")
+  player
+}
+
+test "a shift that comes back shows what a paused one does, whatever is pressed next" (seed: Int) {
+  set_time_limit(120s)
+  var stayed = Player.on_early_turn(), rng = random.new(seed)
+  for _ in 0..rng.below(6) {
+    for _ in 0..rng.below(60) { stayed.state.tick() }
+    _ = stayed.press(random_move(edit rng) + ["", "", "\t", "?"][rng.below(4)])
+  }
+
+  var returned = Player.with_logbook(Logbook.decode(stayed.logbook_text()), seed: 99)
+  expect returned.screen() == stayed.press("p") and returned.press("\r") == stayed.press("\r")
+  for _ in 0..5 {
+    keys = ["", "\t", "?"][rng.below(3)] + random_move(edit rng)
+    expect returned.press(keys) == stayed.press(keys)
+    for _ in 0..60 {
+      returned.state.tick()
+      stayed.state.tick()
+    }
+  }
+}
+
+test "a lesson isn't kept, nor a shift that hasn't begun, or that was left or restarted" {
+  var player = Player.on_early_turn()
+  (keys, is_kept) =
+    each(("", true), ("q", true), ("qy", false), ("ry", false), ("qy{up}\ra2", false))
+  _ = player.press(keys)
+  expect player.logbook_text().contains("unfinished") == is_kept
+}
+
+const digits = ascii_set("0123456789")
+
+test "with any one number changed, a logbook is refused or can be played and saved" {
+  set_time_limit(120s)
+  var first = Player.on_early_turn()
+  for _ in 0..300 { first.state.tick() }
+  _ = first.press("a ?4")
+  whole = first.logbook_text()
+  number = each("-1", "0", "2", "3", "11", "1000", "{1 << 56}", "{Int.max_value()}")
+  for at in 1..whole.size {
+    if not whole[at].is_digit() or whole[at - 1].is_digit() { continue }
+    changed = whole[..at] + number + whole[whole.skip(at, digits)..]
+    var player = Player.with_logbook(Logbook.decode(changed) catch _ { continue })
+    _ = player.press(keys_in_hint(player.press("\r")) + "\t??")
+    for _ in 0..20 { player.state.tick() }
+    expect Logbook.decode(player.logbook_text()).career == player.state.career
+  }
 }
