@@ -1,7 +1,7 @@
 // What's kept from one launch to the next, and how it's written as JSON. There are no ports here.
 import json { Json }
 import ./audit
-import ./career { Career, Record, has_earned }
+import ./career { Career, Record, has_earned, is_no_worse }
 import ./desk { Desk, SavedDesk }
 import ./roster { DutyIndex, duties }
 
@@ -24,6 +24,15 @@ pub fn Logbook.new(
   proved require if unfinished is some(left) { can_keep(earned, left) }
 
   Logbook { career: earned, unfinished }
+}
+
+// Keeps the better of each result.
+pub fn Logbook.add_records(edit self, other: Career) {
+  claim is_no_worse(@career, old @career) and is_no_worse(@career, other)
+
+  for index in 0..duties.size {
+    if other.records.get(index) is some(best) { @career.add(index, best) }
+  }
 }
 
 // Shifts go by their titles, so that the roster can grow.

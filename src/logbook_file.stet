@@ -1,0 +1,93 @@
+// The logbook's file. A save replaces it whole, so the lock that keeps other games out is on an
+// empty file beside it. The system releases that lock however the game ends.
+import file_details
+import io
+import system { FsError }
+import ./career { Career, is_no_worse }
+import ./logbook { Damage, Logbook }
+
+// A logbook has about 2 KB. This keeps some other huge file from using up the memory.
+const max_bytes = 1 << 20
+
+pub type Problem =
+  | in_use
+  | no_folder
+  | damaged(Damage)
+  | unreadable(FsError)
+  | unwritable(FsError)
+  | would_not_open
+
+pub fn Problem.reason(self) -> Text {
+  match self {
+    :in_use => "another game is using it"
+    :no_folder => "its folder is missing"
+    :damaged(damage) => "it's damaged ({damage.reason})"
+    :unreadable(cause) => "it's unreadable ({cause})"
+    :unwritable(cause) => "it can't be written ({cause})"
+    :would_not_open => "this game wouldn't read back as it was written"
+  }
+}
+
+pub type LogbookFile { path: Path, lock: io.File? = none }
+
+// Takes the logbook for this game, until the LogbookFile is dropped. It doesn't write to it.
+pub fn LogbookFile.open(path: Path) -> (LogbookFile, Logbook) {
+  claim io.save never called
+
+  // This first look is so that no lock is left beside a file that isn't a logbook.
+  _ = load(path)
+  var file = LogbookFile { path }
+
+  // A disk that's full or read-only doesn't stop the game. Each write tries for the lock again.
+  file.hold_lock() catch :unwritable(_) {}
+  (file, load(path))
+}
+
+pub fn LogbookFile.write(edit self, take current: Logbook) {
+  @hold_lock()
+  current.add_records(saved_career(@path))
+  contents = current.encode()
+  back = Logbook.decode(contents) catch _ { fail Problem.would_not_open }
+  if back.career != current.career { fail Problem.would_not_open }
+  io.save(@path, contents) catch e { fail Problem.unwritable(e.reason) }
+}
+
+// The lock's file may have been moved or removed since it was locked, and is then locked anew.
+fn LogbookFile.hold_lock(edit self) {
+  {
+    lock_path: Path = "{file_details.resolve_link(@path)}.lock"
+    if @lock is some(held)
+        and io.stat(lock_path) is some(there)
+        and there.is_same_file(held.stat()) {
+      return
+    }
+
+    lock = io.open_to_write(lock_path, durable: false)
+    lock.lock(0s)
+    @lock = lock
+  } catch e {
+    fail match e.reason {
+      :busy => Problem.in_use
+      :missing => Problem.no_folder
+      else => Problem.unwritable(e.reason)
+    }
+  }
+}
+
+// Another game may have earned stars while this one's lock was gone. A file that was damaged in the
+// meantime has none to keep, and replacing it leaves a logbook that opens.
+fn saved_career(path: Path) -> Career {
+  (load(path).career) catch :damaged(_) { Career {} }
+}
+
+fn load(path: Path) -> Logbook {
+  contents = file_details.open_regular_file(path).read_all(max_bytes) catch e {
+    match e.reason {
+      :missing => return Logbook.new()
+      :not_folder => fail Problem.no_folder
+      else => fail Problem.unreadable(e.reason)
+    }
+  }
+
+  Logbook.decode(contents) catch damage { fail Problem.damaged(damage) }
+}

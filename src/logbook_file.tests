@@ -1,0 +1,95 @@
+import system { FakeDisk }
+import ./career { Record }
+import ./roster
+import ./scoring
+
+with Fs, Disk, FileInfo, FileControl = FakeDisk.new()
+
+fn with_record(index: roster.DutyIndex, stars: scoring.Stars, score: Int = 0) -> Logbook {
+  var earned = Career {}
+  earned.add(index, Record { stars, score })
+  Logbook.new(earned)
+}
+
+fn opened(path: Path) -> LogbookFile { LogbookFile.open(path).0 }
+
+test "a missing logbook is a new operator's, unless its folder is missing too" {
+  expect LogbookFile.open("log").1.career == Career {} and not io.exists("log")
+  io.save("notes", "")
+  expect LogbookFile.open("gone/log") fails Problem.no_folder
+  expect LogbookFile.open("notes/log") fails Problem.no_folder
+}
+
+test "a file that's damaged or unreadable is refused, and nothing is made beside it" {
+  io.save("log", "hello")
+  io.save("huge", List.filled(max_bytes + 1, u8(' ')))
+  io.save("private", Logbook.new().encode())
+  file_details.chmod("private", 0)
+  io.make_folders("folder")
+  expect LogbookFile.open("log") fails Problem.damaged(:malformed)
+  expect LogbookFile.open("huge") fails Problem.unreadable(:too_large)
+  expect LogbookFile.open("private") fails Problem.unreadable(:denied)
+  expect LogbookFile.open("folder") fails Problem.unreadable(:is_folder)
+  expect io.list_names(".").size == 4
+}
+
+test "one game has a logbook at a time, by any of its names, before and after a write" {
+  file_details.make_symlink("log", "link")
+  var first = opened(if each(true, false) { "log" } else { "link" })
+  for _ in 0..2 {
+    expect LogbookFile.open("./log") fails Problem.in_use
+    expect LogbookFile.open("link") fails Problem.in_use
+    _ = opened("other")
+    first.write(with_record(0, 3))
+  }
+
+  _ = take first
+  expect LogbookFile.open("log").1.career.has_star(0)
+}
+
+test "a game whose lock was removed doesn't lower what another has saved since" {
+  var first = opened("log")
+  io.remove("log.lock")
+  var second = opened("log")
+  second.write(with_record(0, 3, -15))
+  expect first.write(with_record(0, 1)) fails Problem.in_use
+
+  _ = take second
+  first.write(with_record(0, 1))
+  expect load("log").career == with_record(0, 3).career
+}
+
+test "a logbook in a read-only folder opens, and is written once it can be" {
+  io.make_folders("home")
+  io.save("home/log", with_record(0, 3).encode())
+  file_details.chmod("home", 0o555)
+  var file = opened("home/log")
+  expect file.write(with_record(1, 2)) fails Problem.unwritable(:denied)
+
+  file_details.chmod("home", 0o755)
+  file.write(with_record(1, 2))
+  expect load("home/log").career.records.size == 2
+}
+
+test "a logbook that wouldn't open is never written, and one that's damaged during play is replaced" {
+  var file = opened("log")
+  io.save("log", "hello")
+  expect file.write(with_record(10, 3)) fails Problem.would_not_open
+  file.write(with_record(0, 3))
+  expect load("log").career == with_record(0, 3).career
+}
+
+test "a power cut at any step of a write leaves the old logbook or the new" {
+  opened("log").write(with_record(0, 1))
+  Disk.power_loss_after = each(0..10)
+  was_written = {
+    opened("log").write(with_record(0, 3))
+    true
+  } catch _ {
+    false
+  }
+
+  Disk.restart(each(0..10))
+  stars = LogbookFile.open("log").1.career.records.get(0)?.stars
+  expect stars == 3 or (stars == 1 and not was_written)
+}
