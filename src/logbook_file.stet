@@ -28,7 +28,7 @@ pub fn Problem.reason(self) -> Text {
   }
 }
 
-pub type LogbookFile { path: Path, lock: io.File? = none }
+pub type LogbookFile { pub readonly path: Path, lock: io.File? = none }
 
 // Takes the logbook for this game, until the LogbookFile is dropped. It doesn't write to it.
 pub fn LogbookFile.open(path: Path) -> (LogbookFile, Logbook) {

@@ -4,21 +4,28 @@
 import cli
 import io
 import screen_io { ScreenIo }
+import settings
+import system
 import tasks
 import terminal
 import extra/term_ui as ui
 import ./app { App }
+import ./clerk { Clerk, Tray }
 import ./desk { Desk }
 import ./logbook { Logbook }
+import ./logbook_file { LogbookFile }
 import ./pulse { Pulse }
 import ./view
 import ./watchdog { Listener, Watchdog }
 
 // Work the switchboard of a small town's telephone exchange.
 data Options {
-  seed: u64?,      // get the same callers each time, if you play the same way
-  practice: Bool,  // open every shift, and keep no logbook
+  seed: u64?,          // get the same callers each time, if you play the same way
+  logbook: cli.File?,  // keep the logbook here, and not in ~/.busy-exchange
+  practice: Bool,      // open every shift, and keep no logbook
 }
+  where not practice or logbook is none,
+    "--practice keeps no logbook, so it can't go with --logbook"
 
 Options is cli.Cli
 
@@ -30,11 +37,14 @@ claim never uses Desk.tick except [App.tick]
 const time_to_stop = 5s
 
 // Takes over the terminal, runs the view until it ends, and then puts the terminal back.
-fn run_on_screen(edit app: App) -> ui.Ending {
+fn run_on_screen(edit app: App, take file: LogbookFile? = none) -> ui.Ending {
   (ending, received) = terminal.full_screen(time_to_stop, screen => with ScreenIo = screen.io() {
-    on_freeze = tasks.Notify.new()
-    with Watchdog = Pulse.new() {
-      watchdog.run(on_freeze, () => with ScreenIo = Listener {} { run_view(edit app, on_freeze) })
+    redraw = tasks.Notify.new()
+    with Watchdog = Pulse.new(), Clerk = Tray.new(app.logbook() else Logbook.new()) {
+      watchdog.run(redraw, () => with ScreenIo = Listener {} {
+        edit open = file else return run_view(edit app, redraw)
+        clerk.run(edit open, redraw, () => run_view(edit app, redraw))
+      })
     }
   })
 
@@ -43,20 +53,49 @@ fn run_on_screen(edit app: App) -> ui.Ending {
   ending
 }
 
-fn run_view(edit app: App, on_freeze: tasks.Notify) -> ui.Ending {
+fn run_view(edit app: App, redraw: tasks.Notify) -> ui.Ending {
   // Leave `uses_alt` on, or Alt-q would arrive as Esc and q, which would stop the shift.
-  options = ui.Options { uses_mouse: false, redraw_on: on_freeze }
-  ui.run(edit app, options, (edit draft, edit provider) => with ui.View = edit provider {
+  options = ui.Options { uses_mouse: false, redraw_on: redraw }
+  ending = ui.run(edit app, options, (edit draft, edit provider) => with ui.View = edit provider {
     view.show(edit draft, Watchdog.is_frozen())
     Watchdog.set_watching(draft.is_in_timed_shift())
+    if draft.logbook() is some(current) { clerk.keep(current) }
   })
+
+  // The file may have gone since the shift was last written, as in a long pause.
+  if ending is :interrupted and app.logbook()?.unfinished is not none { _ = Clerk.ask() }
+  ending
 }
 
 pub fn main() -> u8 {
   options = cli.read<Options>("busy-exchange") catch e { return cli.report(e) }
   seed = options.seed else Random.bytes(8).load_le64(0)
-  var app = if options.practice { App.practice(seed) } else { App.new(seed, Logbook.new()) }
-  ending = run_on_screen(edit app) catch e {
+  if options.practice { return play(App.practice(seed), none) }
+
+  path = (options.logbook?.path() else home_logbook()) catch e {
+    return refuse("~/.busy-exchange", "{e}")
+  }
+
+  (file, kept) = LogbookFile.open(path) catch problem {
+    return refuse(path.display(), problem.reason())
+  }
+
+  play(App.new(seed, kept), file)
+}
+
+fn home_logbook() -> Path {
+  settings.path("HOME/.busy-exchange") else fail settings.invalid("HOME", "it isn't set")
+}
+
+fn refuse(name: Str, reason: Str) -> u8 {
+  io.report(
+    1,
+    "busy-exchange: can't use the logbook {name}: {system.unquoted_line(reason)}. To play without it, use --practice.",
+  )
+}
+
+fn play(take app: App, take file: LogbookFile?) -> u8 {
+  ending = run_on_screen(edit app, file) catch e {
     return io.report(1, "busy-exchange: can't use the terminal: {e}")
   }
 

@@ -1,9 +1,16 @@
 // These tests run the real main on a fake terminal. Time is simulated, so waiting takes no time.
 import sockets { FakeSignals }
-import system { FakeEnv, FakeLog, FakeStdin, FakeStdout }
+import system { FakeDisk, FakeEnv, FakeLog, FakeStdin, FakeStdout }
 import unix { FakeTerminal }
 
-with Env = FakeEnv.new(),
+fn at_home() -> FakeEnv {
+  var env = FakeEnv.new()
+  env.vars["HOME"] = "/here"
+  env
+}
+
+with Env = at_home(),
+  Fs, Disk, FileInfo, FileControl = FakeDisk.new(),
   Log = FakeLog.new(),
   Signals = FakeSignals.new(),
   Stdin = FakeStdin { input: [], stays_open: true },
@@ -94,4 +101,26 @@ test "no single press of a key ends a shift that's under way, however the termin
   keys = characters + characters.map(key => "\x1b{key}") + long_keys
   app = after_pressing(keys[each(0..keys.size)])
   expect app.desk is some(open) and open.shift.ticks_worked > 0 and not app.has_quit
+}
+
+test "the logbook is in the home folder, and practice doesn't touch the disk" {
+  run_as_written()
+  is_practice = each(false, true)
+  if is_practice { Env.arguments = ["--practice"] }
+  Stdin.after(1s, "\ra1b2qq")
+  expect main() == 0 and Fs.files.has(".busy-exchange") == not is_practice
+  expect Disk.open.calls.is_empty() == is_practice
+}
+
+test "with no home folder, it says how to play anyway" {
+  Env.vars.clear()
+  expect main() == 1
+    and Log.lines is [line]
+    and line.contains("HOME")
+    and line.contains("--practice")
+}
+
+test "practice can't have a logbook" {
+  Env.arguments = ["--practice", "--logbook", "log"]
+  expect main() == 2
 }

@@ -4,8 +4,8 @@ import extra/tui
 import server/scenarios { HostProcess, start_command }
 import ./main as program
 
-type RemoteTerminal {
-  game: HostProcess,
+pub type RemoteTerminal {
+  pub game: HostProcess,
   // How late everything reaches the terminal.
   lag: Duration = 0s,
   answers: Bool = true,
@@ -35,14 +35,20 @@ fn RemoteTerminal.on_duty(lag: Duration = 0s, answers: Bool = true) -> RemoteTer
   remote
 }
 
-fn RemoteTerminal.screen(self) -> Text { @pane.frame(0).text() }
+pub fn RemoteTerminal.launch(arguments: Str) -> RemoteTerminal {
+  var remote = RemoteTerminal { game: start_command(arguments, has_terminal: true) }
+  _ = remote.wait(100ms)
+  remote
+}
 
-fn RemoteTerminal.press(edit self, keys: Str) -> Text {
+pub fn RemoteTerminal.screen(self) -> Text { @pane.frame(0).text() }
+
+pub fn RemoteTerminal.press(edit self, keys: Str) -> Text {
   @game.type_text(keys)
   @wait(2 * step)
 }
 
-fn RemoteTerminal.wait(edit self, time: Duration) -> Text {
+pub fn RemoteTerminal.wait(edit self, time: Duration) -> Text {
   for _ in 0..time.ms() / step.ms() {
     @freeze(step)
     while @in_transit.first() is some((written_at, output))

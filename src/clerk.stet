@@ -1,0 +1,115 @@
+// Keeps the logbook's file up to date during play. One task makes all the writes, so that they land
+// in order, and the clock doesn't wait for the disk.
+import system
+import tasks
+import ./logbook { Logbook }
+import ./logbook_file { LogbookFile }
+
+// A kill may forget five seconds of play, so this leaves time for a slow disk.
+const write_interval = 1s
+
+// What the screen and the writing task share.
+pub type Tray {
+  latest: Logbook,
+  // What the last write saved, or none if it failed.
+  written: Text?,
+  // How many writes have been asked for, and how many of those have been tried.
+  asked: Size = 0,
+  tried: Size = 0,
+  changes: tasks.Notify,
+}
+
+pub shared port Clerk = Tray {
+  post,
+  ask,
+  has_tried,
+  is_asked,
+  has_failed,
+  next_write,
+  finish_write,
+  on_change,
+}
+
+pub fn Tray.new(opening: Logbook) -> Tray {
+  Tray { latest: opening, written: opening.encode(), changes: tasks.Notify.new() }
+}
+
+// Returns true if a result has been earned or a shift has ended, which can't wait.
+fn Tray.post(edit self, take current: Logbook) -> Bool {
+  before = replace(edit @latest, current)
+  @latest.career != before.career or (@latest.unfinished is none and before.unfinished is not none)
+}
+
+// Asks for a write even if nothing has changed, and returns the request's number.
+fn Tray.ask(edit self) -> Size {
+  @asked += 1
+  @changes.wake_all()
+  @asked
+}
+
+fn Tray.has_tried(self, request: Size) -> Bool { @tried >= request }
+fn Tray.is_asked(self) -> Bool { @asked > @tried }
+fn Tray.has_failed(self) -> Bool { @written is none }
+fn Tray.on_change(self) -> tasks.Notify { @changes }
+
+pub data Write { contents: Logbook, request: Size }
+
+fn Tray.next_write(self) -> Write? {
+  if @is_asked() or @written != @latest.encode() {
+    Write { contents: @latest, request: @asked }
+  } else {
+    none
+  }
+}
+
+fn Tray.finish_write(edit self, write: Write, has_succeeded: Bool) {
+  @written = if has_succeeded { write.contents.encode() } else { none }
+  @tried = write.request
+  @changes.wake_all()
+}
+
+// Runs `f`, and writes what it passes to `keep`. It wakes `redraw` when writes start or stop
+// failing.
+pub fn run<R>(edit file: LogbookFile, redraw: tasks.Notify, f: fn() -> R) -> R {
+  outcome = tasks.cancel_when_with(
+    edit file,
+    f,
+    lent => loop {
+      _ = Clerk.on_change().wait_until(write_interval, () => Clerk.is_asked())
+      if tasks.is_canceled() { break }
+      had_failed = Clerk.has_failed()
+      write_if_due(edit lent) catch _ {}  // The screen says so, and the next round tries again.
+      if Clerk.has_failed() != had_failed { redraw.wake_all() }
+    },
+  )
+
+  as_cleanup(() => write_if_due(edit file)) catch problem {
+    Log.line(
+      "busy-exchange: the logbook {file.path} was not saved: {system.unquoted_line(problem.reason())}"
+    )
+  }
+
+  outcome
+}
+
+// A result, or the end of a shift, is written before this returns, so before the screen shows it.
+// No clock is running then.
+pub fn keep(current: Logbook) {
+  if Clerk.post(current) { _ = write_now() }
+}
+
+// Waits for a write of all that has been kept, and says whether it succeeded.
+pub fn write_now() -> Bool {
+  request = Clerk.ask()
+  Clerk.on_change().wait_until(() => Clerk.has_tried(request)) and not Clerk.has_failed()
+}
+
+fn write_if_due(edit file: LogbookFile) {
+  write = Clerk.next_write() else return
+  file.write(write.contents) catch problem {
+    Clerk.finish_write(write, has_succeeded: false)
+    fail problem
+  }
+
+  Clerk.finish_write(write, has_succeeded: true)
+}

@@ -1,0 +1,162 @@
+// These tests launch the real main again and again, on one simulated disk.
+import server/scenarios { main_host, read_file, run_command, write_file }
+import ./main as program
+import ./remote { RemoteTerminal }
+
+const up = "\x1b[A"
+const down = "\x1b[B"
+const path = "office/log"
+
+const three_lessons = `{"records":{"Number, Please":{"stars":3,"score":0},"Make Way":{"stars":3,"score":0},"Hold the Line":{"stars":3,"score":0}}}`
+
+fn launch(seed: Int = 3) -> RemoteTerminal {
+  RemoteTerminal.launch("--seed {seed} --logbook {path}")
+}
+
+fn begin_early_turn() -> RemoteTerminal {
+  var terminal = launch()
+  terminal.game.type_text("{down}{down}\r\r")
+  terminal
+}
+
+fn kill(terminal: RemoteTerminal) {
+  terminal.game.signal(:kill)
+  expect terminal.game.wait_for_exit(1s) is not none
+}
+
+// Returns what the roster says after a shift's number of lines.
+fn standing(screen: Str, title: Str) -> Text {
+  row = screen.lines().first_where(line => line.contains(title)) else panic("{title} isn't listed")
+  (row.cut_text(" lines").1 else panic("the roster isn't showing")).trim()
+}
+
+fn expect_refusal(reason: Str, file: Str = path) {
+  before = read_file(file)
+  refused = run_command("--logbook {file}")
+  expect refused.exit_code == 1 and refused.stderr.lines().size == 1 and refused.stdout == ""
+  expect [file, reason, "--practice"].all(part => refused.stderr.contains(part))
+  expect read_file(file) == before
+}
+
+test "stars outlast a kill, open Early Turn, and aren't lowered by a worse try" with scenarios {
+  scenarios.run(program.main, autostart: false, files: [("office/other", "")], () => {
+    var terminal = launch()
+    expect terminal.screen().contains("☼ Number, Please") and terminal.screen().count("locked") == 6
+    expect terminal.press("\ra1b2\ra2b1\ra b1e1a2").contains("★★★  Everyone is through, in 4")
+    kill(terminal)
+    expect read_file(path) == three_lessons
+
+    terminal = launch()
+    screen = terminal.screen()
+    expect screen.count("★★★") == 3 and screen.contains("☼ Leapfrog")
+    expect standing(screen, "Early Turn") == "" and screen.count("locked") == 5
+    expect terminal.press(up.repeat(3) + "\r?a1b2").contains("★★☆")
+    _ = terminal.press("qqqqq")
+    expect terminal.game.exit_code() == 0 and standing(launch().screen(), "Number, Please") == "★★★"
+  })
+}
+
+// Lets the clock run until the screen shows `text`, and notes each lamp that lights meanwhile.
+fn watch_lamps(edit terminal: RemoteTerminal, text: Str, edit lamps: List<Text>) {
+  while not terminal.screen().contains(text) {
+    before = waiting(terminal.screen())
+    lamps.append(waiting(terminal.wait(500ms)).filter(lamp => not before.has(lamp)))
+  }
+}
+
+fn waiting(screen: Str) -> List<Text> {
+  row = screen.lines()[21].strip_prefix("Waiting:  ") else return []
+  row.split_text("  ").map(entry => Text(entry.cut_last(' ').0))
+}
+
+test "a shift has the same callers across Ctrl-C and a closed terminal, and ends for good"
+    with scenarios {
+  set_time_limit(120s)
+  scenarios.run(program.main, autostart: false, files: [(path, three_lessons)], () => {
+    var terminal = begin_early_turn(), lamps = List<Text>()
+    watch_lamps(edit terminal, "1:10", edit lamps)
+    _ = terminal.press("q\x03")
+    expect terminal.game.exit_code() == 130
+
+    terminal = launch(99)
+    paused = terminal.screen()
+    expect paused.contains("Paused.") and terminal.press("y") == paused
+    _ = terminal.press("\r")
+    watch_lamps(edit terminal, "0:40", edit lamps)
+    terminal.game.signal(:hup)
+    _ = terminal.game.wait_for_exit(2s)
+
+    terminal = launch()
+    expect terminal.press("\r").contains("0:40")
+    watch_lamps(edit terminal, "Postmistress", edit lamps)
+    expect lamps
+      == ["b Dairy", "i Bank", "e Station", "h Bakery", "f Garage", "g Station", "b Red Lion"]
+    report = terminal.screen()
+    expect ["☆☆☆", "0 connected, 7 gave up", "Score -140", "Enter roster"].all(
+      part => report.contains(part)
+    )
+    screen = terminal.press("\r")
+    expect screen.contains("☼ Market Day") and standing(screen, "Market Day") == "locked"
+    kill(terminal)
+    expect standing(launch().screen(), "Early Turn") == "☆☆☆  -140 points"
+  })
+}
+
+test "Ctrl-C, a signal or the end of input saves the very last move" with scenarios {
+  way_out = each(0..4)
+  scenarios.run(program.main, autostart: false, files: [(path, three_lessons)], () => {
+    var terminal = begin_early_turn()
+    _ = terminal.press("a ")
+    match way_out {
+      0 => terminal.game.type_text("\x03")
+      1 => terminal.game.signal(:term)
+      2 => terminal.game.signal(:hup)
+      else => terminal.game.close_input()
+    }
+
+    expect terminal.game.wait_for_exit(2s) is not none
+    expect launch().screen().contains("Mrs Abbott drops in 20s")
+  })
+}
+
+test "a kill forgets at most five seconds, and doesn't bring back a shift that was left"
+    with scenarios {
+  set_time_limit(120s)
+  scenarios.run(program.main, autostart: false, files: [(path, three_lessons)], () => {
+    var terminal = begin_early_turn()
+    expect terminal.wait(20500ms).contains("1:10")
+    kill(terminal)
+
+    terminal = launch()
+    screen = terminal.screen()
+    expect screen.contains("Paused.") and "1:10" <= screen.lines()[0].last_bytes(4) <= "1:15"
+    _ = terminal.press(each("qy", "ry"))
+    kill(terminal)
+    expect standing(launch().screen(), "Early Turn") == ""
+  })
+}
+
+test "a second game is refused while the first plays on, but practice isn't" with scenarios {
+  scenarios.run(program.main, autostart: false, files: [(path, three_lessons)], () => {
+    var terminal = begin_early_turn()
+    for clock in ["1:29", "1:28"] {
+      expect_refusal("another game is using it")
+      expect terminal.wait(1100ms).contains(clock)
+    }
+
+    screen = RemoteTerminal.launch("--seed 3 --practice").screen()
+    expect screen.contains("☼ Number, Please")
+      and not screen.contains("★")
+      and not screen.contains("locked")
+  })
+}
+
+test "a damaged logbook, or a missing folder, is refused in one line" with scenarios {
+  scenarios.run(program.main, autostart: false, () => {
+    expect_refusal("its folder is missing")
+    for contents in [three_lessons[..three_lessons.size / 2], "", "hello"] {
+      write_file(path, contents)
+      expect_refusal("it's damaged")
+    }
+  })
+}
