@@ -10,7 +10,7 @@ import ./shift { Shift }
 const openings: List<Shift> = duties.map(duty => Shift.open(duty))
 
 // Each is a key, apart from `freeze`, which says that the terminal has stopped answering.
-pub type Command = act(Action) | confirm | pause | escape | restart | leave | yes | freeze
+pub type Command = act(Action) | confirm | pause | escape | restart | leave | yes | save | freeze
 
 pub type App {
   // Each shift that's opened gets the next seed.
@@ -20,6 +20,8 @@ pub type App {
   pub readonly desk: Desk? = none,
   pub readonly career: Career = Career {},
   pub readonly is_practice: Bool = false,
+  // The player has asked to save and quit, and the write hasn't been tried yet.
+  wants_to_save: Bool = false,
   pub readonly has_quit: Bool = false,
 }
   // Outside practice, nobody is ever at the desk of a locked shift.
@@ -144,7 +146,13 @@ pub fn App.handle(edit self, command: Command) {
     @desk?.phase == :working
   }
 
-  // Only the roster can be quit.
+  // Saving is asked for just by its own command, in a pause, outside practice.
+  claim @wants_to_save
+    == (old @wants_to_save
+      or (command is :save and not @is_practice and old @desk?.phase == :paused))
+  claim if command is :save { @desk?.phase == old @desk?.phase }
+
+  // Apart from that, only the roster can be quit.
   claim @has_quit == (old @has_quit or (old @desk is none and command is :leave))
 
   edit open = @desk else return @handle_on_roster(command)
@@ -158,7 +166,8 @@ pub fn App.handle(edit self, command: Command) {
     :yes if open.phase is :asking(:restart) => @open_duty()
     :pause | :escape | :freeze if open.is_live() => open.pause()
     :pause | :escape if open.is_mid_shift() => open.resume()
-    :pause | :yes | :freeze => {}
+    :save if open.phase is :paused and not @is_practice => @wants_to_save = true
+    :pause | :yes | :save | :freeze => {}
     :escape | :leave => @desk = none
     :restart => @open_duty()
     :confirm if open.shift.is_over() => @go_on()
@@ -168,6 +177,13 @@ pub fn App.handle(edit self, command: Command) {
   @keep_record()
 }
 
+// Returns true once for each time that the player asks to save and quit.
+pub fn App.take_save_request(edit self) -> Bool {
+  claim identical(self, App { ..old self, wants_to_save: false })
+
+  replace(edit @wants_to_save, false)
+}
+
 // A timed shift can be left only before it has begun, when it's over, or by saying yes to a
 // question. These two are for the claims, so `handle` mustn't call them.
 pub fn ends_shift(open: Desk, command: Command) -> Bool {
@@ -175,7 +191,7 @@ pub fn ends_shift(open: Desk, command: Command) -> Bool {
     :leave | :restart | :escape => not is_unfinished(open)
     :yes => open.phase is :asking(_)
     :confirm => open.shift.is_over()
-    :act(_) | :pause | :freeze => false
+    :act(_) | :pause | :save | :freeze => false
   }
 }
 
@@ -190,7 +206,7 @@ fn App.handle_on_roster(edit self, command: Command) {
     :act(:step(direction)) => @duty_index = (@duty_index + direction).floor_mod(duties.size)
     :confirm => @open_duty()
     :leave => @has_quit = true
-    :act(_) | :pause | :escape | :restart | :yes | :freeze => {}
+    :act(_) | :pause | :escape | :restart | :yes | :save | :freeze => {}
   }
 }
 

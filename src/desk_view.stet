@@ -13,11 +13,11 @@ import ./town
 pub const desk_rows = 6
 
 // The library's word wrapping isn't proved not to panic, so it's kept apart from all that is.
-pub fn draw(edit frame: Frame, desk: Desk, state: App) {
+pub fn draw(edit frame: Frame, desk: Desk, state: App, is_unsaved: Bool) {
   top = frame.rows - desk_rows
   (row, runs) = paragraph(desk)
   put_paragraph(edit frame, 0, top + row, frame.columns, runs)
-  draw_single_rows(edit frame, desk, state)
+  draw_single_rows(edit frame, desk, state, is_unsaved)
 }
 
 // Returns the text that may take several rows, and the row of the desk on which it starts.
@@ -28,7 +28,7 @@ fn paragraph(desk: Desk) -> (Int, List<Run>) {
   if desk.phase is :working { (3, advice(desk.shift)) } else { (1, briefing(desk)) }
 }
 
-fn draw_single_rows(edit frame: Frame, desk: Desk, state: App) {
+fn draw_single_rows(edit frame: Frame, desk: Desk, state: App, is_unsaved: Bool) {
   claim never panics
 
   draw_heading(edit frame, desk.shift)
@@ -40,6 +40,10 @@ fn draw_single_rows(edit frame: Frame, desk: Desk, state: App) {
   }
 
   frame.put_row(0, top + 5, key_help(keys(desk, state)))
+  if is_unsaved and (desk.phase is :paused or desk.shift.is_over()) {
+    warning = [lettering.not_saved]
+    frame.put_row(frame.columns - tui.row_width(warning), top + 5, warning)
+  }
 }
 
 fn draw_heading(edit frame: Frame, current: Shift) {
@@ -272,7 +276,15 @@ fn keys(desk: Desk, state: App) -> List<(Text, Text)> {
 
   match desk.phase {
     :briefing => return [("Enter", "begin"), ("q", "roster")]
-    :paused => return [("Enter", "carry on"), ("r", "start again"), ("q", "leave the shift")]
+    :paused => {
+      var offered: List<(Text, Text)> = [
+        ("Enter", "carry on"),
+        ("r", "start again"),
+        ("q", "leave the shift"),
+      ]
+      if not state.is_practice { offered.push(("s", "save and quit")) }
+      return offered
+    }
     :asking(:leave) => return [("y", "leave the shift"), ("Enter", "carry on")]
     :asking(:restart) => return [("y", "start again"), ("Enter", "carry on")]
     :working => {}

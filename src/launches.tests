@@ -1,5 +1,8 @@
 // These tests launch the real main again and again, on one simulated disk.
-import server/scenarios { main_host, read_file, run_command, write_file }
+import io
+import server/scenarios {
+  main_host, power_loss, read_file, run_command, set_disk_fault, write_file,
+}
 import ./main as program
 import ./remote { RemoteTerminal }
 
@@ -158,5 +161,103 @@ test "a damaged logbook, or a missing folder, is refused in one line" with scena
       write_file(path, contents)
       expect_refusal("it's damaged")
     }
+  })
+}
+
+test "s saves a paused shift, which comes back with its selection and its hint" with scenarios {
+  scenarios.run(program.main, autostart: false, files: [(path, three_lessons)], () => {
+    var terminal = begin_early_turn()
+    _ = terminal.press("a ")
+    _ = terminal.wait(3s)
+    hinted = terminal.press("?")
+    expect ["Mrs Abbott drops in 17s", "a Mrs Abbott →", "a→1", "Score -15", "Clock stopped"].all(
+      part => hinted.contains(part)
+    )
+    expect terminal.press("s") == hinted
+    paused = terminal.press("p")
+    _ = terminal.press("s")
+    expect terminal.game.exit_code() == 0
+
+    saved = read_file(path) else panic("there's no logbook")
+    write_file(path, saved.replace(`"on_hold"`, `{"through":1}`))
+    expect_refusal("it's damaged")
+    write_file(path, saved)
+
+    terminal = launch(99)
+    expect terminal.screen() == paused and terminal.wait(5s) == paused
+    expect terminal.press("\r") == hinted
+    through = terminal.press("1")
+    expect through.contains("[1] here") and through.contains("Score -15")
+  })
+}
+
+fn move_folder(from: Path, to: Path) {
+  main_host().run_function(() => io.rename(from, to) catch e { panic("{e}") })
+}
+
+const leapfrog = "\rd c1b2g d2h2g1"
+
+test "while its folder is away, the game says so, and then saves all that was earned"
+    with scenarios {
+  scenarios.run(program.main, autostart: false, files: [(path, three_lessons)], () => {
+    var terminal = launch()
+    move_folder("office", "attic")
+    report = terminal.press(leapfrog)
+    expect report.contains("★★★") and report.contains("Not saved")
+    expect terminal.press("q").contains("Not saved")
+    paused = terminal.press("{down}{down}\r\rps")
+    expect paused.contains("Paused.")
+      and paused.contains("s save and quit  ")
+      and paused.contains("Not saved")
+    expect terminal.wait(3s) == paused
+
+    // The s that failed isn't remembered.
+    move_folder("attic", "office")
+    if each(false, true) {
+      later = terminal.wait(2s)
+      expect later.contains("Paused.") and not later.contains("Not saved")
+    }
+
+    _ = terminal.press("s")
+    expect terminal.game.exit_code() == 0
+    terminal = launch()
+    expect terminal.screen().contains("Early Turn") and terminal.screen().contains("Paused.")
+    expect standing(terminal.press("qy"), "Leapfrog") == "★★★"
+  })
+}
+
+test "any other way out tries once more, and says if that fails" with scenarios {
+  (key, is_mended) = (each("qq", "\x03", ""), each(false, true))
+  scenarios.run(program.main, autostart: false, files: [(path, three_lessons)], () => {
+    var terminal = launch()
+    set_disk_fault(:full)
+    expect terminal.press(leapfrog).contains("Not saved")
+    if is_mended { set_disk_fault(:ok) }
+    if key == "" { terminal.game.signal(:term) } else { terminal.game.type_text(key) }
+    expect terminal.game.wait_for_exit(2s) is not none
+    output = terminal.game.stderr() + terminal.game.terminal_output()
+    expect output.contains("was not saved") == not is_mended
+
+    set_disk_fault(:ok)
+    expect launch().screen().count("★★★") == if is_mended { 4 } else { 3 }
+  })
+}
+
+test "whatever fails during play, the logbook opens, with all that was shown as saved"
+    with scenarios {
+  set_time_limit(120s)
+  scenarios.run(program.main, autostart: false, files: [(path, three_lessons)], () => {
+    var terminal = launch(), report = ""
+    simulate(() => {
+      report = terminal.press(leapfrog)
+      _ = terminal.press("q{down}{down}\r\rps")
+    })
+
+    power_loss()
+    main_host().start()
+    terminal = launch()
+    if terminal.screen().contains("Paused.") { _ = terminal.press("qy") }
+    was_saved = report.contains("★★★  Everyone") and not report.contains("Not saved")
+    expect terminal.screen().count("★★★") >= if was_saved { 4 } else { 3 }
   })
 }

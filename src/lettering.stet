@@ -7,6 +7,8 @@ import ./town
 
 pub fn run(text: Str, style: Style = palette.plain) -> Run { Run { text, style } }
 
+pub const not_saved = run("Not saved", palette.alarm)
+
 pub fn caller(line: Line) -> Run {
   run("{town.letter(line)} {town.callers[line].name}", palette.call(line))
 }

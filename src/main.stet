@@ -57,9 +57,10 @@ fn run_view(edit app: App, redraw: tasks.Notify) -> ui.Ending {
   // Leave `uses_alt` on, or Alt-q would arrive as Esc and q, which would stop the shift.
   options = ui.Options { uses_mouse: false, redraw_on: redraw }
   ending = ui.run(edit app, options, (edit draft, edit provider) => with ui.View = edit provider {
-    view.show(edit draft, Watchdog.is_frozen())
+    view.show(edit draft, Watchdog.is_frozen(), is_unsaved: Clerk.has_failed())
     Watchdog.set_watching(draft.is_in_timed_shift())
     if draft.logbook() is some(current) { clerk.keep(current) }
+    if draft.take_save_request() and clerk.write_now() { ui.quit() }
   })
 
   // The file may have gone since the shift was last written, as in a long pause.

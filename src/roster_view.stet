@@ -13,7 +13,7 @@ const banner: [Str; 3] = [
 
 const list_width = 60
 
-pub fn draw(edit frame: Frame, state: App) {
+pub fn draw(edit frame: Frame, state: App, is_unsaved: Bool) {
   height = duties.size + 12
   (left, top) = ((frame.columns - list_width) / 2, (frame.rows - height) / 2)
   for row, line in banner {
@@ -24,6 +24,7 @@ pub fn draw(edit frame: Frame, state: App) {
     run("Little Wimple, 1927. You are the only operator on duty.", palette.quiet),
   ])
 
+  if is_unsaved { put_centered(edit frame, top + 4, [lettering.not_saved]) }
   for index, duty in duties {
     is_chosen = index == state.duty_index
     length = if duty.kind is :timed(pace) { lettering.clock(pace.length) } else { "lesson" }

@@ -15,7 +15,7 @@ const min_rows = 1 + layout.min_rows + desk_rows
 
 // This runs again after every key or timer, so it changes the state only inside a handler, or in a
 // way that's safe to repeat.
-pub fn show(edit state: App, is_frozen: Bool) {
+pub fn show(edit state: App, is_frozen: Bool, is_unsaved: Bool = false) {
   if is_frozen { state.handle(:freeze) }
 
   ui.with_size((columns, rows) => {
@@ -39,7 +39,7 @@ pub fn show(edit state: App, is_frozen: Bool) {
         state.tick()
       }
 
-      ui.canvas((edit frame) => draw(edit frame, state))
+      ui.canvas((edit frame) => draw(edit frame, state, is_unsaved))
     } else {
       ui.text(
         "The board needs a terminal of {layout.min_columns} by {min_rows}, and this one is {columns} by {rows}. Enlarge it to carry on, or press Ctrl-C to quit."
@@ -60,6 +60,7 @@ fn command_for(key: Key) -> Command? {
     :char('p' | 'P') => :pause
     :char('q' | 'Q') => :leave
     :char('r' | 'R') => :restart
+    :char('s' | 'S') => :save
     :char('y' | 'Y') => :yes
     :char('?' | '/') => :act(:toggle_hint)
     :char(' ') => :act(:send(:cord))
@@ -69,12 +70,12 @@ fn command_for(key: Key) -> Command? {
   }
 }
 
-fn draw(edit frame: Frame, state: App) {
+fn draw(edit frame: Frame, state: App, is_unsaved: Bool) {
   lettering.fill_background(edit frame)
-  desk = state.desk else return roster_view.draw(edit frame, state)
+  desk = state.desk else return roster_view.draw(edit frame, state, is_unsaved)
   var panel = Frame.new((frame.columns, frame.rows - 1 - desk_rows))
   lettering.fill_background(edit panel)
   board_view.draw(edit panel, desk.shift, desk.selected)
   frame.put_frame(0, 1, panel)
-  desk_view.draw(edit frame, desk, state)
+  desk_view.draw(edit frame, desk, state, is_unsaved)
 }

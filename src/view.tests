@@ -7,6 +7,7 @@ import ./desk { Desk }
 import ./logbook { Logbook }
 import ./roster { Duty }
 import ./shift { Request, Shift }
+import ./planner
 
 const up = "\x1b[A"
 const down = "\x1b[B"
@@ -722,4 +723,37 @@ test "with any one number changed, a logbook is refused or can be played and sav
     for _ in 0..20 { player.state.tick() }
     expect Logbook.decode(player.logbook_text()).career == player.state.career
   }
+}
+
+test "s is offered, and asks to save, only in a pause that can be seen, outside practice" {
+  keys = each("", "a0", "?", "q", "pr", "ry", "qy", "qy{up}\r", "p", "\x1b")
+  is_practice = each(false, true)
+  var player = if is_practice { Player.under_way() } else { Player.on_early_turn() }
+  before = player.press(keys)
+  is_offered = keys is "p" | "\x1b" and not is_practice
+  expect before.contains("s save and quit") == is_offered
+  expect player.press("s") == before and player.state.take_save_request() == is_offered
+
+  player.session.resize((60, 20))
+  _ = player.press("s")
+  expect not player.state.take_save_request()
+}
+
+test "a star on a second try at Early Turn opens Market Day" {
+  var player = Player.on_early_turn()
+  while not player.desk().shift.is_over() { player.state.tick() }
+  expect player.screen().contains("Enter roster")
+  _ = player.press("r\r")
+  while not player.desk().shift.is_over() {
+    player.state.tick()
+    line = player.desk().shift.pressing_lines().first() else continue
+    for move in planner.shortest_chain(player.desk().shift.board, line).moves {
+      player.state.handle(:act(:select(move.line)))
+      player.state.handle(:act(:send(move.target)))
+    }
+  }
+
+  expect player.screen().contains("★★★") and player.screen().contains("Enter next shift")
+  screen = player.press("\r")
+  expect screen.contains("Market Day") and screen.contains("The shift lasts 2:00.")
 }
