@@ -35,6 +35,15 @@ pub type App {
 
 // Starts on the logbook's unfinished shift, paused, or else on the roster.
 pub fn App.new(seed: u64, kept: Logbook) -> App {
+  claim not result.is_practice and result.career == kept.career
+  claim match kept.unfinished {
+    some(left) => result.desk is some(open)
+      and open.phase is :paused
+      and open.shift == left.desk.shift
+      and identical(open.saved(), left.desk.saved())
+    none => result.desk is none
+  }
+
   left = kept.unfinished
     else return App { seed, duty_index: kept.career.next_goal(), career: kept.career }
   var open = left.desk
@@ -49,6 +58,13 @@ pub fn App.practice(seed: u64, take desk: Desk? = none) -> App {
 
 // Returns what the next launch should start from, or none in practice.
 pub fn App.logbook(self) -> Logbook? {
+  claim if @is_practice { result is none } else { result?.career == @career }
+  claim if not @is_practice and @desk is some(open) and is_unfinished(open) {
+    result?.unfinished is some(left) and identical(left.desk, open)
+  } else {
+    result?.unfinished is none
+  }
+
   if @is_practice { return none }
   if @desk is some(open) and open.is_mid_shift() {
     Logbook.new(@career, Unfinished { duty_index: @duty_index, desk: open })
@@ -144,6 +160,11 @@ pub fn App.handle(edit self, command: Command) {
   // Enter always gets a shift going, from its briefing, a pause or a question.
   claim if old @desk is some(before) and not before.shift.is_over() and command is :confirm {
     @desk?.phase == :working
+  }
+
+  // Enter on the roster opens any shift that isn't locked.
+  claim if old @desk is none and command is :confirm {
+    (@desk is not none) == (@is_practice or has_earned(old @career, old @duty_index))
   }
 
   // Saving is asked for just by its own command, in a pause, outside practice.

@@ -28,13 +28,27 @@ pub fn Chain.add(edit self, move: Move) {
 
 // Returns the chain of these moves, or none if the board refuses any of them.
 pub fn Chain.of(start: Board, moves: [Move]) -> Chain? {
+  claim result?.end == outcome(start, moves)
+  claim if result is some(whole) { whole.start == start and whole.moves == moves }
+
   var made = Chain.new(start)
-  for move in moves {
+  for done, move in moves {
+    invariant made.start == start and made.moves == moves[..done]
+
+    proof refusal_is_final(start, moves, done + 1)
     if made.end.refusal(move) is not none { return none }
     made.add(move)
   }
 
   made
+}
+
+proof fn refusal_is_final(start: Board, moves: [Move], count: Size) {
+  require count <= moves.size
+
+  claim if outcome(start, moves[..count]) is none { outcome(start, moves) is none }
+
+  if count < moves.size { refusal_is_final(start, moves[..moves.size - 1], count) }
 }
 
 // Returns what's left of the chain once its first move has been made.

@@ -82,6 +82,14 @@ pub fn Desk.restore(duty: Duty, saved: SavedDesk) -> Desk? {
   }
 }
 
+// Nothing is lost by saving a desk, not even the callers to come.
+pub proof fn comes_back_as_if_paused(open: Desk) {
+  require open.is_mid_shift()
+
+  claim Desk.restore(open.shift.duty, open.saved()) is some(back)
+    and identical(back, Desk { ..open, phase: :paused })
+}
+
 // Says whether a timed shift has begun and isn't over, so that leaving would throw it away.
 pub fn Desk.is_mid_shift(self) -> Bool {
   @phase is not :briefing and @shift.pace() is not none and not @shift.is_over()

@@ -44,6 +44,17 @@ pub fn LogbookFile.open(path: Path) -> (LogbookFile, Logbook) {
 }
 
 pub fn LogbookFile.write(edit self, take current: Logbook) {
+  // What's saved has been read back, with every result that the file had and that this game has.
+  claim before io.save(_, saved, _) {
+    last Logbook.decode(saved) returned written
+      and last saved_career returned was
+      and is_no_worse(written.career, was)
+      and is_no_worse(written.career, old current.career)
+  }
+
+  claim before io.save(_, _, _) { LogbookFile.hold_lock returned _ }
+  claim if succeeds { io.save returned _ }
+
   @hold_lock()
   current.add_records(saved_career(@path))
   contents = current.encode()

@@ -33,6 +33,9 @@ Options is cli.Cli
 claim never uses Desk.act except [App.handle]
 claim never uses Desk.tick except [App.tick]
 
+// Nor is the logbook saved in any way but the one that checks it.
+claim never uses io.save except [LogbookFile.write]
+
 // How long the program has to finish after a signal such as SIGTERM.
 const time_to_stop = 5s
 

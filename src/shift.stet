@@ -43,6 +43,7 @@ pub type Shift {
     shown.chain.start == @board and shown.chain.connects(shown.line) and shown.chain.moves.size > 0
   }
 
+  claim @duty.kind is :lesson(_) or @par == 0
   claim every method { @duty == old @duty }
 
 pub fn Shift.open(duty: Duty) -> Shift {
