@@ -2,6 +2,7 @@
 import exec
 import net
 import settings
+import system
 import tasks
 import extra/tui
 
@@ -14,17 +15,24 @@ fn wait_for(terminal: net.Conn, edit screen: tui.Pane, text: Str) {
   }
 }
 
-fn main() {
-  program = settings.text("PROGRAM") else panic("PROGRAM isn't set")
-  options = exec.Start {
+fn on_terminal() -> exec.Start {
+  exec.Start {
     input: :terminal,
     output: :terminal,
     rows: 24,
     columns: 80,
     input_permit: exec.any_input(),
   }
+}
 
-  :started(child) = exec.start("{program} --practice", options) else panic("it didn't start")
+fn main() {
+  program = settings.text("PROGRAM") else panic("PROGRAM isn't set")
+  practice(program)
+  kill_and_come_back(program)
+}
+
+fn practice(program: system.Setting) {
+  :started(child) = exec.start("{program} --practice", on_terminal()) else panic("it didn't start")
   terminal = Exec.stream(child, :input) else panic("it has no terminal")
   var screen = tui.Pane.new(80, 24, 0)
   wait_for(terminal, edit screen, "Number, Please")
@@ -49,4 +57,36 @@ fn main() {
   // Read to the end, since it can't end while the terminal's buffer is full.
   while tasks.limit_waits(10s, () => terminal.next()) is not none {}
   if not exec.wait_for_end(child) is :exited(0) { panic("it didn't end cleanly") }
+}
+
+// Each step is some keys and what they should show. The game is killed outright after the last.
+fn play_until_killed(program: system.Setting, steps: [(Text, Text)]) {
+  :started(child) =
+    exec.start("{program} --seed 3 --logbook log", on_terminal()) else panic("it didn't start")
+  terminal = Exec.stream(child, :input) else panic("it has no terminal")
+  var screen = tui.Pane.new(80, 24, 0)
+  for (keys, text) in steps {
+    terminal.add(keys.bytes)
+    wait_for(terminal, edit screen, text)
+  }
+
+  second = exec.run("{program} --logbook log", exec.Start { error: :pipe })
+  if second.code() != 1 or not second.error.contains("another game") {
+    panic("a second game wasn't refused")
+  }
+
+  _ = Exec.signal(child, :kill, group: false)
+  _ = exec.wait_for_end(child)
+}
+
+fn kill_and_come_back(program: system.Setting) {
+  down = "\x1b[B"
+  play_until_killed(program, [("", "locked"), ("{down}{down}\ra b1e1a2", "★★★")])
+  play_until_killed(program, [("", "★★★"), (down.repeat(5) + "\r\ra ", "1:24")])
+  play_until_killed(program, [
+    ("", "Paused."),
+    ("", "Mrs Abbott drops in"),
+    ("qy", "take the shift"),
+  ])
+  play_until_killed(program, [("", "take the shift")])
 }
