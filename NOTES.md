@@ -39,7 +39,10 @@
 - The game refuses a logbook that's in use, unreadable or damaged, or whose folder is missing, and
   leaves it untouched. One that can be read but not written is played, with "Not saved".
 - A logbook is also damaged if it has a result or a shift under way that its stars haven't opened, or
-  a countdown, a count or a hint that its shift couldn't have given.
+  a countdown, a count or a hint that its shift couldn't have given. One of over 1 MB is unreadable.
+- A write keeps any better result that's in the file. If the file is damaged or removed during play,
+  the next write replaces it.
+- A report, and the screen after y, wait for their write. The clock never waits for one.
 - After a failed write, the roster, pauses and reports say "Not saved" until one succeeds. s quits
   only if its write succeeds. Any other way out tries once more, if there's anything to save.
 - A conversation that has had its talking time hangs up with no message, and costs nothing.

@@ -2,7 +2,8 @@
 
 A terminal game. You're the only operator at Little Wimple's telephone exchange, and you have to
 shift live calls between the middle switches to open a path before the waiting callers give up.
-Five untimed lessons lead to six shifts against the clock.
+Five untimed lessons lead to six shifts against the clock. A star in Hold the Line opens the first of
+those, and a star in each opens the next.
 
 ```
                   ╔Hill═╗                                  ╔High═╗
@@ -16,6 +17,7 @@ It needs a terminal of at least 80 by 24.
 
     stet build
     tmp/main             # or tmp/main --seed 7, for traffic that you can play again
+    tmp/main --practice  # every shift is open, and nothing is read or saved
 
 | Key | What it does |
 |-|-|
@@ -25,6 +27,7 @@ It needs a terminal of at least 80 by 24.
 | Space | Parks it on one of two holding cords. In a timed shift it drops if you leave it there |
 | ? | Shows a chain of moves, and stops the clock while you follow it |
 | p | Pauses |
+| s | In a pause, saves the shift and quits |
 | Enter, r, q | Go on, try the shift again, and leave. In the middle of a timed shift, r and q ask first |
 | y | Says yes to that question |
 
@@ -38,9 +41,21 @@ to a second changes nothing. The game tells by asking the terminal for its statu
 second during a timed shift. So it can't tell on a terminal that has never answered, or where
 something nearer answers for it, as tmux on the far machine does. There the clock runs on.
 
+## The logbook
+Your best stars and scores are kept in `~/.busy-exchange`, or in the file that `--logbook FILE` names.
+So is a timed shift that you haven't finished, and the next launch opens on it, paused. s in a pause,
+Ctrl-C, SIGTERM and closing the terminal all save it. It's also written every second, so that's
+about all that a kill forgets. The same goes for a signal while the terminal is taking no output.
+
+The game refuses to start, with status 1, if another game is using the logbook, its folder is
+missing, or it's unreadable or damaged. It leaves the file as it is. If a write fails, play goes on,
+and the roster, pauses and reports say "Not saved" until a write succeeds.
+
+The logbook is JSON. An empty FILE.lock stays beside it, and blocks nobody unless a game is running.
+
 ## What's proved
 The proofs about play reach `App.handle` and `App.tick`, which get each command and each tick, and
-are all that the screen calls to change the game. A tick stands for a tenth of a second.
+are all that the screen calls to change a shift. A tick stands for a tenth of a second.
 
 - Two calls never share a link, and no line is on two calls.
 - Whatever commands are given, a conversation goes on between the same two people until they've had
@@ -65,6 +80,13 @@ are all that the screen calls to change the game. A tick stands for a tenth of a
 - Once the screen's code is told of a freeze, it sends no tick. The command for a freeze pauses a
   shift that's under way, and never resumes or ends one. Noticing a freeze, and giving that command,
   are only tested.
+- Outside practice, no command or logbook puts you at the desk of a locked shift, and Enter on the
+  roster opens any other. No command or tick lowers a best result.
+- The game hands its logbook a shift just while that's timed, has begun and isn't over. A desk that's
+  turned into saved data and restored is exactly that desk paused, down to the callers to come. All
+  the rules here hold for whatever is restored. The trip through JSON and the file is only tested.
+- It's checked on every write that the new text opens, with no result lower than this game's or than
+  those just read from the file. That no write skips the check is proved.
 - No command or tick panics or loops forever, and that covers the traffic and the search for a hint.
   Nor does anything panic in putting together the heading and the desk below the board. The one
   exception is a count or a score that outgrows its number, which would take millions of years.
@@ -94,6 +116,12 @@ itself checks that each lesson's calls fit on its board.
   tick would be undone. Every arrangement of cords in a switch is tried, and each width and each
   height up to 300.
 - That no caller's color is a red or is shared on an incoming switch, in 16 colors, 256 or more.
+- When the logbook is written, that s quits only after a write, "Not saved", and the lock. The real
+  main is launched again and again on a simulated disk, with kills, power cuts and failing writes,
+  and the built program is killed on a real one.
+- That a damaged logbook is refused and doesn't crash the game. One is cut at every length, and has
+  each of its numbers changed in turn. That the limits on a saved shift's times and counts let every
+  real shift through is tried at each moment of random shifts.
 - That lamps do light, and the scoring and the pacing. A simulated operator who makes the best move
   every 0.8 seconds gets three stars on every timed shift, with the seeds that the test tries.
 
@@ -105,6 +133,9 @@ itself checks that each lesson's calls fit on its board.
 | town, roster | The people and the shifts |
 | shift, traffic, scoring | A shift's clocks and hints, who rings when, and the points |
 | desk, app | What the player's commands do |
+| career | The best results, and which shifts they open |
+| logbook, audit | What's saved, and what counts as damage |
+| logbook_file, clerk | The file and its lock, and the task that writes it |
 | pulse, watchdog | Whether the terminal is frozen, and the tasks that keep asking it |
 | promises | Proofs about any stretch of play, which the game doesn't run |
 | wiring, layout | Where the switches and wires go |
