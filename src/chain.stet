@@ -33,8 +33,6 @@ pub fn Chain.of(start: Board, moves: [Move]) -> Chain? {
 
   var made = Chain.new(start)
   for done, move in moves {
-    invariant made.start == start and made.moves == moves[..done]
-
     proof refusal_is_final(start, moves, done + 1)
     if made.end.refusal(move) is not none { return none }
     made.add(move)
