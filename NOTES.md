@@ -1,8 +1,9 @@
 # Notes
 
 ## Open questions about the spec
-- **Should a failed last write change the exit status?** The ticket only asks for a report on standard
-  error. So q still exits with 0 and Ctrl-C with 130, and a script can't tell from the status.
+- **Should u take back the move that put a waiting caller through?** Sending that caller back to wait
+  would cut off a conversation, which rule 2 forbids. So u refuses and says why, in a lesson too. A
+  caller who was plugged into the wrong switch can still be moved, but that counts as a move.
 
 ## Rules that must always hold
 1. Two calls never share a link, and nobody is on two calls at once.
@@ -25,6 +26,8 @@
 10. However and whenever the game stops, the logbook still opens, and no saved star or best score is
     ever lowered.
 11. Outside practice, no keys start a locked shift.
+12. u moves at most one call, the one that I last moved, however often it's pressed.
+13. If I never press u, every shift plays and scores as it did before there was a u.
 
 ## Other rules that a player would notice
 - Lessons are always open. A star in Hold the Line opens Early Turn, and a star in each timed shift
@@ -45,6 +48,18 @@
 - A report, and the screen after y, wait for their write. The clock never waits for one.
 - After a failed write, the roster, pauses and reports say "Not saved" until one succeeds. s quits
   only if its write succeeds. Any other way out tries once more, if there's anything to save.
+- A failed last write is reported on standard error, and doesn't change the exit status. That's still
+  0 for q, and 130 for Ctrl-C.
+- u or U sends the call that I last moved back to where it was, and selects it. On a cord it has the
+  whole countdown. The move comes off the count, and no points or other times change. Any hint is put
+  away, even one whose next move that was, and still counts.
+- Selecting, a refused move, a hint, a pause, a question or saving and coming back makes no difference
+  to u. A shift that was saved before there was a u has nothing to take back until its next move.
+- There's "Nothing to take back." before a shift's first move, after a move has been taken back, and
+  once that call has ended, even if its line has a new caller.
+- A u that can't be done changes nothing, not even a hint or Tab's place in its list. Its reason stays
+  where a refused move's does, until the next key that works the board.
+- u does nothing on the roster, a briefing, a pause, a question or a report.
 - A conversation that has had its talking time hangs up with no message, and costs nothing.
 - There are two holding cords. While both are in use, the only move is to put one of those two calls
   back, so that the board can't be jammed.
