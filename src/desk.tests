@@ -3,6 +3,7 @@ import random
 import ./boards { hold, plug }
 import ./desks { fumble, hinted_desk }
 import ./roster { Duty, Pace, duties }
+import ./scoring { Tally }
 import ./shift { Request, SavedHint }
 import ./town
 
@@ -78,4 +79,21 @@ test "nor does a lesson come back, or a selection with no call" {
   open = hinted_desk()
   expect Desk.restore(duties[0], open.saved()) is none
   expect Desk.restore(open.shift.duty, SavedDesk { ..open.saved(), selected: 11 }) is none
+}
+
+// These were recorded before a move could be taken back.
+test "without u, each timed shift plays and scores as it always has" {
+  set_time_limit(120s)
+  (index, score, moves, connected, lost) = each(
+    (5, -345, 41, 11, 2),
+    (6, -415, 43, 12, 3),
+    (7, -473, 45, 14, 4),
+    (8, -605, 58, 11, 5),
+    (9, -774, 52, 19, 14),
+    (10, -1100, 58, 25, 31),
+  )
+
+  var last = Tally {}
+  fumble(duties[index], 4, 20_000, open => last = open.shift.tally)
+  expect (last.score, last.moves, last.connected, last.lost()) == (score, moves, connected, lost)
 }

@@ -237,6 +237,9 @@ test "any other way out tries once more, and says if that fails" with scenarios 
     expect terminal.game.wait_for_exit(2s) is not none
     output = terminal.game.stderr() + terminal.game.terminal_output()
     expect output.contains("was not saved") == not is_mended
+    if key != "" {
+      expect terminal.game.exit_code() == if key == "qq" { 0 } else { 130 }
+    }
 
     set_disk_fault(:ok)
     expect launch().screen().count("★★★") == if is_mended { 4 } else { 3 }
