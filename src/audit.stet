@@ -23,6 +23,7 @@ pub fn is_possible(current: Shift, coming: Traffic) -> Bool {
     and is_tally_possible(current)
     and is_news_possible(current)
     and is_hint_possible(current)
+    and is_last_move_counted(current)
 }
 
 fn is_ticket_possible(current: Shift, pace: Pace, line: Line, call: Call) -> Bool {
@@ -46,6 +47,11 @@ fn is_tally_possible(current: Shift) -> Bool {
   tally.connected + tally.gave_up <= current.ticks_worked <= max_saved_count
     and tally.dropped <= tally.connected + max_lines
     and tally.adds_up()
+}
+
+// A move that can be taken back connected nobody, so the counts have to add up without it.
+fn is_last_move_counted(current: Shift) -> Bool {
+  current.last_move?.way_back() is none or current.tally.connected < current.tally.moves
 }
 
 fn is_news_possible(current: Shift) -> Bool {

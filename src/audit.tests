@@ -42,7 +42,12 @@ test "the counts and the score have to add up, and leave room to play on" {
   expect not passes_after(saved => saved.ticks_worked = 1 << 56)
   expect not passes_after(saved => saved.tally.streak = 1)
   expect not passes_after(saved => saved.tally.urgent_lost = 1)
-  expect not passes_after(saved => saved.tally = scoring.Tally {})
+  expect not passes_after(saved => (saved.tally, saved.last_move) = (scoring.Tally {}, none))
+}
+
+test "the counts have to add up once the last move is taken back" {
+  expect not passes_after(saved => saved.tally.connected = 1)
+  expect passes_after(saved => (saved.tally.connected, saved.tally.moves) = (1, 2))
 }
 
 test "the board, the bulletin and the hint have to be ones that the shift could show" {
@@ -50,6 +55,7 @@ test "the board, the bulletin and the hint have to be ones that the shift could 
     saved.board =
       Board.new(Shape { switches: 2, middles: 2 }).with_caller(0, 1) else panic("it's free")
     saved.hint = none
+    saved.last_move = none
   })
 
   expect not passes_after(saved => saved.news = News {

@@ -4,7 +4,7 @@ import ./boards { hold, plug }
 import ./desks { fumble, hinted_desk }
 import ./roster { Duty, Pace, duties }
 import ./scoring { Tally }
-import ./shift { Request, SavedHint }
+import ./shift { LastMove, Request, SavedHint }
 import ./town
 
 const last_duty = duties[duties.size - 1]
@@ -79,6 +79,22 @@ test "nor does a lesson come back, or a selection with no call" {
   open = hinted_desk()
   expect Desk.restore(duties[0], open.saved()) is none
   expect Desk.restore(open.shift.duty, SavedDesk { ..open.saved(), selected: 11 }) is none
+}
+
+// Mrs Abbott, on line 0, is on hold, Col. Crabb on 2 is talking, and Miss Frost on 5 is waiting.
+test "a desk doesn't come back with a last move that couldn't have been made" {
+  open = hinted_desk()
+  var saved = open.saved()
+  (saved.shift.last_move, saved.shift.tally.moves) = each(
+    (LastMove { line: 0, origin: :through(2) }, 0),
+    (LastMove { line: 0, origin: :through(1) }, 1),  // on Col. Crabb's link
+    (LastMove { line: 0, origin: :through(3) }, 1),
+    (LastMove { line: 0, origin: :on_hold }, 1),
+    (LastMove { line: 0, origin: :waiting }, 1),
+    (LastMove { line: 5, origin: :on_hold }, 1),
+    (LastMove { line: 11, origin: :through(0) }, 1),
+  )
+  expect Desk.restore(open.shift.duty, saved) is none
 }
 
 // These were recorded before a move could be taken back.

@@ -65,3 +65,11 @@ test "a logbook that describes something against the rules is damaged" {
     whole.replace("{crabb},{daisy}", `{"to":7,"place":"on_hold"},{"to":1,"place":"on_hold"}`)
   expect Logbook.decode(three_on_hold) fails Damage.malformed
 }
+
+const logbook_before_undo: [u8] = embed "logbook_before_undo.json"
+
+test "a shift that was saved before there was a u opens as it was, with nothing to take back" {
+  kept = Logbook.decode(logbook_before_undo)
+  expect kept.unfinished is some(left) and left.desk.shift.last_move is none
+  expect kept.encode().bytes == logbook_before_undo
+}

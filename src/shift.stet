@@ -27,6 +27,24 @@ pub data News { outcome: Outcome, from: Line, to: Line, points: Int }
 // The moves that are still needed to put a line's call through.
 pub data Hint { line: Line, chain: Chain }
 
+// The call that was last moved, and where it was before.
+pub data LastMove { line: Line, origin: Place }
+
+// Returns none if the move put a caller through, since going back would cut off a conversation.
+pub fn LastMove.way_back(self) -> Move? {
+  match @origin {
+    :waiting => none
+    :on_hold => Move { line: @line, target: :cord }
+    :through(middle) => Move { line: @line, target: :middle(middle) }
+  }
+}
+
+// Says whether the call is a conversation on this board, with any way back open.
+fn LastMove.fits(self, current: Board) -> Bool {
+  back = @way_back() else return current.is_connected(@line)
+  current.place_of(@line) != :waiting and current.refusal(back) is none
+}
+
 pub type Shift {
   pub readonly duty: Duty,
   pub readonly board: Board,
@@ -37,6 +55,8 @@ pub type Shift {
   pub readonly tickets: [Ticket; max_lines] = [Ticket {}; max_lines],
   pub readonly ticks_worked: Size = 0,
   pub readonly news: News? = none,
+  // This is forgotten once it has been taken back, or its call has ended.
+  pub readonly last_move: LastMove? = none,
 }
   // A hint on show always starts from the board as it stands, and ends with its caller through.
   claim if @hint is some(shown) {
@@ -92,6 +112,7 @@ pub data SavedShift {
   tally: Tally,
   news: News?,
   hint: SavedHint?,
+  last_move: LastMove?,
 }
 
 pub data SavedHint { line: Line, moves: List<Move> }
@@ -104,11 +125,16 @@ pub fn Shift.saved(self) -> SavedShift {
     tally: @tally,
     news: @news,
     hint: @hint.map(shown => SavedHint { line: shown.line, moves: shown.chain.moves }),
+    last_move: @last_move,
   }
 }
 
-// Returns none if the hint doesn't work.
+// Returns none if the hint doesn't work, or the last move couldn't have been made.
 pub fn Shift.restore(duty: Duty, saved: SavedShift) -> Shift? {
+  if saved.last_move is some(made) and (saved.tally.moves == 0 or not made.fits(saved.board)) {
+    return none
+  }
+
   var hint: Hint? = none
   if saved.hint is some(shown) {
     moves = try Chain.of(saved.board, shown.moves)
@@ -124,6 +150,7 @@ pub fn Shift.restore(duty: Duty, saved: SavedShift) -> Shift? {
     tally: saved.tally,
     news: saved.news,
     hint,
+    last_move: saved.last_move,
     par: 0,
   }
 }
@@ -136,6 +163,7 @@ pub fn Shift.pace(self) -> Pace? {
 pub fn Shift.inherit(edit self, request: Request, middle: Middle) -> Bool {
   @board = with_conversation(@board, request.from, request.to, middle) else return false
   @hint = none
+  @last_move = none
   @tickets[request.from] = Ticket { talk_left: request.talk_ticks }
   true
 }
@@ -184,7 +212,8 @@ pub fn Shift.make(edit self, move: Move) -> Refusal? {
   }
 
   next = @board.after(move) else return @board.refusal(move)
-  if @pace() is some(pace) and @board.calls[move.line] is some(call) {
+  call = @board.calls[move.line] else panic("a line with no call was moved")
+  if @pace() is some(pace) {
     if move.target is :cord {
       @tickets[move.line].countdown = pace.hold_limit * ticks_per_second
     }
@@ -196,6 +225,7 @@ pub fn Shift.make(edit self, move: Move) -> Refusal? {
   }
 
   @board = next
+  @last_move = LastMove { line: move.line, origin: call.place }
   count_up(edit @tally.moves)
   @hint = if @hint is some(shown) and move == shown.chain.moves[0] and shown.chain.moves.size > 1 {
     Hint { ..shown, chain: shown.chain.rest() }
@@ -235,6 +265,17 @@ spec fn has_rest_of_hint(now: Shift, before: Shift, move: Move) -> Bool {
   } else {
     now.hint is none
   }
+}
+
+// Takes back the last move and returns its line, or returns none if that can't be done.
+pub fn Shift.undo(edit self) -> Line? {
+  back = try @last_move?.way_back()
+  moves_before = @tally.moves - 1
+  if @make(back) is not none { panic("the way back is blocked") }
+  @tally.moves = moves_before
+  @hint = none
+  @last_move = none
+  back.line
 }
 
 // Every call is where it was, with all the time that it had.
@@ -354,7 +395,7 @@ fn Shift.tick_line(edit self, line: Line) {
   call = @board.calls[line] else return
   edit ticket = @tickets[line]
   if call.place is :through(_) {
-    if ticket.talk_left > 1 { ticket.talk_left -= 1 } else { @board.clear(line) }
+    if ticket.talk_left > 1 { ticket.talk_left -= 1 } else { @end_call(line) }
     return
   }
 
@@ -366,6 +407,14 @@ fn Shift.tick_line(edit self, line: Line) {
   loss: Loss = if call.place is :on_hold { :dropped } else { :gave_up }
   points = @tally.add_loss(loss, ticket.is_urgent)
   @news = News { outcome: :lost(loss), from: line, to: call.to, points }
+  @end_call(line)
+}
+
+fn Shift.end_call(edit self, line: Line) {
+  proved require @hint is none
+
+  // The next caller on this line mustn't be sent back to where this one was.
+  if @last_move?.line == line { @last_move = none }
   @board.clear(line)
 }
 

@@ -133,3 +133,59 @@ test "closing time waits for the last caller, and cuts nobody off" {
   _ = current.make(plug(0, 0))
   expect current.is_over() and current.ticks_until_gone(0) == 0 and current.board.is_connected(0)
 }
+
+test "a move that's taken back leaves a lesson as it was" {
+  var current = after_moves(duties[1], [each(plug(4, 1), hold(4))])
+  expect current.undo() == 4 and current == Shift.open(duties[1])
+}
+
+test "only the last move can be taken back, until there's another" {
+  var current = after_moves(duties[1], [plug(4, 1), plug(0, 1)])
+  expect current.undo() == 0
+  once = current
+  expect current.undo() is none and current == once
+  expect current.make(hold(2)) is none and current.undo() == 2 and current == once
+}
+
+test "a caller who has been put through isn't sent back to wait" {
+  var current = timed_shift()
+  _ = current.make(plug(0, 0))
+  before = current
+  expect current.undo() is none and current == before
+}
+
+test "a call that goes back on a cord has the whole countdown, and no clock is wound back" {
+  var current = timed_shift()
+  for move in [plug(0, 0), hold(0), plug(0, 1)] {
+    _ = current.make(move)
+    for _ in 0..30 { current.tick() }
+  }
+
+  expect current.undo() == 0 and current.ticks_worked == 90 and current.tickets[0].talk_left == 240
+  expect current.tally == Tally { score: 10, moves: 2, connected: 1, streak: 1 }
+  expect current.ticks_until_gone(0) == 100
+}
+
+test "a move isn't taken back once its call has ended, even if the line has a new caller" {
+  var current = timed_shift()
+  for move in [plug(0, 0), each(plug(0, 1), hold(0))] { _ = current.make(move) }
+  _ = current.ticks_until_gone(0)
+  current.offer(Request { from: 0, to: 2, talk_ticks: 300 }, 1)
+  before = current
+  expect current.undo() is none and current == before
+}
+
+test "taking a move back puts away a hint, even one that starts with the way back" {
+  var current = after_moves(duties[0], [plug(0, 0), hold(0)])
+  current.ask_for_hint(1)
+  expect current.hint?.chain.moves == [plug(0, 0), plug(1, 1)]
+  expect current.undo() == 0 and current.hint is none and current.tally.hints == 1
+}
+
+test "a saved shift can't have last moved a caller who is still waiting" {
+  current = timed_shift()
+  var saved = current.saved()
+  saved.tally.moves = 1
+  saved.last_move = LastMove { line: 0, origin: :through(0) }
+  expect Shift.restore(current.duty, saved) is none
+}
