@@ -1,7 +1,9 @@
 // A shift that's being worked, and what the player is doing in it.
 import ./board { Line, Move, Refusal, Target, max_lines }
 import ./roster { Duty }
-import ./shift { SavedShift, Shift, is_after_move, is_after_tick, is_undisturbed, ticks_left }
+import ./shift {
+  SavedShift, Shift, is_after_move, is_after_tick, is_after_undo, is_undisturbed, ticks_left,
+}
 import ./traffic { Traffic }
 
 // Up is -1, and down is 1.
@@ -13,6 +15,11 @@ pub type Action =
   | select_most_pressing
   | send(Target)
   | toggle_hint
+  | undo
+
+pub type UndoRefusal =
+  | nothing_to_take_back
+  | would_cut_off(Line)  // The last move put that caller through.
 
 // The two ways to abandon a shift.
 pub type Question = leave | restart
@@ -26,6 +33,8 @@ pub type Desk {
   pub readonly selected: Line? = none,
   // Where the last key failed to send a call.
   refused: Target? = none,
+  // The last key failed to take a move back.
+  is_undo_refused: Bool = false,
   // The last action was to select a pressing call, and no lamp has lit since.
   is_going_down_list: Bool = false,
 }
@@ -50,6 +59,7 @@ pub data SavedDesk {
   traffic: Traffic,
   selected: Line?,
   refused: Target?,
+  is_undo_refused: Bool = false,
   is_going_down_list: Bool,
 }
 
@@ -59,6 +69,7 @@ pub fn Desk.saved(self) -> SavedDesk {
     traffic: @traffic,
     selected: @selected,
     refused: @refused,
+    is_undo_refused: @is_undo_refused,
     is_going_down_list: @is_going_down_list,
   }
 }
@@ -78,6 +89,7 @@ pub fn Desk.restore(duty: Duty, saved: SavedDesk) -> Desk? {
     phase: :paused,
     selected: saved.selected,
     refused: saved.refused,
+    is_undo_refused: saved.is_undo_refused,
     is_going_down_list: saved.is_going_down_list,
   }
 }
@@ -103,6 +115,13 @@ pub fn Desk.refusal(self) -> Refusal? {
   target = try @refused
   line = @selected else return :no_call
   @shift.board.refusal(Move { line, target })
+}
+
+// Says why the last key couldn't take a move back, as things stand now.
+pub fn Desk.undo_refusal(self) -> UndoRefusal? {
+  if not @is_undo_refused { return none }
+  made = @shift.last_move else return :nothing_to_take_back
+  :would_cut_off(made.line)
 }
 
 pub fn Desk.pause(edit self) {
@@ -161,7 +180,7 @@ pub fn Desk.act(edit self, action: Action) {
   claim is_after_action(self, old self, action)
 
   if @phase is not :working or @shift.is_over() { return }
-  @refused = none
+  (@refused, @is_undo_refused) = (none, false)
   match action {
     :select(line) => @selected = if @shift.board.calls[line] is none { none } else { line }
     :step(direction) => @selected = @next_call(direction)
@@ -171,13 +190,17 @@ pub fn Desk.act(edit self, action: Action) {
       if not was_made { @refused = target }
     }
     :toggle_hint => @toggle_hint()
+    :undo => @selected = @shift.undo() else {
+      @is_undo_refused = true
+      return  // Tab keeps its place in the list.
+    }
   }
 
   @is_going_down_list = action is :select_most_pressing
 }
 
-// The only action that touches a call or a clock is to send the selected call where the board
-// allows, and that always works.
+// The only actions that touch a call or a clock are to send the selected call where the board
+// allows, and to take back a move that has a way back. Both always work.
 pub spec fn is_after_action(now: Desk, before: Desk, action: Action) -> Bool {
   now.phase == before.phase
     and if before.phase is not :working or before.shift.is_over() {
@@ -201,6 +224,11 @@ pub spec fn is_after_action(now: Desk, before: Desk, action: Action) -> Bool {
         :toggle_hint => is_undisturbed(now.shift, before.shift)
           and now.selected == before.selected
           and has_toggled_hint(now, before)
+        :undo => if before.shift.last_move?.way_back() is some(back) {
+          is_after_undo(now.shift, before.shift, back) and now.selected == back.line
+        } else {
+          now.shift == before.shift and now.selected == before.selected
+        }
       }
     }
 }

@@ -2,7 +2,7 @@
 import extra/tui { Frame, Run }
 import ./app { App }
 import ./board { Call, Line, Move, Refusal, cord_count }
-import ./desk { Desk }
+import ./desk { Desk, UndoRefusal }
 import ./lettering { caller, key_help, put_paragraph, run }
 import ./palette
 import ./roster { alarm_seconds }
@@ -120,10 +120,11 @@ fn briefing(desk: Desk) -> List<Run> {
   ]
 }
 
-// Says who is calling whom, and then why the last move was refused or what the caller has to say.
+// Says who is calling whom, and then why the last key was refused or what the caller has to say.
 fn selection(desk: Desk) -> List<Run> {
+  undo_refusal = desk.undo_refusal().map(why => run(undo_explanation(why), palette.alarm))
   line = desk.selected else return [
-    run(
+    undo_refusal else run(
       "Press a letter to select a call.",
       if desk.refusal() is none { palette.quiet } else { palette.alarm },
     ),
@@ -131,7 +132,9 @@ fn selection(desk: Desk) -> List<Run> {
 
   call = desk.shift.board.calls[line] else panic("a call that has ended is still selected")
   var runs: List<Run> = [caller(line), run(" → {town.parties[call.to]}  ", palette.call(line))]
-  if desk.refusal() is some(why) {
+  if undo_refusal is some(message) {
+    runs.push(message)
+  } else if desk.refusal() is some(why) {
     runs.push(run(explanation(why), palette.alarm))
   } else if call.place is :waiting {
     runs.push(run("“{town.callers[line].remark}”", palette.quiet))
@@ -149,6 +152,14 @@ fn explanation(why: Refusal) -> Text {
     :cords_in_use => "Both cords are in use. Put one back first."
     :blocked(other) =>
       "{town.callers[other].name} ({town.letter(other)}) is on a link that it needs."
+  }
+}
+
+fn undo_explanation(why: UndoRefusal) -> Text {
+  match why {
+    :nothing_to_take_back => "Nothing to take back."
+    :would_cut_off(line) =>
+      "Taking that back would cut off {town.callers[line].name} ({town.letter(line)})."
   }
 }
 
@@ -302,9 +313,10 @@ fn keys(desk: Desk, state: App) -> List<(Text, Text)> {
   moves: List<(Text, Text)> = [
     ("a-{town.letter(shape.line_count() - 1)}", "select"),
     ("Tab", "lamps"),
-    ("1-{shape.middles}", "plug in"),
+    ("1-{shape.middles}", "plug"),
     ("Space", "park"),
     ("?", "hint"),
+    ("u", "undo"),
   ]
 
   if desk.is_live() { moves + [("p", "pause")] } else { moves + [("r", "retry"), ("q", "roster")] }

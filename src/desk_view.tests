@@ -61,3 +61,21 @@ test "the desk gives a refused move's reason for just as long as it's true" (see
     }
   }
 }
+
+test "the desk stops saying that u would cut off a call once that has hung up" {
+  var current = Shift.open(duties[duties.size - 1])
+  current.offer(Request { from: 0, to: 9, talk_ticks: 1 }, 1)
+  var open = Desk.open(current, 1)
+  open.resume()
+
+  // Opening the desk has put other conversations on the board.
+  move = [plug(0, 0), plug(0, 1), plug(0, 2)].first_where(
+    choice => open.shift.board.refusal(choice) is none
+  ) else panic("she's blocked")
+  for action in [desk.Action.select(0), :send(move.target), :undo] { open.act(action) }
+  expect selection_text(open)
+    == "a Mrs Abbott → Town Hall  Taking that back would cut off Mrs Abbott (a)."
+
+  open.tick()
+  expect selection_text(open) == "Nothing to take back."
+}

@@ -236,12 +236,15 @@ pub fn Shift.make(edit self, move: Move) -> Refusal? {
   none
 }
 
+pub spec fn is_after_move(now: Shift, before: Shift, move: Move) -> Bool {
+  has_moved(now, before, move) and has_rest_of_hint(now, before, move)
+}
+
 // The chosen call is where it was sent. If that's a cord it gets the whole of its countdown, and no
 // other time is touched, not even its own talking time.
-pub spec fn is_after_move(now: Shift, before: Shift, move: Move) -> Bool {
+spec fn has_moved(now: Shift, before: Shift, move: Move) -> Bool {
   before.board.after(move) == some(now.board)
     and now.ticks_worked == before.ticks_worked
-    and has_rest_of_hint(now, before, move)
     and every line in 0..max_lines {
       now.tickets[line]
         == if line == move.line and move.target is :cord and now.pace() is some(pace) {
@@ -276,6 +279,15 @@ pub fn Shift.undo(edit self) -> Line? {
   @hint = none
   @last_move = none
   back.line
+}
+
+// The move comes off the count, and no other count or point changes.
+pub spec fn is_after_undo(now: Shift, before: Shift, back: Move) -> Bool {
+  has_moved(now, before, back)
+    and now.tally.moves == before.tally.moves - 1
+    and now.tally == Tally { ..before.tally, moves: now.tally.moves }
+    and now.hint is none
+    and now.last_move is none
 }
 
 // Every call is where it was, with all the time that it had.

@@ -61,6 +61,7 @@ fn command_for(key: Key) -> Command? {
     :char('q' | 'Q') => :leave
     :char('r' | 'R') => :restart
     :char('s' | 'S') => :save
+    :char('u' | 'U') => :act(:undo)
     :char('y' | 'Y') => :yes
     :char('?' | '/') => :act(:toggle_hint)
     :char(' ') => :act(:send(:cord))
