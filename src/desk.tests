@@ -1,5 +1,6 @@
 import json
 import random
+import ./board { Call }
 import ./boards { hold, plug }
 import ./desks { fumble, hinted_desk }
 import ./roster { Duty, Pace, duties }
@@ -57,6 +58,7 @@ test "a desk that's saved at any moment comes back as a pause would leave it" (s
     back = Desk.restore(last_duty, open.saved()) else panic("it didn't come back")
     expect back.shift == open.shift and back.phase is :paused
     expect back.selected == open.selected and back.refused == open.refused
+    expect back.undo_refusal() == open.undo_refusal()
     expect back.is_going_down_list == open.is_going_down_list
     expect json.encode(back.traffic) == json.encode(open.traffic)
   })
@@ -110,6 +112,53 @@ test "without u, each timed shift plays and scores as it always has" {
   )
 
   var last = Tally {}
-  fumble(duties[index], 4, 20_000, open => last = open.shift.tally)
+  fumble(duties[index], 4, 20_000, uses_undo: false, open => last = open.shift.tally)
   expect (last.score, last.moves, last.connected, last.lost()) == (score, moves, connected, lost)
+}
+
+test "in random play, u does just what a player who remembers the last move expects" (seed: u64) {
+  set_time_limit(120s)
+  var rng = random.new(seed)
+  var open = Desk.open(Shift.open(duties[rng.below(duties.size)]), seed)
+  open.resume()
+
+  // The call that was last moved, as it was before that move.
+  var remembered: (Line, Call)? = none
+  for _ in 0..200 {
+    if open.shift.is_over() { return }
+    before = open.shift
+    match rng.below(10) {
+      0..=2 => {
+        open.act(:undo)
+        if remembered is some((line, call)) and call.place is not :waiting {
+          var calls = copy before.board.calls
+          calls[line] = call
+          expect open.shift.board.calls == calls and open.selected == line
+          expect open.shift.tally == Tally { ..before.tally, moves: before.tally.moves - 1 }
+          expect open.shift.hint is none and open.undo_refusal() is none
+          remembered = none
+        } else {
+          expect open.shift == before
+            and open.undo_refusal() is some(why)
+            and (why is :nothing_to_take_back) == (remembered is none)
+        }
+      }
+      3 => open.act(:toggle_hint)
+      4 => for _ in 0..rng.below(120) {
+        open.tick()
+        if remembered is some((line, _))
+            and open.shift.board.calls[line] != before.board.calls[line] {
+          remembered = none
+        }
+      }
+      else => {
+        line: Line = rng.below(before.board.shape.line_count())
+        open.act(:select(line))
+        open.act(:send(if rng.below(3) == 0 { :cord } else { :middle(rng.below(4)) }))
+        if before.board.calls[line] is some(call) and open.shift.board != before.board {
+          remembered = (line, call)
+        }
+      }
+    }
+  }
 }

@@ -16,7 +16,7 @@ pub fn hinted_desk() -> Desk {
 }
 
 // Works a timed shift at random, and shows `check` the desk before each key or tick.
-pub fn fumble(duty: Duty, seed: u64, max_steps: Size, check: fn(Desk)) {
+pub fn fumble(duty: Duty, seed: u64, max_steps: Size, uses_undo: Bool = true, check: fn(Desk)) {
   var open = Desk.open(Shift.open(duty), seed), rng = random.new(seed)
   open.resume()
   for _ in 0..max_steps {
@@ -28,6 +28,7 @@ pub fn fumble(duty: Duty, seed: u64, max_steps: Size, check: fn(Desk)) {
       2 => open.act(:select_most_pressing)
       3 => open.act(:send(:cord))
       4 => open.act(:send(:middle(rng.below(4))))
+      21 if uses_undo => open.act(:undo)
       5..=20 if open.shift.hint is not none => open.act(:toggle_hint)
       _ if open.shift.hint?.chain.moves.first() is some(move) and seed % 2 == 0 => {
         open.act(:select(move.line))

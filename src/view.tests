@@ -492,6 +492,7 @@ test "nor does one drop unwarned with any seed, while the game is paused and res
       0..=7 => random_move(edit rng)
       8 => "p"
       9 => "?"
+      10 => "u"
       else => ""
     }
 
@@ -596,7 +597,7 @@ test "whatever is pressed at any size, a shift is abandoned just by y at a quest
   seed: u64,
 ) {
   set_time_limit(120s)
-  keys = ["q", "Q", "r", "R", "y", "Y", "p", "\r", "\x1b", "n", "a", " ", "1", "?"]
+  keys = ["q", "Q", "r", "R", "y", "Y", "p", "\r", "\x1b", "n", "a", " ", "1", "?", "u"]
   var player = Player.on_duty(new_years_eve, seed), rng = random.new(seed)
   _ = player.press("\r")
   _ = player.wait(100ms)
@@ -685,13 +686,13 @@ test "a shift that comes back shows what a paused one does, whatever is pressed 
   var stayed = Player.on_early_turn(), rng = random.new(seed)
   for _ in 0..rng.below(6) {
     for _ in 0..rng.below(60) { stayed.state.tick() }
-    _ = stayed.press(random_move(edit rng) + ["", "", "\t", "?"][rng.below(4)])
+    _ = stayed.press(random_move(edit rng) + ["", "", "\t", "?", "u"][rng.below(5)])
   }
 
   var returned = Player.with_logbook(Logbook.decode(stayed.logbook_text()), seed: 99)
   expect returned.screen() == stayed.press("p") and returned.press("\r") == stayed.press("\r")
   for _ in 0..5 {
-    keys = ["", "\t", "?"][rng.below(3)] + random_move(edit rng)
+    keys = ["", "\t", "?", "u"][rng.below(4)] + random_move(edit rng)
     expect returned.press(keys) == stayed.press(keys)
     for _ in 0..60 {
       returned.state.tick()
@@ -721,6 +722,10 @@ test "with any one number changed, a logbook is refused or can be played and sav
     if not whole[at].is_digit() or whole[at - 1].is_digit() { continue }
     changed = whole[..at] + number + whole[whole.skip(at, digits)..]
     var player = Player.with_logbook(Logbook.decode(changed) catch _ { continue })
+    var undone = copy player.state
+    for command in [Command.confirm, :act(:undo)] { undone.handle(command) }
+    expect undone.logbook() is some(kept) and Logbook.decode(kept.encode()).career == undone.career
+
     _ = player.press(keys_in_hint(player.press("\r")) + "\t??")
     for _ in 0..20 { player.state.tick() }
     expect Logbook.decode(player.logbook_text()).career == player.state.career
