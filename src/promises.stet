@@ -4,7 +4,7 @@
 import ./app { App, Command, ends_shift }
 import ./board { Board, Call, Line, Move, max_lines }
 import ./chain { first_move_first }
-import ./shift { Shift, is_after_move }
+import ./shift { LastMove, Shift, is_after_move }
 
 pub type Event = press(Command) | tick
 
@@ -74,6 +74,56 @@ pub fn held_key_never_abandons(take state: App, command: Command, repeats: Size)
   }
 
   state.desk is some(end) and end.phase is not :briefing and has_same_people(end.shift, start.shift)
+}
+
+// Whatever is pressed, and whenever, u sends the call that was last moved back to where it was,
+// just once, and moves no other. It moves nothing if that call has ended or was a waiting caller,
+// or while the board can't be worked.
+pub fn undo_takes_back_just_the_last_move(take state: App, events: [Event]) -> Bool {
+  claim result
+
+  first = state.desk?.shift else return true
+
+  // From here on, this is worked out by watching the board.
+  var remembered = first.last_move
+  for event in events {
+    invariant state.desk is some(open) and open.shift.last_move == remembered
+
+    before = copy (state.desk else return false)
+    match event {
+      :press(command) if ends_shift(before, command) => return true
+      :press(command) => state.handle(command)
+      :tick => state.tick()
+    }
+
+    was = before.shift.board.calls
+    now = state.desk?.shift.board.calls else return false
+    match event {
+      :press(:act(:undo)) => {
+        is_working = before.phase is :working and not before.shift.is_over()
+        if is_working and remembered is some(made) and made.origin is not :waiting {
+          if now[made.line]?.place != made.origin { return false }
+          if any line in 0..max_lines { line != made.line and now[line] != was[line] } {
+            return false
+          }
+
+          remembered = none
+        } else if now != was {
+          return false
+        }
+      }
+      :press(_) => if before.selected is some(line)
+          and was[line] is some(call)
+          and now[line] != call {
+        remembered = LastMove { line, origin: call.place }
+      }
+      :tick => if remembered is some(made) and now[made.line] != was[made.line] {
+        remembered = none
+      }
+    }
+  }
+
+  true
 }
 
 // Any call that's waiting or on hold can be put through, by selecting it, asking for a hint and

@@ -36,3 +36,17 @@ test "a shift outlasts any held key, even from a pause" (command: Command) {
   if each(false, true) { state.handle(:pause) }
   expect held_key_never_abandons(state, command, 30)
 }
+
+test "a parked call is followed through any keys, until u is pressed twice" (
+  seed: u64,
+  events: List<Event>,
+) {
+  state = under_way(seed)
+  line = state.desk?.shift.board.calls.find_where(call => call?.place is some(:through(_)))
+    else panic("nobody is talking")
+  park: List<Event> = [:press(:act(:select(line))), :press(:act(:send(:cord)))]
+  expect undo_takes_back_just_the_last_move(
+    state,
+    park + events + List.filled(2, Event.press(:act(:undo))),
+  )
+}

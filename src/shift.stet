@@ -63,10 +63,15 @@ pub type Shift {
     shown.chain.start == @board and shown.chain.connects(shown.line) and shown.chain.moves.size > 0
   }
 
+  // Nothing that happens after a move can block its way back.
+  claim if @last_move is some(made) { @tally.moves > 0 and made.fits(@board) }
+
   claim @duty.kind is :lesson(_) or @par == 0
   claim every method { @duty == old @duty }
 
 pub fn Shift.open(duty: Duty) -> Shift {
+  claim result.last_move is none
+
   opening = match duty.kind {
     :lesson(lesson) => lesson_board(duty.shape, lesson)
     :timed(_) => Board.new(duty.shape)
@@ -237,7 +242,12 @@ pub fn Shift.make(edit self, move: Move) -> Refusal? {
 }
 
 pub spec fn is_after_move(now: Shift, before: Shift, move: Move) -> Bool {
-  has_moved(now, before, move) and has_rest_of_hint(now, before, move)
+  has_moved(now, before, move)
+    and has_rest_of_hint(now, before, move)
+    and now.tally.moves == before.tally.moves + 1
+    and now.last_move is some(made)
+    and made.line == move.line
+    and before.board.calls[move.line]?.place == made.origin
 }
 
 // The chosen call is where it was sent. If that's a cord it gets the whole of its countdown, and no
@@ -272,6 +282,14 @@ spec fn has_rest_of_hint(now: Shift, before: Shift, move: Move) -> Bool {
 
 // Takes back the last move and returns its line, or returns none if that can't be done.
 pub fn Shift.undo(edit self) -> Line? {
+  claim never panics except [counter_is_full]
+  claim terminates
+  claim if (old @last_move)?.way_back() is some(back) {
+    result == back.line and is_after_undo(self, old self, back)
+  } else {
+    result is none and self == old self
+  }
+
   back = try @last_move?.way_back()
   moves_before = @tally.moves - 1
   if @make(back) is not none { panic("the way back is blocked") }
@@ -290,9 +308,10 @@ pub spec fn is_after_undo(now: Shift, before: Shift, back: Move) -> Bool {
     and now.last_move is none
 }
 
-// Every call is where it was, with all the time that it had.
+// Every call is where it was, with all the time that it had, and the last move is still the last.
 pub spec fn is_undisturbed(now: Shift, before: Shift) -> Bool {
   now.board == before.board
+    and now.last_move == before.last_move
     and now.tickets == before.tickets
     and now.ticks_worked == before.ticks_worked
 }
@@ -371,6 +390,7 @@ pub spec fn is_after_tick(now: Shift, before: Shift) -> Bool {
   } else {
     now.ticks_worked == before.ticks_worked + 1
       and now.hint is none
+      and keeps_last_move_with_its_call(now, before)
       and every line in 0..max_lines {
         if before.board.calls[line] is some(call)
             and ticks_left(before.board, before.tickets, line) > 1 {
@@ -382,6 +402,14 @@ pub spec fn is_after_tick(now: Shift, before: Shift) -> Bool {
           now.board.calls[line] is none or is_new_caller(now, line)
         }
       }
+  }
+}
+
+spec fn keeps_last_move_with_its_call(now: Shift, before: Shift) -> Bool {
+  if before.last_move is some(made) and ticks_left(before.board, before.tickets, made.line) > 1 {
+    now.last_move == made
+  } else {
+    now.last_move is none
   }
 }
 

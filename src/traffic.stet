@@ -46,6 +46,7 @@ pub fn Traffic.tick(edit self, edit current: Shift) {
 
   claim current.hint == old current.hint
     and current.ticks_worked == old current.ticks_worked
+    and current.last_move == old current.last_move
     and current.duty == old current.duty
 
   // A new caller is left for the operator to put through.
