@@ -53,6 +53,19 @@ and the roster, pauses and reports say "Not saved" until a write succeeds.
 
 The logbook is JSON. An empty FILE.lock stays beside it, and blocks nobody unless a game is running.
 
+### Why the game is permitted to change any file
+It needs only the logbook and FILE.lock, but package.stet still says `may edit anything`, because
+permitting just those two would lose a rule. Stet can permit the file that `--logbook` names, but not
+a name beside it, or beside wherever a link leads.
+
+- With only certain folders or depths permitted, a logbook anywhere else could never be saved.
+- With the lock on the logbook itself, a second game wouldn't be refused while that file is missing,
+  as a new operator's is, or after something has replaced it.
+- With the lock in your home folder, a second game with another home wouldn't be refused.
+
+If you can do without `--logbook`, and without making `~/.busy-exchange` a link, then
+`may edit $HOME/.busy-exchange, $HOME/.busy-exchange.lock` is enough.
+
 ## What's proved
 The proofs about play reach `App.handle` and `App.tick`, which get each command and each tick, and
 are all that the screen calls to change a shift. A tick stands for a tenth of a second.
@@ -87,6 +100,8 @@ are all that the screen calls to change a shift. A tick stands for a tenth of a 
   the rules here hold for whatever is restored. The trip through JSON and the file is only tested.
 - It's checked on every write that the new text opens, with no result lower than this game's or than
   those just read from the file. That no write skips the check is proved.
+- The only calls that change a file are that write, and opening and taking the lock. Nothing else
+  writes, renames or removes one. That they're given the right paths is only tested.
 - No command or tick panics or loops forever, and that covers the traffic and the search for a hint.
   Nor does anything panic in putting together the heading and the desk below the board. The one
   exception is a count or a score that outgrows its number, which would take millions of years.

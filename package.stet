@@ -4,5 +4,6 @@ stet 55 sha384:26ddffcae810c9e652173bd82c143449b901fbec22662ef3d37be99e9c436ea6b
 limits src/main.stet
   may run nothing
   // The lock is a file beside the logbook, and no narrower name covers that for any --logbook.
+  // README.md says which rule each narrower choice would lose.
   may edit anything
   only src/logbook_file may use files

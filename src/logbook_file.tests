@@ -47,6 +47,15 @@ test "one game has a logbook at a time, by any of its names, before and after a 
   expect LogbookFile.open("log").1.career.has_star(0)
 }
 
+// A lock on the logbook itself would allow narrower limits, but wouldn't pass this.
+test "a second game is refused even while the logbook is removed or replaced" {
+  var first = opened("log")
+  first.write(with_record(0, 3))
+  if each(true, false) { io.remove("log") } else { io.save("log", Logbook.new().encode()) }
+  expect LogbookFile.open("log") fails Problem.in_use
+  first.write(with_record(0, 3))
+}
+
 test "a game whose lock was removed doesn't lower what another has saved since" {
   var first = opened("log")
   io.remove("log.lock")

@@ -36,6 +36,11 @@ claim never uses Desk.tick except [App.tick]
 // Nor is the logbook saved in any way but the one that checks it.
 claim never uses io.save except [LogbookFile.write]
 
+// The limits in package.stet can't be narrowed to the logbook and its lock, so this rules out any
+// other way to change a file.
+claim never uses files except [files.read, io.save, io.open_to_write, io.File.lock]
+claim never uses io.open_to_write except [LogbookFile.open, LogbookFile.write]
+
 // How long the program has to finish after a signal such as SIGTERM.
 const time_to_stop = 5s
 
