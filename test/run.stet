@@ -45,6 +45,13 @@ fn practice(program: system.Setting) {
   terminal.add("\r".bytes)
   wait_for(terminal, edit screen, "☼")
 
+  // Only one of these calls comes back off its cord.
+  terminal.add("a b c d e f ".bytes)
+  terminal.add("u".repeat(30).bytes)
+  wait_for(terminal, edit screen, "Nothing to take back.")
+  wait_for(terminal, edit screen, "Cord free")
+  wait_for(terminal, edit screen, "drops in")
+
   // The terminal freezes.
   _ = tasks.sleep(3s)
   wait_for(terminal, edit screen, "Paused.")
@@ -86,6 +93,7 @@ fn kill_and_come_back(program: system.Setting) {
   play_until_killed(program, [
     ("", "Paused."),
     ("", "Mrs Abbott drops in"),
+    ("\ru", "[3] here"),
     ("qy", "take the shift"),
   ])
   play_until_killed(program, [("", "take the shift")])
