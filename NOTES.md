@@ -4,6 +4,8 @@
 - **Should u take back the move that put a waiting caller through?** Sending that caller back to wait
   would cut off a conversation, which rule 2 forbids. So u refuses and says why, in a lesson too. A
   caller who was plugged into the wrong switch can still be moved, but that counts as a move.
+- **Is narrower access to files worth losing a rule?** It's still `may edit anything`, so that
+  `--logbook` can name any file and a second game is always refused. README.md has the choices.
 
 ## Rules that must always hold
 1. Two calls never share a link, and nobody is on two calls at once.
@@ -42,7 +44,8 @@
 - The game refuses a logbook that's in use, unreadable or damaged, or whose folder is missing, and
   leaves it untouched. One that can be read but not written is played, with "Not saved".
 - A logbook is also damaged if it has a result or a shift under way that its stars haven't opened, or
-  a countdown, a count or a hint that its shift couldn't have given. One of over 1 MB is unreadable.
+  a countdown, a count, a hint or a last move that its shift couldn't have given. One of over 1 MB is
+  unreadable.
 - A write keeps any better result that's in the file. If the file is damaged or removed during play,
   the next write replaces it.
 - A report, and the screen after y, wait for their write. The clock never waits for one.

@@ -26,6 +26,7 @@ It needs a terminal of at least 80 by 24.
 | 1 to 4 | Plugs the selected call into that middle switch |
 | Space | Parks it on one of two holding cords. In a timed shift it drops if you leave it there |
 | ? | Shows a chain of moves, and stops the clock while you follow it |
+| u | Takes back your last move, unless it put a waiting caller through, since that would cut them off |
 | p | Pauses |
 | s | In a pause, saves the shift and quits |
 | Enter, r, q | Go on, try the shift again, and leave. In the middle of a timed shift, r and q ask first |
@@ -34,6 +35,9 @@ It needs a terminal of at least 80 by 24.
 A call is worth 5 points, and 5 more for each move that it needed when its lamp lit. That's doubled
 for an impatient regular, or trebled for the doctor, and a streak adds up to 10. A caller who gives
 up costs 20 and a dropped call 40, or three times that for the doctor. A hint costs 15.
+
+Taking a move back costs nothing, and takes it off a lesson's count. Only the last move can be taken
+back, and only while its call lasts. A call that goes back on a cord has the whole countdown.
 
 If the terminal freezes for two seconds, as on a stalled connection, the shift pauses until you
 carry on. However long the freeze lasts, it takes at most three seconds off any clock. A lag of up
@@ -80,9 +84,13 @@ are all that the screen calls to change a shift. A tick stands for a tenth of a 
   making that hint's moves, however slowly. From a pause, Enter comes first. No call is lost
   meanwhile, or left on hold. So no caller is offered who can't be connected, and you can't jam the
   board. Making a hint's next move leaves the rest of the same chain.
-- Within a shift, the only command that touches a call or a clock is a move. It sends the selected
-  call and no other, and changes no time, except that parking starts the full countdown. A refused
-  move changes nothing in the shift.
+- Within a shift, the only commands that touch a call or a clock are a move and taking one back. A
+  move sends the selected call and no other. Neither changes any time, except that going on a cord
+  starts the full countdown. If either is refused, it changes nothing in the shift.
+- Whatever comes in between, taking a move back sends the call that you last moved to where it was,
+  just once, and moves no other. While the board can be worked, that's refused only if there's no
+  such move, its call has ended, or it put a waiting caller through. It selects the call, puts away
+  any hint and takes one off the moves, and changes no points or other counts.
 - A free path is refused only if both cords are in use and the call isn't on one, and any
   conversation can be parked while a cord is free.
 - While the clock runs, a tick takes exactly one step off each call's countdown or talking time, and
@@ -106,8 +114,8 @@ are all that the screen calls to change a shift. A tick stands for a tenth of a 
   Nor does anything panic in putting together the heading and the desk below the board. The one
   exception is a count or a score that outgrows its number, which would take millions of years.
 
-The promises about conversations, repeated commands and hints are in src/promises.stet. The build
-itself checks that each lesson's calls fit on its board.
+The promises about conversations, repeated commands, taking back and hints are in src/promises.stet.
+The build itself checks that each lesson's calls fit on its board.
 
 ## What's only tested
 - Which key gives which command, that no single press ends a shift that's under way, that the
@@ -118,6 +126,9 @@ itself checks that each lesson's calls fit on its board.
 - That a reply is never a key, wherever it's split, and isn't left for the shell. Until a terminal's
   first reply, which is asked for before the roster is drawn, an Esc that comes alone is a key.
 - Which call Tab selects, and that the reason for a refused move is shown just while it's true.
+- What the desk says when u is refused, that a new shift has nothing to take back, and that the row
+  of keys fits. That a shift without u scores as it did before is tried on one recorded game of each
+  timed shift.
 - That the screen shows the warning on a cord for all of a countdown. That's tried at chosen sizes
   up to 250 columns and 70 rows, and under random keys, pauses and resizing.
 - That a hint is as short as can be, and is shown whole. Its length is compared with a slow model's
