@@ -379,7 +379,16 @@ pub fn Shift.tick(edit self) {
 
   if not @is_clock_running() { return }
   count_up(edit @ticks_worked)
-  for line in 0..max_lines { @tick_line(line) }
+  for line in 0..max_lines {
+    // The last move is forgotten when its own line's turn comes, if that ends its call.
+    invariant if old @last_move is some(made) and made.line >= line {
+      @last_move == made
+    } else {
+      keeps_last_move_with_its_call(self, old self)
+    }
+
+    @tick_line(line)
+  }
 }
 
 // While the clock runs, each call loses exactly one tick of the time that it's using, and keeps its
