@@ -65,7 +65,8 @@ a name beside it, or beside wherever a link leads.
 - With only certain folders or depths permitted, a logbook anywhere else could never be saved.
 - With the lock on the logbook itself, a second game wouldn't be refused while that file is missing,
   as a new operator's is, or after something has replaced it.
-- With the lock in your home folder, a second game with another home wouldn't be refused.
+- With the lock in a fixed place, such as your home or the temporary folder, a second game that has a
+  different one wouldn't be refused.
 
 If you can do without `--logbook`, and without making `~/.busy-exchange` a link, then
 `may edit $HOME/.busy-exchange, $HOME/.busy-exchange.lock` is enough.
