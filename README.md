@@ -72,48 +72,60 @@ If you can do without `--logbook`, and without making `~/.busy-exchange` a link,
 `may edit $HOME/.busy-exchange, $HOME/.busy-exchange.lock` is enough.
 
 ## What's proved
-The proofs about play reach `App.handle` and `App.tick`, which get each command and each tick, and
-are all that the screen calls to change a shift. A tick stands for a tenth of a second.
+These rules are about the state of the game. It changes by commands, which are what the keys ask
+for, and by ticks, which stand for a tenth of a second each. The proofs reach `App.handle` and
+`App.tick`, which are all that the screen calls to change a shift. Which key gives which command,
+what the screen shows, and that ticks follow the real clock are only tested.
 
+Calls and moves:
 - Two calls never share a link, and no line is on two calls.
-- Whatever commands are given, a conversation goes on between the same two people until they've had
-  all their talking time, it has been on hold for at least 100 ticks on end, or you leave the shift.
-- A timed shift that has begun and isn't over is left or restarted only by a yes to that question.
-  From play or from a pause, no one command does it, however often it's repeated. Pausing, asking
-  and carrying on change no call, countdown, score or hint.
-- Any call that's waiting or on hold can be put through, by selecting it, asking for a hint and
-  making that hint's moves, however slowly. From a pause, Enter comes first. No call is lost
-  meanwhile, or left on hold. So no caller is offered who can't be connected, and you can't jam the
-  board. Making a hint's next move leaves the rest of the same chain.
-- Within a shift, the only commands that touch a call or a clock are a move and taking one back. A
+- Whatever you do, a conversation goes on between the same two people until they've had all their
+  talking time, it has been on hold for at least 100 ticks on end, or you leave the shift.
+- You can put through any call that's waiting or on hold: select it, ask for a hint and make the
+  hint's moves, however slowly. From a pause, Enter comes first. No call is lost meanwhile, or left
+  on hold. So every caller can be connected, and you can't jam the board. Making a hint's next move
+  leaves the rest of the same chain.
+- Within a shift, the only commands that change a call or its time are a move and taking one back. A
   move sends the selected call and no other. Neither changes any time, except that going on a cord
   starts the full countdown. If either is refused, it changes nothing in the shift.
-- Whatever comes in between, taking a move back sends the call that you last moved to where it was,
-  just once, and moves no other. While the board can be worked, that's refused only if there's no
-  such move, its call has ended, or it put a waiting caller through. It selects the call, puts away
-  any hint and takes one off the moves, and changes no points or other counts.
-- A free path is refused only if both cords are in use and the call isn't on one, and any
-  conversation can be parked while a cord is free.
+- Taking a move back sends the call that you last moved to where it was, whatever you did in between.
+  It works just once, and moves no other call. It selects the call, puts away any hint and takes one
+  off the moves, and changes no points or other counts.
+- During play, taking back is refused only if there's no move to take back, its call has ended, or
+  it put a waiting caller through.
+- A free path is refused only if both cords are in use and the call isn't on one. Any conversation
+  can be parked while a cord is free.
+
+The clock, pausing and leaving:
 - While the clock runs, a tick takes exactly one step off each call's countdown or talking time, and
-  moves no call. A selection ends with its call, and a new caller starts with over five seconds to
-  wait, and over one to talk.
-- A tick changes nothing in the shift during a lesson, a pause, a question or a hint. The code
-  that's given the terminal's size sends no tick and no key if that's under 80 by 24.
-- Once the screen's code is told of a freeze, it sends no tick. The command for a freeze pauses a
-  shift that's under way, and never resumes or ends one. Noticing a freeze, and giving that command,
-  are only tested.
+  moves no call. When a call ends, its line is no longer selected. A new caller starts with over five
+  seconds to wait, and over one to talk.
+- A tick changes nothing in the shift during a lesson, a pause, a question or a hint. No tick or key
+  reaches the game while the terminal reports a size under 80 by 24.
+- Once a freeze has been noticed, no tick reaches the game. The command for a freeze pauses a shift
+  that's under way, and never resumes or ends one. Noticing a freeze, and giving that command, are
+  only tested.
+- A timed shift that's under way is left or restarted only by a yes to "Leave the shift?" or "Start
+  the shift again?". From play or from a pause, no one command does it, however often it's repeated.
+  Pausing, asking and carrying on change no call, countdown, score or hint.
+
+Stars and the logbook:
 - Outside practice, no command or logbook puts you at the desk of a locked shift, and Enter on the
-  roster opens any other. No command or tick lowers a best result.
-- The game hands its logbook a shift just while that's timed, has begun and isn't over. A desk that's
-  turned into saved data and restored is exactly that desk paused, down to the callers to come. All
-  the rules here hold for whatever is restored. The trip through JSON and the file is only tested.
-- It's checked on every write that the new text opens, with no result lower than this game's or than
-  those just read from the file. That no write skips the check is proved.
-- The only calls that change a file are that write, and opening and taking the lock. Nothing else
-  writes, renames or removes one. That they're given the right paths is only tested.
-- No command or tick panics or loops forever, and that covers the traffic and the search for a hint.
-  Nor does anything panic in putting together the heading and the desk below the board. The one
-  exception is a count or a score that outgrows its number, which would take millions of years.
+  roster opens any other. No command or tick lowers a best result. That finishing a shift records
+  its result, with the stars that you earned, is only tested.
+- The shift that's offered for saving is the one that you're in, if it's timed and under way, and
+  otherwise none. Restoring it gives exactly that shift, paused, down to the callers to come, and all
+  the rules here still hold in it. That it reaches the file and is read back is only tested.
+- Every write is checked first: the new logbook must open, with no result lower than this game's or
+  than those just read from the file. That no write skips the check is proved. The check doesn't
+  protect a shift that's saved in the file. A write replaces that with this game's, or with none.
+- The game changes files only by that write, and by creating and taking the lock. Nothing else
+  writes, renames or removes one. That those use the right paths is only tested.
+
+Crashes:
+- No command or tick panics or loops forever, including choosing callers and searching for a hint.
+  Nor does putting together the heading and the desk below the board panic. The one exception is a
+  count or a score that outgrows its number, which would take millions of years.
 
 The promises about conversations, repeated commands, taking back and hints are in src/promises.stet.
 The build itself checks that each lesson's calls fit on its board.
