@@ -1,4 +1,5 @@
 // These tests launch the real main again and again, on one simulated disk.
+import file_details
 import io
 import server/scenarios {
   main_host, power_loss, read_file, run_command, set_disk_fault, write_file,
@@ -262,5 +263,42 @@ test "whatever fails during play, the logbook opens, with all that was shown as 
     if terminal.screen().contains("Paused.") { _ = terminal.press("qy") }
     was_saved = report.contains("★★★  Everyone") and not report.contains("Not saved")
     expect terminal.screen().count("★★★") >= if was_saved { 4 } else { 3 }
+  })
+}
+
+const star_in_hold_the_line = `{"records":{"Hold the Line":{"stars":3,"score":0}}}`
+
+fn make_link(target: Path, at: Path) {
+  main_host().run_function(() => file_details.make_symlink(target, at) catch e { panic("{e}") })
+}
+
+fn names_in(folder: Path) -> List<Text> {
+  main_host()
+    .run_function(() => (io.list_names(folder).map(name => "{name}")) catch e { panic("{e}") })
+}
+
+test "a link into a missing folder is refused, and a link to a new file isn't" with scenarios {
+  scenarios.run(program.main, autostart: false, files: [(path, star_in_hold_the_line)], () => {
+    var terminal = launch()
+    _ = terminal.press("{down.repeat(5)}\r\rps")
+    expect terminal.game.exit_code() == 0
+    make_link("office/log", "link")
+    make_link("link", "second")
+    move_folder("office", "attic")
+    before = (names_in("."), names_in("attic"))
+    for name in ["link", "second"] { expect_refusal("its folder is missing", name) }
+    expect (names_in("."), names_in("attic")) == before
+
+    move_folder("attic", "office")
+    screen = RemoteTerminal.launch("--seed 3 --logbook link").screen()
+    expect screen.contains("Early Turn") and screen.contains("Paused.")
+
+    make_link("office/new", "fresh")
+    terminal = RemoteTerminal.launch("--seed 3 --logbook fresh")
+    expect terminal.screen().count("locked") == 6 and not terminal.screen().contains("★")
+    expect not terminal.press("\ra1b2").contains("Not saved")
+    expect read_file("office/new") == `{"records":{"Number, Please":{"stars":3,"score":0}}}`
+    expect main_host().run_function(() => file_details.link_target("fresh") catch _ { [] })
+      == "office/new".bytes
   })
 }
