@@ -1,5 +1,7 @@
 import system { FakeDisk }
 import ./career { Record }
+import ./desks { hinted_desk }
+import ./logbook { Unfinished }
 import ./roster
 import ./scoring
 
@@ -101,4 +103,64 @@ test "a power cut at any step of a write leaves the old logbook or the new" {
   Disk.restart(each(0..10))
   stars = LogbookFile.open("log").1.career.records.get(0)?.stars
   expect stars == 3 or (stars == 1 and not was_written)
+}
+
+fn with_shift() -> Logbook {
+  Logbook.new(with_record(2, 3).career, Unfinished { duty_index: 5, desk: hinted_desk() })
+}
+
+// One more step on the way to a file.
+type Detour = link | absolute_link | link_from_subfolder
+
+// Returns a name that leads to `target` by these detours.
+fn name_for(target: Str, detours: [Detour]) -> Path {
+  var name: Text = target
+  for index, detour in detours.first_items(4) {
+    io.make_folders("./sub{index}")
+    (leads_to, at): (Text, Text) = match detour {
+      :link => (name, "link{index}")
+      :absolute_link => ("/here/{name}", "link{index}")
+      :link_from_subfolder => ("../{name}", "sub{index}/link")
+    }
+
+    file_details.make_symlink(system.any_path(leads_to), system.any_path(at))
+    name = at
+  }
+
+  system.any_path(name)
+}
+
+test "by any name, a logbook is a new operator's just if its folder is there and it isn't" (
+  detours: List<Detour>,
+) {
+  file_details.make_symlink("drive", "shortcut")
+  name = name_for(each("drive/games/log", "shortcut/games/log"), detours)
+  expect LogbookFile.open(name) fails Problem.no_folder
+  io.make_folders("drive")
+  expect LogbookFile.open(name) fails Problem.no_folder
+
+  io.make_folders("drive/games")
+  expect LogbookFile.open(name).1.career == Career {}
+  opened(name).write(with_shift())
+  expect load("drive/games/log").unfinished is not none
+}
+
+// A drive that isn't mounted may leave an empty folder in its place, which nothing can tell from a
+// new operator's.
+test "a shift on a drive that was away at launch outlasts any lessons, or else the launch is refused" (
+  detours: List<Detour>,
+) {
+  leaves_empty_folder = each(false, true)
+  io.make_folders("away")
+  io.save("away/log", with_shift().encode())
+  if leaves_empty_folder { io.make_folders("drive") }
+  name = name_for("drive/log", detours)
+  var file = opened(name) catch :no_folder { return }
+
+  if leaves_empty_folder { io.rename("drive", "covered") }
+  io.rename("away", "drive")
+  for lesson in 0..2 { file.write(with_record(lesson, 3)) }
+  kept = load("drive/log")
+  expect kept.career.records.size == 3
+  expect kept.unfinished?.desk.shift == with_shift().unfinished?.desk.shift
 }
