@@ -1,11 +1,9 @@
 # Notes
 
 ## Open questions about the spec
-- **Should u take back the move that put a waiting caller through?** Sending that caller back to wait
-  would cut off a conversation, which rule 2 forbids. So u refuses and says why, in a lesson too. A
-  caller who was plugged into the wrong switch can still be moved, but that counts as a move.
-- **Is narrower access to files worth losing a rule?** It's still `may edit anything`, so that
-  `--logbook` can name any file and a second game is always refused. README.md has the choices.
+- **Which shift should be kept when there are two?** A drive that isn't mounted can leave an empty
+  folder in its place, which looks just like a new operator's. If the drive then comes back, lessons
+  leave its saved shift alone. But the logbook has room for one, so beginning a timed shift replaces it.
 
 ## Rules that must always hold
 1. Two calls never share a link, and nobody is on two calls at once.
@@ -30,6 +28,7 @@
 11. Outside practice, no keys start a locked shift.
 12. u moves at most one call, the one that I last moved, however often it's pressed.
 13. If I never press u, every shift plays and scores as it did before there was a u.
+14. A saved shift is never lost because its folder was missing at launch.
 
 ## Other rules that a player would notice
 - Lessons are always open. A star in Hold the Line opens Early Turn, and a star in each timed shift
@@ -43,11 +42,14 @@
   and starting it again counts as one of those.
 - The game refuses a logbook that's in use, unreadable or damaged, or whose folder is missing, and
   leaves it untouched. One that can be read but not written is played, with "Not saved".
+- A link into a missing folder is refused as that folder would be. A link to a new file in a folder
+  that exists is a new operator's logbook, and stays a link.
 - A logbook is also damaged if it has a result or a shift under way that its stars haven't opened, or
   a countdown, a count, a hint or a last move that its shift couldn't have given. One of over 1 MB is
   unreadable.
-- A write keeps any better result that's in the file. If the file is damaged or removed during play,
-  the next write replaces it.
+- A write keeps any better result that's in the file. Until this game has had a timed shift of its
+  own, it also keeps one that has turned up there. If the file is damaged or removed during play, the
+  next write replaces it.
 - A report, and the screen after y, wait for their write. The clock never waits for one.
 - After a failed write, the roster, pauses and reports say "Not saved" until one succeeds. s quits
   only if its write succeeds. Any other way out tries once more, if there's anything to save.
@@ -62,6 +64,7 @@
   once that call has ended, even if its line has a new caller.
 - A u that can't be done changes nothing, not even a hint or Tab's place in its list. Its reason stays
   where a refused move's does, until the next key that works the board.
+- u doesn't take back the move that put a waiting caller through, even in a lesson, and says why.
 - u does nothing on the roster, a briefing, a pause, a question or a report.
 - A conversation that has had its talking time hangs up with no message, and costs nothing.
 - There are two holding cords. While both are in use, the only move is to put one of those two calls

@@ -52,8 +52,9 @@ Ctrl-C, SIGTERM and closing the terminal all save it. It's also written every se
 about all that a kill forgets. The same goes for a signal while the terminal is taking no output.
 
 The game refuses to start, with status 1, if another game is using the logbook, its folder is
-missing, or it's unreadable or damaged. It leaves the file as it is. If a write fails, play goes on,
-and the roster, pauses and reports say "Not saved" until a write succeeds.
+missing, or it's unreadable or damaged. That includes a link into a missing folder. It leaves the
+file as it is. If a write fails, play goes on, and the roster, pauses and reports say "Not saved"
+until a write succeeds.
 
 The logbook is JSON. An empty FILE.lock stays beside it, and blocks nobody unless a game is running.
 
@@ -118,7 +119,7 @@ Stars and the logbook:
   the rules here still hold in it. That it reaches the file and is read back is only tested.
 - Every write is checked first: the new logbook must open, with no result lower than this game's or
   than those just read from the file. That no write skips the check is proved. The check doesn't
-  protect a shift that's saved in the file. A write replaces that with this game's, or with none.
+  cover a shift that's saved in the file. That a game with no shift of its own keeps it is only tested.
 - The game changes files only by that write, and by creating and taking the lock. Nothing else
   writes, renames or removes one. That those use the right paths is only tested.
 

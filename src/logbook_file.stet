@@ -3,7 +3,7 @@
 import file_details
 import io
 import system { FsError }
-import ./career { Career, is_no_worse }
+import ./career { is_no_worse }
 import ./logbook { Damage, Logbook }
 
 // A logbook has about 2 KB. This keeps some other huge file from using up the memory.
@@ -28,7 +28,12 @@ pub fn Problem.reason(self) -> Text {
   }
 }
 
-pub type LogbookFile { pub readonly path: Path, lock: io.File? = none }
+pub type LogbookFile {
+  pub readonly path: Path,
+  lock: io.File? = none,
+  // Until this game has had a timed shift, one that's in the file isn't this game's to remove.
+  has_had_shift: Bool = false,
+}
 
 // Takes the logbook for this game, until the LogbookFile is dropped. It doesn't write to it.
 pub fn LogbookFile.open(path: Path) -> (LogbookFile, Logbook) {
@@ -40,33 +45,39 @@ pub fn LogbookFile.open(path: Path) -> (LogbookFile, Logbook) {
 
   // A disk that's full or read-only doesn't stop the game. Each write tries for the lock again.
   file.hold_lock() catch :unwritable(_) {}
-  (file, load(path))
+  kept = load(path)
+  file.has_had_shift = kept.unfinished is not none
+  (file, kept)
 }
 
-pub fn LogbookFile.write(edit self, take current: Logbook) {
+pub fn LogbookFile.write(edit self, current: Logbook) {
   // What's saved has been read back, with every result that the file had and that this game has.
   claim before io.save(_, saved, _) {
     last Logbook.decode(saved) returned written
-      and last saved_career returned was
-      and is_no_worse(written.career, was)
-      and is_no_worse(written.career, old current.career)
+      and last load_to_replace returned was
+      and is_no_worse(written.career, was.career)
+      and is_no_worse(written.career, current.career)
   }
 
   claim before io.save(_, _, _) { LogbookFile.hold_lock returned _ }
   claim if succeeds { io.save returned _ }
 
+  if current.unfinished is not none { @has_had_shift = true }
   @hold_lock()
-  current.add_records(saved_career(@path))
-  contents = current.encode()
+  found = load_to_replace(@path)
+  var merged = if @has_had_shift { copy current } else { copy found }
+  merged.add_records(found.career)
+  merged.add_records(current.career)
+  contents = merged.encode()
   back = Logbook.decode(contents) catch _ { fail Problem.would_not_open }
-  if back.career != current.career { fail Problem.would_not_open }
+  if back.career != merged.career { fail Problem.would_not_open }
   io.save(@path, contents) catch e { fail Problem.unwritable(e.reason) }
 }
 
 // The lock's file may have been moved or removed since it was locked, and is then locked anew.
 fn LogbookFile.hold_lock(edit self) {
+  lock_path: Path = "{follow_links(@path)}.lock"
   {
-    lock_path: Path = "{file_details.resolve_link(@path)}.lock"
     if @lock is some(held)
         and io.stat(lock_path) is some(there)
         and there.is_same_file(held.stat()) {
@@ -85,10 +96,19 @@ fn LogbookFile.hold_lock(edit self) {
   }
 }
 
+// Returns the file that a save would replace, which needn't exist.
+fn follow_links(path: Path) -> Path {
+  file_details.resolve_link(path) catch e {
+    // A link into a missing folder is reported as denied, so the reason alone doesn't tell.
+    leads_nowhere = (io.stat(path) is none) catch _ { false }
+    fail if leads_nowhere { Problem.no_folder } else { Problem.unwritable(e.reason) }
+  }
+}
+
 // Another game may have earned stars while this one's lock was gone. A file that was damaged in the
 // meantime has none to keep, and replacing it leaves a logbook that opens.
-fn saved_career(path: Path) -> Career {
-  (load(path).career) catch :damaged(_) { Career {} }
+fn load_to_replace(path: Path) -> Logbook {
+  load(path) catch :damaged(_) { Logbook.new() }
 }
 
 fn load(path: Path) -> Logbook {

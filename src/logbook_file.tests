@@ -1,5 +1,5 @@
 import system { FakeDisk }
-import ./career { Record }
+import ./career { Career, Record }
 import ./desks { hinted_desk }
 import ./logbook { Unfinished }
 import ./roster
