@@ -302,3 +302,25 @@ test "a link into a missing folder is refused, and a link to a new file isn't" w
       == "office/new".bytes
   })
 }
+
+fn set_mode(file: Path, mode: Int) {
+  main_host().run_function(() => file_details.chmod(file, mode) catch e { panic("{e}") })
+}
+
+fn make_lock_read_only() {
+  write_file("office/log.lock", "")
+  set_mode("office/log.lock", 0o444)
+}
+
+test "a lock that can't be taken is warned of at once, and named on quitting" with scenarios {
+  scenarios.run(program.main, autostart: false, files: [(path, star_in_hold_the_line)], () => {
+    make_lock_read_only()
+    var terminal = launch()
+    expect standing(terminal.screen(), "Hold the Line") == "★★★"
+    expect terminal.screen().contains("Not saved")
+    expect terminal.press("\ra1b2").contains("Everyone is through")
+    _ = terminal.press("qq")
+    expect terminal.game.exit_code() == 0 and read_file(path) == star_in_hold_the_line
+    expect (terminal.game.stderr() + terminal.game.terminal_output()).contains("log.lock")
+  })
+}
