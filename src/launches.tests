@@ -307,14 +307,9 @@ fn set_mode(file: Path, mode: Int) {
   main_host().run_function(() => file_details.chmod(file, mode) catch e { panic("{e}") })
 }
 
-fn make_lock_read_only() {
-  write_file("office/log.lock", "")
-  set_mode("office/log.lock", 0o444)
-}
-
 test "a lock that can't be taken is warned of at once, and named on quitting" with scenarios {
   scenarios.run(program.main, autostart: false, files: [(path, star_in_hold_the_line)], () => {
-    make_lock_read_only()
+    set_lock_fault(:read_only, is_present: true)
     var terminal = launch()
     expect standing(terminal.screen(), "Hold the Line") == "★★★"
     expect terminal.screen().contains("Not saved")
@@ -322,5 +317,65 @@ test "a lock that can't be taken is warned of at once, and named on quitting" wi
     _ = terminal.press("qq")
     expect terminal.game.exit_code() == 0 and read_file(path) == star_in_hold_the_line
     expect (terminal.game.stderr() + terminal.game.terminal_output()).contains("log.lock")
+  })
+}
+
+type LockFault = read_only | unreadable | folder | link_to_nowhere | read_only_folder | no_locks
+
+fn set_lock_fault(fault: LockFault, is_present: Bool) {
+  lock: Path = "office/log.lock"
+  match fault {
+    :no_locks => main_host().edit_disk(disk => disk.has_flock = not is_present)
+    :read_only_folder => set_mode("office", if is_present { 0o555 } else { 0o755 })
+    _ if not is_present => main_host().run_function(() => io.remove(lock) catch e { panic("{e}") })
+    :read_only | :unreadable => {
+      write_file("office/log.lock", "")
+      set_mode(lock, if fault is :read_only { 0o444 } else { 0 })
+    }
+    :folder => main_host().run_function(() => io.make_folders(lock) catch e { panic("{e}") })
+    :link_to_nowhere => make_link("gone/lock", lock)
+  }
+}
+
+test "whatever is wrong with the lock, every screen warns until a write succeeds" with scenarios {
+  set_time_limit(120s)
+  (fault, is_mended) = (each(LockFault.all), each(false, true))
+  scenarios.run(program.main, autostart: false, files: [(path, star_in_hold_the_line)], () => {
+    set_lock_fault(fault, is_present: true)
+    var terminal = launch()
+    for (keys, text) in [
+      ("", "take the shift"),
+      ("\r", "Moves 0"),
+      ("a1b2", "Everyone is through"),
+      ("q{down.repeat(5)}\r", "The shift lasts"),
+      ("\r", "p pause"),
+      ("q", "Leave the shift?"),
+      ("\rps", "Paused."),
+    ] {
+      screen = terminal.press(keys)
+      expect screen.contains(text) and screen.count("Not saved") == 1
+    }
+
+    if is_mended {
+      set_lock_fault(fault, is_present: false)
+      expect not terminal.wait(1500ms).contains("Not saved")
+      expect not terminal.press("\r").contains("Not saved")
+    }
+
+    _ = terminal.press("\x03")
+    output = terminal.game.stderr() + terminal.game.terminal_output()
+    expect terminal.game.exit_code() == 130 and output.contains("office/log.lock") == not is_mended
+    expect (read_file(path) == star_in_hold_the_line) == not is_mended
+  })
+}
+
+test "a lock that can't be written still keeps me out while another game has it" with scenarios {
+  scenarios.run(program.main, autostart: false, files: [(path, three_lessons)], () => {
+    first = launch()
+    set_mode("office/log.lock", 0o444)
+    expect_refusal("another game is using it")
+
+    kill(first)
+    expect launch().screen().contains("Not saved")
   })
 }
