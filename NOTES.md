@@ -50,6 +50,9 @@
 - A write keeps any better result that's in the file. Until this game has had a timed shift of its
   own, it also keeps one that has turned up there. If the file is damaged or removed during play, the
   next write replaces it.
+- If the lock can't be taken and no other game has it, the game is played, and every screen says
+  "Not saved" until a write succeeds. The write is tried every second, and on the way out, where the
+  message names the lock. A lock that can't even be read is taken to be no other game's.
 - A report, and the screen after y, wait for their write. The clock never waits for one.
 - After a failed write, the roster, pauses and reports say "Not saved" until one succeeds. s quits
   only if its write succeeds. Any other way out tries once more, if there's anything to save.

@@ -57,6 +57,8 @@ file as it is. If a write fails, play goes on, and the roster, pauses and report
 until a write succeeds.
 
 The logbook is JSON. An empty FILE.lock stays beside it, and blocks nobody unless a game is running.
+If that lock can't be taken, as when it's read-only, you can play but nothing is saved. Every screen
+then says "Not saved" until a write succeeds, and quitting names the lock.
 
 ### Why the game is permitted to change any file
 It needs only the logbook and FILE.lock, but package.stet still says `may edit anything`, because

@@ -8,11 +8,17 @@ import ./logbook_file { LogbookFile }
 // A kill may forget five seconds of play, so this leaves time for a slow disk.
 const write_interval = 1s
 
+pub type Saving =
+  | working
+  | failing     // The last write failed.
+  | locked_out  // The lock couldn't be taken at launch, and no write has succeeded since.
+
 // What the screen and the writing task share.
 pub type Tray {
   latest: Logbook,
-  // What the last write saved, or none if it failed.
-  written: Text?,
+  // What the last write saved. It's out of date unless saving is working.
+  written: Text,
+  state: Saving,
   // How many writes have been asked for, and how many of those have been tried.
   asked: Size = 0,
   tried: Size = 0,
@@ -24,14 +30,14 @@ pub shared port Clerk = Tray {
   ask,
   has_tried,
   is_asked,
-  has_failed,
+  saving,
   next_write,
   finish_write,
   on_change,
 }
 
-pub fn Tray.new(opening: Logbook) -> Tray {
-  Tray { latest: opening, written: opening.encode(), changes: tasks.Notify.new() }
+pub fn Tray.new(opening: Logbook, state: Saving) -> Tray {
+  Tray { latest: opening, written: opening.encode(), state, changes: tasks.Notify.new() }
 }
 
 // Returns true if a result has been earned or a shift has ended, which can't wait.
@@ -49,13 +55,13 @@ fn Tray.ask(edit self) -> Size {
 
 fn Tray.has_tried(self, request: Size) -> Bool { @tried >= request }
 fn Tray.is_asked(self) -> Bool { @asked > @tried }
-fn Tray.has_failed(self) -> Bool { @written is none }
+fn Tray.saving(self) -> Saving { @state }
 fn Tray.on_change(self) -> tasks.Notify { @changes }
 
 pub data Write { contents: Logbook, request: Size }
 
 fn Tray.next_write(self) -> Write? {
-  if @is_asked() or @written != @latest.encode() {
+  if @is_asked() or @state is not :working or @written != @latest.encode() {
     Write { contents: @latest, request: @asked }
   } else {
     none
@@ -63,7 +69,12 @@ fn Tray.next_write(self) -> Write? {
 }
 
 fn Tray.finish_write(edit self, write: Write, has_succeeded: Bool) {
-  @written = if has_succeeded { write.contents.encode() } else { none }
+  if has_succeeded {
+    (@written, @state) = (write.contents.encode(), :working)
+  } else if @state is :working {
+    @state = :failing
+  }
+
   @tried = write.request
   @changes.wake_all()
 }
@@ -77,9 +88,9 @@ pub fn run<R>(edit file: LogbookFile, redraw: tasks.Notify, f: fn() -> R) -> R {
     lent => loop {
       _ = Clerk.on_change().wait_until(write_interval, () => Clerk.is_asked())
       if tasks.is_canceled() { break }
-      had_failed = Clerk.has_failed()
+      before = Clerk.saving()
       write_if_due(edit lent) catch _ {}  // The screen says so, and the next round tries again.
-      if Clerk.has_failed() != had_failed { redraw.wake_all() }
+      if Clerk.saving() != before { redraw.wake_all() }
     },
   )
 
@@ -101,7 +112,7 @@ pub fn keep(current: Logbook) {
 // Waits for a write of all that has been kept, and says whether it succeeded.
 pub fn write_now() -> Bool {
   request = Clerk.ask()
-  Clerk.on_change().wait_until(() => Clerk.has_tried(request)) and not Clerk.has_failed()
+  Clerk.on_change().wait_until(() => Clerk.has_tried(request)) and Clerk.saving() is :working
 }
 
 fn write_if_due(edit file: LogbookFile) {

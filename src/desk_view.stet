@@ -2,6 +2,7 @@
 import extra/tui { Frame, Run }
 import ./app { App }
 import ./board { Call, Line, Move, Refusal, cord_count }
+import ./clerk { Saving }
 import ./desk { Desk, UndoRefusal }
 import ./lettering { caller, key_help, put_paragraph, run }
 import ./palette
@@ -12,12 +13,15 @@ import ./town
 
 pub const desk_rows = 6
 
+// During play the keys can fill their row, so "Not saved" goes in the heading, after the title.
+const warning_column = 18
+
 // The library's word wrapping isn't proved not to panic, so it's kept apart from all that is.
-pub fn draw(edit frame: Frame, desk: Desk, state: App, is_unsaved: Bool) {
+pub fn draw(edit frame: Frame, desk: Desk, state: App, saving: Saving) {
   top = frame.rows - desk_rows
   (row, runs) = paragraph(desk)
   put_paragraph(edit frame, 0, top + row, frame.columns, runs)
-  draw_single_rows(edit frame, desk, state, is_unsaved)
+  draw_single_rows(edit frame, desk, state, saving)
 }
 
 // Returns the text that may take several rows, and the row of the desk on which it starts.
@@ -28,7 +32,7 @@ fn paragraph(desk: Desk) -> (Int, List<Run>) {
   if desk.phase is :working { (3, advice(desk.shift)) } else { (1, briefing(desk)) }
 }
 
-fn draw_single_rows(edit frame: Frame, desk: Desk, state: App, is_unsaved: Bool) {
+fn draw_single_rows(edit frame: Frame, desk: Desk, state: App, saving: Saving) {
   claim never panics
 
   draw_heading(edit frame, desk.shift)
@@ -40,9 +44,11 @@ fn draw_single_rows(edit frame: Frame, desk: Desk, state: App, is_unsaved: Bool)
   }
 
   frame.put_row(0, top + 5, key_help(keys(desk, state)))
-  if is_unsaved and (desk.phase is :paused or desk.shift.is_over()) {
-    warning = [lettering.not_saved]
+  warning = [lettering.not_saved]
+  if saving is not :working and (desk.phase is :paused or desk.shift.is_over()) {
     frame.put_row(frame.columns - tui.row_width(warning), top + 5, warning)
+  } else if saving is :locked_out {
+    frame.put_row(warning_column, 0, warning)
   }
 }
 

@@ -12,6 +12,7 @@ const max_bytes = 1 << 20
 pub type Problem =
   | in_use
   | no_folder
+  | no_lock(Path, FsError)
   | damaged(Damage)
   | unreadable(FsError)
   | unwritable(FsError)
@@ -21,6 +22,7 @@ pub fn Problem.reason(self) -> Text {
   match self {
     :in_use => "another game is using it"
     :no_folder => "its folder is missing"
+    :no_lock(lock_path, cause) => "its lock, {lock_path}, can't be taken ({cause})"
     :damaged(damage) => "it's damaged ({damage.reason})"
     :unreadable(cause) => "it's unreadable ({cause})"
     :unwritable(cause) => "it can't be written ({cause})"
@@ -44,11 +46,20 @@ pub fn LogbookFile.open(path: Path) -> (LogbookFile, Logbook) {
   var file = LogbookFile { path }
 
   // A disk that's full or read-only doesn't stop the game. Each write tries for the lock again.
-  file.hold_lock() catch :unwritable(_) {}
+  file.hold_lock() catch problem {
+    match problem {
+      :no_lock(lock_path, _) => if is_taken(lock_path) { fail Problem.in_use }
+      :unwritable(_) => {}
+      else => fail problem
+    }
+  }
+
   kept = load(path)
   file.has_had_shift = kept.unfinished is not none
   (file, kept)
 }
+
+pub fn LogbookFile.has_lock(self) -> Bool { @lock is not none }
 
 pub fn LogbookFile.write(edit self, current: Logbook) {
   // What's saved has been read back, with every result that the file had and that this game has.
@@ -90,10 +101,24 @@ fn LogbookFile.hold_lock(edit self) {
   } catch e {
     fail match e.reason {
       :busy => Problem.in_use
-      :missing => Problem.no_folder
-      else => Problem.unwritable(e.reason)
+      :missing if not is_link(lock_path) => Problem.no_folder
+      else => Problem.no_lock(lock_path, e.reason)
     }
   }
+}
+
+// Another game may have a lock that this player can only read.
+fn is_taken(lock_path: Path) -> Bool {
+  file_details.open_regular_file(lock_path).lock(0s, shared: true) catch e {
+    return e.reason is :busy
+  }
+
+  false
+}
+
+fn is_link(path: Path) -> Bool {
+  _ = file_details.link_target(path) catch _ { return false }
+  true
 }
 
 // Returns the file that a save would replace, which needn't exist.

@@ -75,7 +75,7 @@ test "a logbook in a read-only folder opens, and is written once it can be" {
   io.save("home/log", with_record(0, 3).encode())
   file_details.chmod("home", 0o555)
   var file = opened("home/log")
-  expect file.write(with_record(1, 2)) fails Problem.unwritable(:denied)
+  expect file.write(with_record(1, 2)) fails Problem.no_lock(_, :denied)
 
   file_details.chmod("home", 0o755)
   file.write(with_record(1, 2))
