@@ -893,3 +893,27 @@ test "u does the same in a shift that has come back as in one that was paused" {
   var returned = Player.with_logbook(Logbook.decode(stayed.logbook_text()), seed: 99)
   for key in ["\r", "u", "u"] { expect returned.press(key) == stayed.press(key) }
 }
+
+test "a held ? buys one hint, and x puts it away" {
+  var player = Player.practicing_early_turn()
+  hinted = player.press("a ?")
+  expect ["Mrs Abbott:  a→1", "Clock stopped", "Score -15"].all(part => hinted.contains(part))
+  key = each("?", "/")
+  for _ in 1..30 {
+    player.session.advance(33ms)
+    expect player.press(key) == hinted
+  }
+
+  expect hinted.lines()[21] == "Hint for a Mrs Abbott:  a→1 (x hides it)"
+  expect hinted.lines()[23] == "a then 1 makes the next move  x put the hint away"
+  expect not player.press(each("x", "X")).contains("Hint for")
+  running = player.wait(1s)
+  expect running.contains("1:29") and player.press("x") == running
+  expect player.press("?").contains("Score -30")
+}
+
+test "a held ? counts as one hint in a lesson" {
+  var player = Player.on_duty(hold_the_line, 3)
+  expect player.press("?".repeat(30) + "a b1e1a2")
+    .contains("★★☆  Everyone is through, in 4 moves, with 1 hint.")
+}
