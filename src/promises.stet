@@ -4,6 +4,7 @@
 import ./app { App, Command, ends_shift }
 import ./board { Board, Call, Line, Move, max_lines }
 import ./chain { first_move_first }
+import ./desk { Action }
 import ./shift { LastMove, Shift, is_after_move }
 
 pub type Event = press(Command) | tick
@@ -74,6 +75,35 @@ pub fn held_key_never_abandons(take state: App, command: Command, repeats: Size)
   }
 
   state.desk is some(end) and end.phase is not :briefing and has_same_people(end.shift, start.shift)
+}
+
+// No key buys more than one hint, however often it repeats and however much time passes in between.
+// Once it has bought one, no more points are lost.
+pub fn held_key_buys_one_hint_at_most(take state: App, action: Action, is_tick: [Bool]) -> Bool {
+  claim result
+
+  hints_before = state.desk?.shift.tally.hints else return true
+  var score_after_paying: Int? = none
+  for ticks in is_tick {
+    invariant state.desk is some(open) and match score_after_paying {
+      none => open.shift.tally.hints == hints_before
+      some(score) => action is :toggle_hint
+        and open.shift.hint is not none
+        and open.shift.tally.hints == hints_before + 1
+        and open.shift.tally.score == score
+    }
+
+    if ticks { state.tick() } else { state.handle(:act(action)) }
+    tally = state.desk?.shift.tally else return false
+    if tally.hints == hints_before { continue }
+    if tally.hints != hints_before + 1 or tally.score != (score_after_paying else tally.score) {
+      return false
+    }
+
+    score_after_paying = tally.score
+  }
+
+  true
 }
 
 // Whatever is pressed, and whenever, u sends the call that was last moved back to where it was,

@@ -50,3 +50,7 @@ test "a parked call is followed through any keys, until u is pressed twice" (
     park + events + List.filled(2, Event.press(:act(:undo))),
   )
 }
+
+test "a held key buys one hint at most, with a lamp lit" (action: Action, is_tick: List<Bool>) {
+  expect held_key_buys_one_hint_at_most(under_way(3), action, is_tick)
+}
