@@ -29,6 +29,7 @@
 12. u moves at most one call, the one that I last moved, however often it's pressed.
 13. If I never press u, every shift plays and scores as it did before there was a u.
 14. A saved shift is never lost because its folder was missing at launch.
+15. However often ? repeats, I pay for one hint at most.
 
 ## Other rules that a player would notice
 - Lessons are always open. A star in Hold the Line opens Early Turn, and a star in each timed shift
@@ -90,6 +91,8 @@
   list, and starts from the top again once a new lamp has lit.
 - A hint is for the selected call if that's waiting or on hold, and otherwise for the most pressing.
   Any other move than its next one puts it away, and starts the clock.
+- While a hint is shown, ? and / change nothing, and x or X puts it away. The hint's line and the row
+  of keys both say so. Otherwise x changes nothing, not even a refused move's reason.
 - The board stays in view during a pause or a question, but no moves can be made.
 - Esc pauses and carries on, as p does. Enter, p and Esc all withdraw a question and carry on.
   Another q or r asks its own question, and other keys do nothing.

@@ -25,7 +25,8 @@ It needs a terminal of at least 80 by 24.
 | Tab | Selects the most pressing of the other calls, and then the next |
 | 1 to 4 | Plugs the selected call into that middle switch |
 | Space | Parks it on one of two holding cords. In a timed shift it drops if you leave it there |
-| ? | Shows a chain of moves, and stops the clock while you follow it |
+| ? or / | Shows a chain of moves, and stops the clock while you follow it |
+| x | Puts that hint away |
 | u | Takes back your last move, unless it put a waiting caller through, since that would cut them off |
 | p | Pauses |
 | s | In a pause, saves the shift and quits |
@@ -34,7 +35,8 @@ It needs a terminal of at least 80 by 24.
 
 A call is worth 5 points, and 5 more for each move that it needed when its lamp lit. That's doubled
 for an impatient regular, or trebled for the doctor, and a streak adds up to 10. A caller who gives
-up costs 20 and a dropped call 40, or three times that for the doctor. A hint costs 15.
+up costs 20 and a dropped call 40, or three times that for the doctor. A hint costs 15,
+and ? does nothing while one is shown.
 
 Taking a move back costs nothing, and takes it off a lesson's count. Only the last move can be taken
 back, and only while its call lasts. A call that goes back on a cord has the whole countdown.
@@ -88,6 +90,8 @@ Calls and moves:
   hint's moves, however slowly. From a pause, Enter comes first. No call is lost meanwhile, or left
   on hold. So every caller can be connected, and you can't jam the board. Making a hint's next move
   leaves the rest of the same chain.
+- However often a command for the board repeats, and whatever ticks come between, it buys one hint at
+  most, and no points are lost after that. Putting a hint away costs nothing.
 - Within a shift, the only commands that change a call or its time are a move and taking one back. A
   move sends the selected call and no other. Neither changes any time, except that going on a cord
   starts the full countdown. If either is refused, it changes nothing in the shift.

@@ -14,7 +14,8 @@ pub type Action =
   | step(Direction)  // to the next call
   | select_most_pressing
   | send(Target)
-  | toggle_hint
+  | ask_for_hint
+  | dismiss_hint
   | undo
 
 pub type UndoRefusal =
@@ -179,7 +180,15 @@ pub fn Desk.act(edit self, action: Action) {
 
   claim is_after_action(self, old self, action)
 
+  // Asking for a hint that's shown, or putting away one that isn't, changes nothing at all.
+  claim if action
+      == if old @shift.hint is none { Action.dismiss_hint } else { Action.ask_for_hint } {
+    identical(self, old self)
+  }
+
   if @phase is not :working or @shift.is_over() { return }
+  if action is :ask_for_hint and @shift.hint is not none { return }
+  if action is :dismiss_hint and @shift.hint is none { return }
   (@refused, @is_undo_refused) = (none, false)
   match action {
     :select(line) => @selected = if @shift.board.calls[line] is none { none } else { line }
@@ -189,7 +198,8 @@ pub fn Desk.act(edit self, action: Action) {
       was_made = @selected is some(line) and @shift.make(Move { line, target }) is none
       if not was_made { @refused = target }
     }
-    :toggle_hint => @toggle_hint()
+    :ask_for_hint => @ask_for_hint()
+    :dismiss_hint => @shift.dismiss_hint()
     :undo => @selected = @shift.undo() else {
       @is_undo_refused = true
       return  // Tab keeps its place in the list.
@@ -221,9 +231,13 @@ pub spec fn is_after_action(now: Desk, before: Desk, action: Action) -> Bool {
             now.selected == line
           }
         :step(_) | :select_most_pressing => now.shift == before.shift
-        :toggle_hint => is_undisturbed(now.shift, before.shift)
+        :ask_for_hint => is_undisturbed(now.shift, before.shift)
           and now.selected == before.selected
-          and has_toggled_hint(now, before)
+          and has_asked_for_hint(now, before)
+        :dismiss_hint => is_undisturbed(now.shift, before.shift)
+          and now.selected == before.selected
+          and now.shift.hint is none
+          and now.shift.tally == before.shift.tally
         :undo => if before.shift.last_move?.way_back() is some(back) {
           is_after_undo(now.shift, before.shift, back) and now.selected == back.line
         } else {
@@ -233,8 +247,12 @@ pub spec fn is_after_action(now: Desk, before: Desk, action: Action) -> Bool {
     }
 }
 
-spec fn has_toggled_hint(now: Desk, before: Desk) -> Bool {
-  if before.shift.hint is not none { return now.shift.hint is none }
+spec fn has_asked_for_hint(now: Desk, before: Desk) -> Bool {
+  if before.shift.hint is not none { return now.shift == before.shift }
+  if now.shift.tally.hints != before.shift.tally.hints + Int(now.shift.hint is not none) {
+    return false
+  }
+
   if before.selected is some(line) and before.shift.needs_operator(line) {
     return now.shift.hint?.line == line
   }
@@ -243,10 +261,9 @@ spec fn has_toggled_hint(now: Desk, before: Desk) -> Bool {
 }
 
 // The hint is for the selected call if that needs one, and otherwise for the most pressing.
-fn Desk.toggle_hint(edit self) {
+fn Desk.ask_for_hint(edit self) {
   proved require @phase is :working
 
-  if @shift.hint is not none { return @shift.dismiss_hint() }
   lines = @shift.pressing_lines()
   line = lines.first_where(each => each == @selected) else lines.first() else return
   @shift.ask_for_hint(line)

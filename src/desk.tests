@@ -2,7 +2,7 @@ import json
 import random
 import ./board { Call }
 import ./boards { hold, plug }
-import ./desks { fumble, hinted_desk }
+import ./desks { fumble, hinted_desk, other_hint_action }
 import ./roster { Duty, Pace, duties }
 import ./scoring { Tally }
 import ./shift { LastMove, Request, SavedHint }
@@ -143,7 +143,7 @@ test "in random play, u does just what a player who remembers the last move expe
             and (why is :nothing_to_take_back) == (remembered is none)
         }
       }
-      3 => open.act(:toggle_hint)
+      3 => open.act(other_hint_action(open))
       4 => for _ in 0..rng.below(120) {
         open.tick()
         if remembered is some((line, _))

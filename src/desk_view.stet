@@ -247,7 +247,7 @@ fn hint_chain(shown: Hint) -> List<Run> {
     )
   }
 
-  runs
+  runs + [run(" (x hides it)", palette.quiet)]
 }
 
 table verdict(stars: Stars) -> Str {
@@ -311,7 +311,7 @@ fn keys(desk: Desk, state: App) -> List<(Text, Text)> {
     key = if next.target is :middle(middle) { "{middle + 1}" } else { "Space" }
     return [
       ("{town.letter(next.line)} then {key}", "makes the next move"),
-      ("?", "put the hint away"),
+      ("x", "put the hint away"),
     ]
   }
 

@@ -1,6 +1,6 @@
 // Desks for the tests of other modules.
 import random
-import ./desk { Desk }
+import ./desk { Action, Desk }
 import ./roster { Duty, duties }
 import ./shift { Shift }
 
@@ -11,8 +11,13 @@ pub fn hinted_desk() -> Desk {
   open.act(:select(0))
   open.act(:send(:cord))
   for _ in 0..30 { open.tick() }
-  open.act(:toggle_hint)
+  open.act(:ask_for_hint)
   open
+}
+
+// Asks for a hint, or puts away the one that's shown.
+pub fn other_hint_action(open: Desk) -> Action {
+  if open.shift.hint is none { :ask_for_hint } else { :dismiss_hint }
 }
 
 // Works a timed shift at random, and shows `check` the desk before each key or tick.
@@ -23,13 +28,13 @@ pub fn fumble(duty: Duty, seed: u64, max_steps: Size, uses_undo: Bool = true, ch
     if open.shift.is_over() { return }
     check(open)
     match rng.below(40) {
-      0 => open.act(:toggle_hint)
+      0 => open.act(other_hint_action(open))
       1 => open.act(:select(rng.below(duty.shape.line_count())))
       2 => open.act(:select_most_pressing)
       3 => open.act(:send(:cord))
       4 => open.act(:send(:middle(rng.below(4))))
       21 if uses_undo => open.act(:undo)
-      5..=20 if open.shift.hint is not none => open.act(:toggle_hint)
+      5..=20 if open.shift.hint is not none => open.act(:dismiss_hint)
       _ if open.shift.hint?.chain.moves.first() is some(move) and seed % 2 == 0 => {
         open.act(:select(move.line))
         open.act(:send(move.target))

@@ -87,7 +87,7 @@ pub fn held_key_buys_one_hint_at_most(take state: App, action: Action, is_tick: 
   for ticks in is_tick {
     invariant state.desk is some(open) and match score_after_paying {
       none => open.shift.tally.hints == hints_before
-      some(score) => action is :toggle_hint
+      some(score) => action is :ask_for_hint
         and open.shift.hint is not none
         and open.shift.tally.hints == hints_before + 1
         and open.shift.tally.score == score
@@ -165,9 +165,9 @@ pub fn hint_always_works(take state: App, line: Line, ticks_per_key: Size) -> Bo
   start = state.desk else return true
   if not start.shift.needs_operator(line) { return true }
   if start.phase is not :working { state.handle(:confirm) }
-  if start.shift.hint is not none { state.handle(:act(:toggle_hint)) }
+  if start.shift.hint is not none { state.handle(:act(:dismiss_hint)) }
   state.handle(:act(:select(line)))
-  state.handle(:act(:toggle_hint))
+  state.handle(:act(:ask_for_hint))
   shown = state.desk?.shift.hint else return false
   for done, move in shown.chain.moves {
     invariant state.desk is some(open) and has_same_people(open.shift, start.shift)

@@ -245,6 +245,7 @@ pub spec fn is_after_move(now: Shift, before: Shift, move: Move) -> Bool {
   has_moved(now, before, move)
     and has_rest_of_hint(now, before, move)
     and now.tally.moves == before.tally.moves + 1
+    and now.tally.hints == before.tally.hints
     and now.last_move is some(made)
     and made.line == move.line
     and before.board.calls[move.line]?.place == made.origin
@@ -399,6 +400,7 @@ pub spec fn is_after_tick(now: Shift, before: Shift) -> Bool {
   } else {
     now.ticks_worked == before.ticks_worked + 1
       and now.hint is none
+      and now.tally.hints == before.tally.hints
       and keeps_last_move_with_its_call(now, before)
       and every line in 0..max_lines {
         if before.board.calls[line] is some(call)

@@ -64,7 +64,8 @@ fn command_for(key: Key) -> Command? {
     :char('s' | 'S') => :save
     :char('u' | 'U') => :act(:undo)
     :char('y' | 'Y') => :yes
-    :char('?' | '/') => :act(:toggle_hint)
+    :char('?' | '/') => :act(:ask_for_hint)
+    :char('x' | 'X') => :act(:dismiss_hint)
     :char(' ') => :act(:send(:cord))
     :char(digit) if digit.is_digit() => :act(:send(:middle(try Middle.of(Int(digit) - Int('1')))))
     :char(letter) => :act(:select(try town.line_for_letter(letter)))

@@ -141,7 +141,7 @@ test "the hint shows the whole chain, and the keys for its next move" {
   expect screen.contains("Hint for b Mr Bloom:  a→park b→1 e→1 a→2")
   expect screen.contains("a then Space makes the next move")
   expect player.press("a ").contains("Hint for b Mr Bloom:  b→1 e→1 a→2")
-  expect not player.press("?").contains("Hint for")
+  expect not player.press("x").contains("Hint for")
 }
 
 test "after any fumbling, typing what the hint shows puts its caller through" (seed: Int) {
@@ -213,7 +213,7 @@ test "no time passes during a pause or a hint, or while the terminal is too smal
   expect player.desk().shift.ticks_worked == 0
 
   player.session.resize((80, 24))
-  _ = player.press(keys)
+  _ = player.press(keys.replace("?", "x"))
   _ = player.wait(1s)
   expect player.desk().shift.ticks_worked == 10
 }
@@ -365,7 +365,7 @@ test "a long hint is shown whole, and can be typed slowly with both cords a tick
 test "those calls do drop on the next tick, if the hint is put away" {
   var player = Player.facing(worst_tangles[0])
   _ = player.wait(9900ms)
-  _ = player.press("??")
+  _ = player.press("?x")
   expect player.desk().shift.tally.dropped == 0
   _ = player.wait(100ms)
   expect player.desk().shift.tally.dropped == 2
@@ -381,7 +381,7 @@ test "both cords warn for all ten seconds at any size, whatever else the desk is
   for seconds in reverse 1..=10 {
     keys = chatter[seconds % chatter.size]
     warning = "{if seconds > 5 { "drops in" } else { "DROPS IN" }} {seconds}s"
-    for screen in [player.press(keys), player.press(keys), player.wait(900ms)] {
+    for screen in [player.press(keys), player.press(keys.replace("?", "x")), player.wait(900ms)] {
       expect held.all(
         line => screen.contains("{town.letter(line)} {town.callers[line].name} {warning}")
       )
@@ -466,7 +466,8 @@ test "under random keys, no link is shared, and no conversation drops without te
   _ = player.press("\r")
   while not player.desk().shift.is_over() {
     keys = if rng.below(4) == 0 { random_move(edit rng) } else { "" }
-    player.watch_tick(if rng.below(300) == 0 { "?" } else { keys }, edit ticks_warned)
+    hint_key = if player.desk().shift.hint is none { "?" } else { "x" }
+    player.watch_tick(if rng.below(300) == 0 { hint_key } else { keys }, edit ticks_warned)
   }
 
   expect player.desk().shift.tally.connected > 0
@@ -487,7 +488,7 @@ test "nor does one drop unwarned with any seed, while the game is paused and res
 
     talking = current.board.calls.find_where(call => call?.place is some(:through(_)))
     keys: Text = match rng.below(40) {
-      _ if not player.state.is_clock_running() => if current.hint is none { "\r" } else { "\r?" }
+      _ if not player.state.is_clock_running() => "\rx"
       _ if current.board.count_at(:on_hold) == 0 and talking is some(line) => "{town.letter(line)} "
       0..=7 => random_move(edit rng)
       8 => "p"
@@ -515,6 +516,7 @@ test "any keys, at any size, leave the game standing" (choices: List<u8>, size: 
     "q",
     "r",
     "u",
+    "x",
     "y",
     up,
     down,
@@ -576,7 +578,7 @@ test "Enter, p and Esc withdraw a question, which has changed nothing, and other
   _ = player.park_first_call()
   before = player.press("?")
   asked = player.press(each("q", "r", "rq", "pr"))
-  expect player.press("n?b1 \t" + up) == asked and player.wait(1s) == asked
+  expect player.press("n?xb1 \t" + up) == asked and player.wait(1s) == asked
   expect player.press(each("\r", "p", "\x1b")) == before and before.contains("Hint for")
 }
 
@@ -597,7 +599,7 @@ test "whatever is pressed at any size, a shift is abandoned just by y at a quest
   seed: u64,
 ) {
   set_time_limit(120s)
-  keys = ["q", "Q", "r", "R", "y", "Y", "p", "\r", "\x1b", "n", "a", " ", "1", "?", "u"]
+  keys = ["q", "Q", "r", "R", "y", "Y", "p", "\r", "\x1b", "n", "a", " ", "1", "?", "x", "u"]
   var player = Player.on_duty(new_years_eve, seed), rng = random.new(seed)
   _ = player.press("\r")
   _ = player.wait(100ms)
@@ -692,7 +694,7 @@ test "a shift that comes back shows what a paused one does, whatever is pressed 
   var returned = Player.with_logbook(Logbook.decode(stayed.logbook_text()), seed: 99)
   expect returned.screen() == stayed.press("p") and returned.press("\r") == stayed.press("\r")
   for _ in 0..5 {
-    keys = ["", "\t", "?", "u"][rng.below(4)] + random_move(edit rng)
+    keys = ["", "\t", "?", "x", "u"][rng.below(5)] + random_move(edit rng)
     expect returned.press(keys) == stayed.press(keys)
     for _ in 0..60 {
       returned.state.tick()
@@ -726,7 +728,7 @@ test "with any one number changed, a logbook is refused or can be played and sav
     for command in [Command.confirm, :act(:undo)] { undone.handle(command) }
     expect undone.logbook() is some(kept) and Logbook.decode(kept.encode()).career == undone.career
 
-    _ = player.press(keys_in_hint(player.press("\r")) + "\t??")
+    _ = player.press(keys_in_hint(player.press("\r")) + "\t?x")
     for _ in 0..20 { player.state.tick() }
     expect Logbook.decode(player.logbook_text()).career == player.state.career
   }
@@ -916,4 +918,11 @@ test "a held ? counts as one hint in a lesson" {
   var player = Player.on_duty(hold_the_line, 3)
   expect player.press("?".repeat(30) + "a b1e1a2")
     .contains("★★☆  Everyone is through, in 4 moves, with 1 hint.")
+}
+
+test "a ? or an x that has nothing to do leaves a refused move's reason on the screen" {
+  var player = Player.on_duty(hold_the_line, 3)
+  (before, key) = each(("?b1", "?"), ("b1", "x"))
+  refused = player.press(before)
+  expect refused.contains("is on a link that it needs") and player.press(key) == refused
 }
