@@ -926,3 +926,16 @@ test "a ? or an x that has nothing to do leaves a refused move's reason on the s
   refused = player.press(before)
   expect refused.contains("is on a link that it needs") and player.press(key) == refused
 }
+
+test "Esc does nothing during a lesson, and shows the roster at its report" {
+  var player = Player.on_duty(leapfrog, 3)
+  before = player.press("d c1b2g ")
+  expect before.contains("Moves 4") and player.press("\x1b") == before
+  expect player.press("d2h2g1").contains("★★★  Everyone is through, in 7 moves")
+  expect player.press("\x1b").contains("take the shift")
+}
+
+test "Esc at a briefing shows the roster" {
+  var player = Player.on_duty(early_turn)
+  expect player.press("\x1b").contains("take the shift")
+}
