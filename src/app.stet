@@ -138,6 +138,11 @@ pub fn App.handle(edit self, command: Command) {
     }
   }
 
+  // During a lesson, only the board's own keys and the two that say so can lose a move.
+  claim if old @desk is some(before) and is_mid_lesson(before) {
+    command is :act(_) | :leave | :restart or (@desk is some(now) and identical(now, before))
+  }
+
   // A freeze stops the clock, and never starts it or withdraws a question.
   claim if old @desk is some(before) and command is :freeze {
     @desk?.phase
@@ -206,7 +211,7 @@ pub fn App.take_save_request(edit self) -> Bool {
 }
 
 // A timed shift can be left only before it has begun, when it's over, or by saying yes to a
-// question. These two are for the claims, so `handle` mustn't call them.
+// question. These three are for the claims, so `handle` mustn't call them.
 pub fn ends_shift(open: Desk, command: Command) -> Bool {
   match command {
     :leave | :restart | :escape => not is_unfinished(open)
@@ -218,6 +223,10 @@ pub fn ends_shift(open: Desk, command: Command) -> Bool {
 
 fn is_unfinished(open: Desk) -> Bool {
   open.shift.duty.kind is :timed(_) and open.phase is not :briefing and not open.shift.is_over()
+}
+
+fn is_mid_lesson(open: Desk) -> Bool {
+  open.shift.duty.kind is :lesson(_) and not open.shift.is_over()
 }
 
 fn App.handle_on_roster(edit self, command: Command) {
