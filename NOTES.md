@@ -96,6 +96,7 @@
 - The board stays in view during a pause or a question, but no moves can be made.
 - Esc pauses and carries on, as p does. Enter, p and Esc all withdraw a question and carry on.
   Another q or r asks its own question, and other keys do nothing.
+- During a lesson, Esc and p do nothing. On a briefing or a report, Esc shows the roster.
 - In a lesson, on a briefing, on a report and on the roster, q and r act at once.
 - A freeze pauses a shift during a hint too, and leaves a pause or a question as it is. Once the game
   has noticed it, the keys that are typed before the terminal comes back don't play the shift, since

@@ -28,7 +28,7 @@ It needs a terminal of at least 80 by 24.
 | ? or / | Shows a chain of moves, and stops the clock while you follow it |
 | x | Puts that hint away |
 | u | Takes back your last move, unless it put a waiting caller through, since that would cut them off |
-| p | Pauses |
+| p or Esc | Pauses a timed shift |
 | s | In a pause, saves the shift and quits |
 | Enter, r, q | Go on, try the shift again, and leave. In the middle of a timed shift, r and q ask first |
 | y | Says yes to that question |
@@ -115,6 +115,7 @@ The clock, pausing and leaving:
 - A timed shift that's under way is left or restarted only by a yes to "Leave the shift?" or "Start
   the shift again?". From play or from a pause, no one command does it, however often it's repeated.
   Pausing, asking and carrying on change no call, countdown, score or hint.
+- During a lesson, no command changes anything but those for the board, leaving and restarting.
 
 Stars and the logbook:
 - Outside practice, no command or logbook puts you at the desk of a locked shift, and Enter on the

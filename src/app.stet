@@ -193,6 +193,7 @@ pub fn App.handle(edit self, command: Command) {
     :pause | :escape | :freeze if open.is_live() => open.pause()
     :pause | :escape if open.is_mid_shift() => open.resume()
     :save if open.phase is :paused and not @is_practice => @wants_to_save = true
+    :escape if open.phase is :working and not open.shift.is_over() => {}  // in a lesson
     :pause | :yes | :save | :freeze => {}
     :escape | :leave => @desk = none
     :restart => @open_duty()
@@ -214,7 +215,8 @@ pub fn App.take_save_request(edit self) -> Bool {
 // question. These three are for the claims, so `handle` mustn't call them.
 pub fn ends_shift(open: Desk, command: Command) -> Bool {
   match command {
-    :leave | :restart | :escape => not is_unfinished(open)
+    :leave | :restart => not is_unfinished(open)
+    :escape => not is_unfinished(open) and not is_mid_lesson(open)
     :yes => open.phase is :asking(_)
     :confirm => open.shift.is_over()
     :act(_) | :pause | :save | :freeze => false
