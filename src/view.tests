@@ -939,3 +939,18 @@ test "Esc at a briefing shows the roster" {
   var player = Player.on_duty(early_turn)
   expect player.press("\x1b").contains("take the shift")
 }
+
+// Goes on to the report, by hints in a lesson, and otherwise by letting every caller give up.
+fn Player.finish(edit self) -> Text {
+  while not @desk().shift.is_over() {
+    if @state.is_clock_running() { @state.tick() } else { _ = @press(keys_in_hint(@press("?"))) }
+  }
+
+  @screen()
+}
+
+test "the last shift's report offers the roster" {
+  var player = Player.on_duty(new_years_eve, 3)
+  _ = player.press("\r")
+  expect player.finish().lines()[23] == "Enter roster  r try again  q roster"
+}
