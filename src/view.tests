@@ -954,3 +954,19 @@ test "the last shift's report offers the roster" {
   _ = player.press("\r")
   expect player.finish().lines()[23] == "Enter roster  r try again  q roster"
 }
+
+test "every report says what Enter then does" {
+  set_time_limit(120s)
+  (index, is_practice) = (each(0..roster.duties.size), each(false, true))
+  var player = if is_practice {
+    Player.new()
+  } else {
+    Player.with_stars(List.filled_by(index, earlier => earlier))
+  }
+
+  _ = player.press(down.repeat(if is_practice { index } else { 0 }) + "\r\r")
+  expect player.state.duty_index == index
+  keys = player.finish().lines()[23]
+  shows_roster = player.press("\r").contains("take the shift")
+  expect keys.starts_with(if shows_roster { "Enter roster" } else { "Enter next shift" })
+}
