@@ -35,7 +35,8 @@
 - Lessons are always open. A star in Hold the Line opens Early Turn, and a star in each timed shift
   opens the next. Practice opens them all, and reads and writes nothing.
 - At launch the roster highlights the first shift with no star, or else the last. If the next shift
-  is locked, Enter at a report shows the roster with that shift highlighted.
+  is locked, Enter at a report shows the roster with that shift highlighted. There, and after the last
+  shift, the report says "Enter roster".
 - A timed shift that has begun and isn't over is saved by s in a pause, Ctrl-C, SIGTERM or closing
   the terminal, and a kill forgets at most five seconds of it. It comes back paused, with no question
   up. One that's finished, or left or restarted by y, never comes back, and nor does a lesson.

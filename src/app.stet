@@ -78,8 +78,8 @@ pub fn App.locked_by(self, index: DutyIndex) -> DutyIndex? {
   if @is_practice { none } else { @career.locked_by(index) }
 }
 
-pub fn App.is_next_shift_locked(self) -> Bool {
-  DutyIndex.of(@duty_index + 1) is some(next) and @locked_by(next) is not none
+pub fn App.is_next_shift_open(self) -> Bool {
+  DutyIndex.of(@duty_index + 1) is some(next) and @locked_by(next) is none
 }
 
 pub fn App.is_clock_running(self) -> Bool {

@@ -287,7 +287,7 @@ fn next_goal(current: Shift) -> Text {
 
 fn keys(desk: Desk, state: App) -> List<(Text, Text)> {
   if desk.shift.is_over() {
-    onward = if state.is_next_shift_locked() { "roster" } else { "next shift" }
+    onward = if state.is_next_shift_open() { "next shift" } else { "roster" }
     return [("Enter", onward), ("r", "try again"), ("q", "roster")]
   }
 
