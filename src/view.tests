@@ -970,3 +970,11 @@ test "every report says what Enter then does" {
   shows_roster = player.press("\r").contains("take the shift")
   expect keys.starts_with(if shows_roster { "Enter roster" } else { "Enter next shift" })
 }
+
+test "Early Turn doesn't say that the clock is running in a pause or a question" {
+  var player = Player.practicing_early_turn()
+  for (key, heading) in [("p", "Paused."), ("q", "Leave the shift?")] {
+    screen = player.press(key)
+    expect screen.contains(heading) and not screen.contains("clock is running")
+  }
+}
