@@ -978,3 +978,16 @@ test "Early Turn doesn't say that the clock is running in a pause or a question"
     expect screen.contains(heading) and not screen.contains("clock is running")
   }
 }
+
+test "no screen says that anything is running while the clock is stopped" {
+  set_time_limit(120s)
+  var player = Player.new()
+  _ = player.press(down.repeat(each(0..roster.duties.size)))
+  for keys in ["", "\r", "\rp", "q", "\r", "r", "\r?"] {
+    screen = player.press(keys).lower_ascii()
+    expect player.state.is_clock_running() or not screen.contains("running")
+  }
+
+  _ = player.press("x")
+  expect not player.finish().contains("running")
+}
