@@ -76,6 +76,7 @@
   back, so that the board can't be jammed.
 - Ten seconds on hold may be 9.9, since the clock moves in tenths and parking doesn't wait for one.
 - The clock stops for a hint, so that no call in its chain can end halfway through.
+- No screen says that the clock is running while it's stopped. A briefing is shown only then.
 - Leaving a shift ends the whole shift, and isn't counted as a drop.
 - Only a conversation can be parked, and not a caller who is still waiting. Parking it again gives
   it the whole countdown again, and time on hold doesn't shorten the conversation.

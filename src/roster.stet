@@ -108,7 +108,7 @@ pub const duties: List<Duty> = [
   },
   Duty {
     title: "Early Turn",
-    briefing: "The clock is running now. Callers give up when their countdown ends, and a conversation that's left on hold too long drops.",
+    briefing: "From here on, shifts are timed. Callers give up when their countdown ends, and a conversation that's left on hold too long drops.",
     shape: Shape { switches: 3, middles: 3 },
     kind: :timed(Pace {
       length: 90,
