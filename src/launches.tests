@@ -379,3 +379,23 @@ test "a lock that can't be written still keeps me out while another game has it"
     expect launch().screen().contains("Not saved")
   })
 }
+
+test "a logbook that was changed by hand, and opens, can be saved" with scenarios {
+  scenarios.run(program.main, autostart: false, files: [(path, star_in_hold_the_line)], () => {
+    var terminal = launch()
+    _ = terminal.press("{down.repeat(5)}\r\ra ")
+    _ = terminal.wait(3s)
+    _ = terminal.press("?ps")
+    saved = read_file(path) else panic("there's no logbook")
+    last_move = `,"last_move":{"line":0,"origin":{"through":2}}`
+    expect saved.contains(last_move)
+    write_file(path, saved.replace(`"on_hold"`, `"waiting"`).replace(last_move, ""))
+
+    terminal = launch()
+    expect terminal.press("\ra1").contains("[1] here")
+    _ = terminal.press("\x03")
+    expect terminal.game.exit_code() == 130 and terminal.game.stderr() == ""
+    expect not terminal.game.terminal_output().contains("was not saved")
+    expect launch().press("\r").contains("[1] here")
+  })
+}
