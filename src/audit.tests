@@ -1,8 +1,9 @@
+import random
 import ./board { Board, Shape }
 import ./boards { hold, plug }
 import ./desk { Desk, SavedDesk }
-import ./desks { fumble, hinted_desk }
-import ./roster { duties }
+import ./desks { fumble, fumble_on, hinted_desk }
+import ./roster { Duty, duties }
 import ./shift { News, SavedHint, SavedShift }
 
 // A check that's too strict would keep a player's shift from being saved.
@@ -68,5 +69,74 @@ test "the board, the bulletin and the hint have to be ones that the shift could 
   expect not passes_after(saved => saved.hint = SavedHint {
     line: 0,
     moves: [plug(0, 0), hold(0), plug(0, 0)],
+  })
+}
+
+type Number =
+  | ticks_worked
+  | score
+  | moves
+  | hints
+  | connected
+  | gave_up
+  | dropped
+  | urgent_lost
+  | streak
+  | worth
+  | countdown
+  | talk_left
+
+fn set(edit saved: SavedShift, number: Number, line: Line, value: Size) {
+  match number {
+    :ticks_worked => saved.ticks_worked = value
+    :score => saved.tally.score = -value
+    :moves => saved.tally.moves = value
+    :hints => (saved.tally.hints, saved.tally.score) = (value, -scoring.hint_cost * value)
+    :connected => saved.tally.connected = value
+    :gave_up => saved.tally.gave_up = value
+    :dropped => saved.tally.dropped = value
+    :urgent_lost => saved.tally.urgent_lost = value
+    :streak => saved.tally.streak = value
+    :worth => saved.tickets[line].worth = min(value, 1000)
+    :countdown => saved.tickets[line].countdown = value
+    :talk_left => saved.tickets[line].talk_left = value
+  }
+}
+
+fn opened(duty: Duty, saved: SavedDesk) -> Desk? {
+  back = try Desk.restore(duty, saved)
+  if is_possible(back.shift, saved.traffic) { back } else { none }
+}
+
+// Makes a number as small, or as large, as it can be in a logbook that still opens.
+fn push_to_edge(duty: Duty, edit saved: SavedDesk, number: Number, line: Line, is_upward: Bool) {
+  values = List.filled_by(40, value => value) + [775, 1 << 48, 1 << 56]
+  for value in if is_upward { values.reversed() } else { values } {
+    var changed = saved
+    set(edit changed.shift, number, line, value)
+    if opened(duty, changed) is not none {
+      saved = changed
+      return
+    }
+  }
+}
+
+// A write is refused unless it would open, so play must never lead out of what the audit allows.
+test "a shift that opens still does after any play, however it was changed by hand" (seed: u64) {
+  set_time_limit(120s)
+  (number, is_upward) = (each(Number.all), each(false, true))
+  var rng = random.new(seed)
+  duty = duties[rng.between(5, duties.size - 1)]
+  var saved = Desk.open(Shift.open(duty), seed).saved()
+  fumble(duty, seed, rng.below(200), open => saved = open.saved())
+  saved.shift.hint = none
+  line = saved.shift.board.calls.find_where(call => call?.place == :waiting) else 0
+  for _ in 0..rng.below(3) {
+    push_to_edge(duty, edit saved, Number.all[rng.below(Number.all.size)], line, rng.below(2) == 0)
+  }
+
+  push_to_edge(duty, edit saved, number, line, is_upward)
+  fumble_on(opened(duty, saved) else panic("it doesn't open"), seed, 400, open => {
+    expect opened(duty, open.saved()) is not none
   })
 }

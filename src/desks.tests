@@ -22,14 +22,24 @@ pub fn other_hint_action(open: Desk) -> Action {
 
 // Works a timed shift at random, and shows `check` the desk before each key or tick.
 pub fn fumble(duty: Duty, seed: u64, max_steps: Size, uses_undo: Bool = true, check: fn(Desk)) {
-  var open = Desk.open(Shift.open(duty), seed), rng = random.new(seed)
+  fumble_on(Desk.open(Shift.open(duty), seed), seed, max_steps, uses_undo, check)
+}
+
+pub fn fumble_on(
+  take open: Desk,
+  seed: u64,
+  max_steps: Size,
+  uses_undo: Bool = true,
+  check: fn(Desk),
+) {
+  var rng = random.new(seed)
   open.resume()
   for _ in 0..max_steps {
     if open.shift.is_over() { return }
     check(open)
     match rng.below(40) {
       0 => open.act(other_hint_action(open))
-      1 => open.act(:select(rng.below(duty.shape.line_count())))
+      1 => open.act(:select(rng.below(open.shift.duty.shape.line_count())))
       2 => open.act(:select_most_pressing)
       3 => open.act(:send(:cord))
       4 => open.act(:send(:middle(rng.below(4))))
