@@ -30,6 +30,8 @@
 13. If I never press u, every shift plays and scores as it did before there was a u.
 14. A saved shift is never lost because its folder was missing at launch.
 15. However often ? repeats, I pay for one hint at most.
+16. Every logbook that the game has written still opens, and one that opens can be saved whenever
+    the disk allows.
 
 ## Other rules that a player would notice
 - Lessons are always open. A star in Hold the Line opens Early Turn, and a star in each timed shift
@@ -48,7 +50,7 @@
   that exists is a new operator's logbook, and stays a link.
 - A logbook is also damaged if it has a result or a shift under way that its stars haven't opened, or
   a countdown, a count, a hint or a last move that its shift couldn't have given. One of over 1 MB is
-  unreadable.
+  unreadable. For rule 16 the check lets a little more through, such as a caller who is worth nothing.
 - A write keeps any better result that's in the file. Until this game has had a timed shift of its
   own, it also keeps one that has turned up there. If the file is damaged or removed during play, the
   next write replaces it.

@@ -1,9 +1,12 @@
 // Checks that a shift from the logbook has only the times, counts and hint that play could give it.
 // The rules of the board itself, and that a hint works, are checked by their own types.
+//
+// A write has to pass too. So whatever passes must still pass after any play, even if it was made
+// by hand, and no check may be tightened, or a logbook that the game has written might not open.
 import ./board { Call, Line, max_lines }
 import ./planner { shortest_chain }
 import ./roster { Pace }
-import ./scoring { max_saved_count, most_points }
+import ./scoring { max_count, most_points }
 import ./shift { Shift, patience_ticks, temper_of, ticks_per_second }
 import ./town
 import ./traffic { Traffic, longest_draw }
@@ -20,7 +23,7 @@ pub fn is_possible(current: Shift, coming: Traffic) -> Bool {
   current.board.shape == current.duty.shape
     and current.board.count_at(:waiting) <= pace.max_waiting
     and coming.ticks_to_next_lamp <= longest_draw(pace.lamp_gap)
-    and is_tally_possible(current)
+    and is_tally_possible(current, pace)
     and is_news_possible(current)
     and is_hint_possible(current)
     and is_last_move_counted(current)
@@ -41,11 +44,16 @@ fn is_ticket_possible(current: Shift, pace: Pace, line: Line, call: Call) -> Boo
     and ticket.worth <= scoring.worth(pace.longest_chain, temper, ticket.is_urgent)
 }
 
-// At most one lamp lights in a tick.
-fn is_tally_possible(current: Shift) -> Bool {
+// At most one lamp lights in a tick, and only a conversation can drop. The calls on the board are
+// counted in, since each may yet be connected or lost. Earlier versions left them out, so the
+// limits have room for a whole board more, and what those versions wrote still opens.
+fn is_tally_possible(current: Shift, pace: Pace) -> Bool {
   tally = current.tally
-  tally.connected + tally.gave_up <= current.ticks_worked <= max_saved_count
-    and tally.dropped <= tally.connected + max_lines
+  waiting = current.board.count_at(:waiting)
+  conversations = current.board.calls.count(call => call is not none) - waiting
+  current.ticks_worked <= max_count
+    and tally.connected + tally.gave_up + waiting - current.ticks_worked <= pace.max_waiting
+    and tally.dropped + conversations <= tally.connected + 2 * max_lines
     and tally.adds_up()
 }
 
@@ -56,7 +64,7 @@ fn is_last_move_counted(current: Shift) -> Bool {
 
 fn is_news_possible(current: Shift) -> Bool {
   news = current.news else return true
-  max(news.from, news.to) < current.board.shape.line_count() and 0 < news.points <= most_points
+  max(news.from, news.to) < current.board.shape.line_count() and 0 <= news.points <= most_points
 }
 
 // A hint has been paid for, and is as short as can be, or it might not fit on the screen.

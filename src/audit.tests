@@ -109,6 +109,7 @@ fn opened(duty: Duty, saved: SavedDesk) -> Desk? {
 }
 
 // Makes a number as small, or as large, as it can be in a logbook that still opens.
+// 2^48 was once the limit on a count. Play stops at the present one, which has its own test.
 fn push_to_edge(duty: Duty, edit saved: SavedDesk, number: Number, line: Line, is_upward: Bool) {
   values = List.filled_by(40, value => value) + [775, 1 << 48, 1 << 56]
   for value in if is_upward { values.reversed() } else { values } {
@@ -119,6 +120,29 @@ fn push_to_edge(duty: Duty, edit saved: SavedDesk, number: Number, line: Line, i
       return
     }
   }
+}
+
+fn after_connecting_everyone(take open: Desk) -> Desk {
+  open.resume()
+  while open.shift.pressing_lines().first() is some(line) {
+    for move in shortest_chain(open.shift.board, line).moves {
+      open.act(:select(move.line))
+      open.act(:send(move.target))
+    }
+  }
+
+  open
+}
+
+fn after_dropping_two(take open: Desk) -> Desk {
+  open.resume()
+  for line in 0..max_lines {
+    open.act(:select(line))
+    open.act(:send(:cord))
+  }
+
+  while open.shift.board.count_at(:on_hold) > 0 { open.tick() }
+  open
 }
 
 // A write is refused unless it would open, so play must never lead out of what the audit allows.
@@ -136,7 +160,16 @@ test "a shift that opens still does after any play, however it was changed by ha
   }
 
   push_to_edge(duty, edit saved, number, line, is_upward)
-  fumble_on(opened(duty, saved) else panic("it doesn't open"), seed, 400, open => {
-    expect opened(duty, open.saved()) is not none
-  })
+  start = opened(duty, saved) else panic("it doesn't open")
+  fumble_on(start, seed, 200, open => { expect opened(duty, open.saved()) is not none })
+  for end in [after_connecting_everyone(start), after_dropping_two(start)] {
+    expect end.shift.is_over() or opened(duty, end.saved()) is not none
+  }
+}
+
+test "the largest count that play can reach still opens" {
+  var moves: Size = max_count - 1
+  scoring.count_up(edit moves)
+  expect passes_after(saved => saved.tally.moves = moves)
+  expect not passes_after(saved => saved.tally.moves = moves + 1)
 }

@@ -28,7 +28,15 @@ pub data Tally {
   streak: Size = 0,
 }
 
-pub fn count_up(edit count: Size) { count = Size.of(count + 1) else counter_is_full() }
+// No shift gets this far. Play and the logbook have the same limit, so that any count can be saved.
+pub const max_count = 1 << 50
+
+pub fn count_up(edit count: Size) {
+  claim count == old count + 1 and count <= max_count
+
+  if count >= max_count { counter_is_full() }
+  count += 1
+}
 
 fn add_points(edit score: Int, points: Int) {
   score = score.checked_add(points) else counter_is_full()
@@ -42,12 +50,9 @@ pub fn Tally.lost(self) -> Int { @gave_up + @dropped }
 // No call earns or costs more than this.
 pub const most_points = worth(50, :impatient, is_urgent: true) + max_streak_bonus
 
-// No shift gets this far, and a count that's read from the logbook needs room to grow.
-pub const max_saved_count = 1 << 48
-
 // Says whether the counts and the score could have come about together.
 pub fn Tally.adds_up(self) -> Bool {
-  if max(max(@moves, @hints), @lost()) > max_saved_count { return false }
+  if max(max(@moves, @hints), max(@gave_up, @dropped)) > max_count { return false }
   spent = hint_cost * @hints
   @streak <= @connected <= @moves
     and @urgent_lost <= @lost()
