@@ -991,3 +991,17 @@ test "no screen says that anything is running while the clock is stopped" {
   _ = player.press("x")
   expect not player.finish().contains("running")
 }
+
+fn bulletin_row(screen: Str) -> Text { screen.lines()[22] }
+
+test "two calls that are parked within a tenth of a second are both in the bulletin" {
+  var player = Player.on_duty(new_years_eve, 3)
+  _ = player.press("\r")
+  player.session.advance(each(0ms, 70ms))
+  _ = player.press("a ")
+  player.session.advance(50ms)
+  _ = player.screen()
+  _ = player.press("b ")
+  screen = player.wait(10s)
+  expect screen.contains("Lost 2") and bulletin_row(screen) == "Calls a and b dropped. -80"
+}
