@@ -79,3 +79,40 @@ test "the desk stops saying that u would cut off a call once that has hung up" {
   open.tick()
   expect selection_text(open) == "Nothing to take back."
 }
+
+type Countdown = Int where 1 <= it <= 4
+
+// The most calls that can be lost together are two on hold and four waiting, one for the doctor.
+test "the bulletin gives each call that was just lost, and their whole cost, on one row" (
+  countdowns: [Countdown; 6],
+) {
+  var current = Shift.open(duties[duties.size - 1])
+  for line in 0..6 {
+    request = Request { from: line, to: 5 - line, talk_ticks: 600, is_urgent: line == 5 }
+    current.offer(request, 1)
+    if line < 2 {
+      expect current.make(plug(line, 0)) is none and current.make(hold(line)) is none
+    }
+  }
+
+  var saved = current.saved()
+  for line, countdown in countdowns { saved.tickets[line].countdown = countdown }
+  current = Shift.restore(current.duty, saved) else panic("it didn't come back")
+  costs = [40, 40, 20, 20, 20, 60]
+  for now in 1..=4 {
+    current.tick()
+    if not countdowns.has(now) { continue }
+    rows = tui.wrap(advice(current), 80)
+    row = rows[1].map(piece => piece.text).join("")
+    words = row.words().map(word => Text(word.trim_suffix(",")))
+    var cost = 0
+    for line, countdown in countdowns {
+      is_just_lost = now - 1 <= countdown <= now
+      is_given = row.contains(town.callers[line].name) or words.has("{town.letter(line)}")
+      expect is_given == is_just_lost
+      if is_just_lost { cost += costs[line] }
+    }
+
+    expect rows.size == 2 and row.ends_with(" -{cost}")
+  }
+}
