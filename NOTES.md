@@ -73,6 +73,9 @@
   where a refused move's does, until the next key that works the board.
 - u doesn't take back the move that put a waiting caller through, even in a lesson, and says why.
 - u does nothing on the roster, a briefing, a pause, a question or a report.
+- The bulletin gives every call that was lost at one moment, by letter if there are several, and their
+  whole cost. That takes in the tenth of a second before, since two calls that were parked together
+  can drop a tick apart.
 - A conversation that has had its talking time hangs up with no message, and costs nothing.
 - There are two holding cords. While both are in use, the only move is to put one of those two calls
   back, so that the board can't be jammed.

@@ -63,8 +63,13 @@ fn is_last_move_counted(current: Shift) -> Bool {
 }
 
 fn is_news_possible(current: Shift) -> Bool {
-  news = current.news else return true
-  max(news.from, news.to) < current.board.shape.line_count() and 0 <= news.points <= most_points
+  news = current.news
+  news.all(
+    item => max(item.from, item.to) < current.board.shape.line_count()
+      and 0 <= item.points <= most_points
+      and (news.size == 1 or item.outcome is :lost(_))
+      and news.count(other => other.from == item.from) == 1
+  )
 }
 
 // A hint has been paid for, and is as short as can be, or it might not fit on the screen.

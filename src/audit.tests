@@ -173,3 +173,23 @@ test "the largest count that play can reach still opens" {
   expect passes_after(saved => saved.tally.moves = moves)
   expect not passes_after(saved => saved.tally.moves = moves + 1)
 }
+
+fn loss(line: Line) -> News {
+  News { outcome: :lost(:gave_up), from: line, to: 1, points: 20 }
+}
+
+test "a bulletin of several calls has only losses, and each line once" {
+  (earlier, passes) =
+    each((loss(1), true), (loss(8), false), (News { ..loss(1), outcome: :connected }, false))
+  expect passes_after(saved => (saved.earlier_news, saved.news) = ([earlier], loss(8))) == passes
+}
+
+test "it still has each line once if one that it was made to give is then lost" {
+  var saved = hinted_desk().saved()
+  (saved.shift.hint, saved.shift.tickets[5].countdown) = (none, 1)
+  saved.shift.news = News { ..loss(5), tick: saved.shift.ticks_worked }
+  var open = opened(duties[5], saved) else panic("it doesn't open")
+  open.resume()
+  open.tick()
+  expect open.shift.tally.gave_up == 1 and opened(duties[5], open.saved()) is not none
+}

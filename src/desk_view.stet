@@ -7,7 +7,7 @@ import ./desk { Desk, UndoRefusal }
 import ./lettering { caller, key_help, put_paragraph, run }
 import ./palette
 import ./roster { alarm_seconds }
-import ./scoring { Stars }
+import ./scoring { Loss, Stars }
 import ./shift { Hint, News, Shift }
 import ./town
 
@@ -202,7 +202,12 @@ fn advice(current: Shift) -> List<Run> {
   if current.hint is some(shown) { return hint_chain(shown) }
   if current.pace() is none { return [run(current.duty.briefing)] }
   var runs = waiting_list(current)
-  if current.news is some(news) { runs.extend([run("\n"), bulletin(news)]) }
+  match current.news[..] {
+    [] => {}
+    [only] => runs.extend([run("\n"), bulletin(only)])
+    else => runs.extend([run("\n"), bulletin_of_losses(current.news)])
+  }
+
   runs
 }
 
@@ -231,6 +236,22 @@ fn bulletin(news: News) -> Run {
     :lost(:dropped) =>
       run("{name} and the {party} dropped, after too long on hold. -{news.points}", palette.alarm)
   }
+}
+
+// Several calls go by their letters, since their names might not fit on the row.
+fn bulletin_of_losses(news: [News]) -> Run {
+  var text = ""
+  for (loss, verb) in [(Loss.dropped, "dropped"), (Loss.gave_up, "gave up")] {
+    var letters = news
+      .filter(item => item.outcome == :lost(loss))
+      .map(item => "{town.letter(item.from)}")
+      .sorted()
+    last = letters.pop() else continue
+    calls = if letters.is_empty() { "Call {last}" } else { "Calls {letters.join(", ")} and {last}" }
+    text.add("{calls} {verb}. ")
+  }
+
+  run("{text}-{news.sum(item => i128(item.points))}", palette.alarm)
 }
 
 fn hint_chain(shown: Hint) -> List<Run> {

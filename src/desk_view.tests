@@ -114,5 +114,9 @@ test "the bulletin gives each call that was just lost, and their whole cost, on 
     }
 
     expect rows.size == 2 and row.ends_with(" -{cost}")
+    expect Shift.restore(current.duty, current.saved()) == current
+    if countdowns == [1; 6] {
+      expect row == "Calls a and b dropped. Calls c, d, e and f gave up. -200"
+    }
   }
 }

@@ -71,5 +71,12 @@ const logbook_before_undo: [u8] = embed "logbook_before_undo.json"
 test "a shift that was saved before there was a u opens as it was, with nothing to take back" {
   kept = Logbook.decode(logbook_before_undo)
   expect kept.unfinished is some(left) and left.desk.shift.last_move is none
-  expect kept.encode().replace(`"is_undo_refused":false,`, "").bytes == logbook_before_undo
+  again = kept.encode().replace(`"is_undo_refused":false,`, "").replace(`"earlier_news":[],`, "")
+  expect again.bytes == logbook_before_undo
+}
+
+test "a bulletin that was saved when there was room for just one call still opens" {
+  news = `"news":{"outcome":{"lost":"gave_up"},"from":1,"to":8,"points":20},`
+  kept = Logbook.decode(logbook_before_undo.replace(`"hint":`, news + `"hint":`))
+  expect kept.unfinished?.desk.shift.news is some([only]) and (only.from, only.points) == (1, 20)
 }

@@ -22,7 +22,7 @@ pub data Ticket {
 pub data Request { from: Line, to: Line, talk_ticks: Size, is_urgent: Bool = false }
 
 pub type Outcome = connected | lost(Loss)
-pub data News { outcome: Outcome, from: Line, to: Line, points: Int }
+pub data News { outcome: Outcome, from: Line, to: Line, points: Int, tick: Size = 0 }
 
 // The moves that are still needed to put a line's call through.
 pub data Hint { line: Line, chain: Chain }
@@ -54,7 +54,8 @@ pub type Shift {
   pub readonly hint: Hint? = none,
   pub readonly tickets: [Ticket; max_lines] = [Ticket {}; max_lines],
   pub readonly ticks_worked: Size = 0,
-  pub readonly news: News? = none,
+  // The last call that was put through, or else all that were lost at the last moment that any was.
+  pub readonly news: List<News> = [],
   // This is forgotten once it has been taken back, or its call has ended.
   pub readonly last_move: LastMove? = none,
 }
@@ -115,7 +116,9 @@ pub data SavedShift {
   tickets: [Ticket; max_lines],
   ticks_worked: Size,
   tally: Tally,
+  // The last of the news, which is all that earlier versions kept, and then what came before it.
   news: News?,
+  earlier_news: List<News> = [],
   hint: SavedHint?,
   last_move: LastMove?,
 }
@@ -128,7 +131,8 @@ pub fn Shift.saved(self) -> SavedShift {
     tickets: @tickets,
     ticks_worked: @ticks_worked,
     tally: @tally,
-    news: @news,
+    news: @news.last(),
+    earlier_news: copy @news[..max(@news.size - 1, 0)],
     hint: @hint.map(shown => SavedHint { line: shown.line, moves: shown.chain.moves }),
     last_move: @last_move,
   }
@@ -153,7 +157,7 @@ pub fn Shift.restore(duty: Duty, saved: SavedShift) -> Shift? {
     tickets: saved.tickets,
     ticks_worked: saved.ticks_worked,
     tally: saved.tally,
-    news: saved.news,
+    news: if saved.news is some(last) { saved.earlier_news + [last] } else { [] },
     hint,
     last_move: saved.last_move,
     par: 0,
@@ -225,7 +229,9 @@ pub fn Shift.make(edit self, move: Move) -> Refusal? {
 
     if call.place is :waiting {
       points = @tally.add_connection(@tickets[move.line].worth)
-      @news = News { outcome: :connected, from: move.line, to: call.to, points }
+      @news = [
+        News { outcome: :connected, from: move.line, to: call.to, points, tick: @ticks_worked },
+      ]
     }
   }
 
@@ -457,7 +463,12 @@ fn Shift.tick_line(edit self, line: Line) {
 
   loss: Loss = if call.place is :on_hold { :dropped } else { :gave_up }
   points = @tally.add_loss(loss, ticket.is_urgent)
-  @news = News { outcome: :lost(loss), from: line, to: call.to, points }
+
+  // Two calls that were parked within a tenth of a second can drop a tick apart.
+  @news.retain(
+    item => item.outcome is :lost(_) and item.from != line and @ticks_worked - item.tick <= 1
+  )
+  @news.push(News { outcome: :lost(loss), from: line, to: call.to, points, tick: @ticks_worked })
   @end_call(line)
 }
 
