@@ -1,29 +1,10 @@
 // Types into the built program, PROGRAM, on a terminal of its own, and checks what it draws.
 import exec
-import net
 import settings
 import system
 import tasks
 import extra/tui
-
-// Plays the program's output on `screen`, which is a terminal emulator, until that shows `text`.
-fn wait_for(terminal: net.Conn, edit screen: tui.Pane, text: Str) {
-  while not screen.frame(0).text().contains(text) {
-    output = tasks.limit_waits(10s, () => terminal.next()) catch _ { none }
-    reply = screen.push(output else panic("it didn't show {text}, but {screen.frame(0).text()}"))
-    terminal.add(reply.bytes)
-  }
-}
-
-fn on_terminal() -> exec.Start {
-  exec.Start {
-    input: :terminal,
-    output: :terminal,
-    rows: 24,
-    columns: 80,
-    input_permit: exec.any_input(),
-  }
-}
+import ./screens { on_terminal, wait_for }
 
 fn main() {
   program = settings.text("PROGRAM") else panic("PROGRAM isn't set")
