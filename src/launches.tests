@@ -399,3 +399,30 @@ test "a logbook that was changed by hand, and opens, can be saved" with scenario
     expect launch().press("\r").contains("[1] here")
   })
 }
+
+// A stalled folder holds up every kind of call on it, and not just a rename.
+test "the clock and the keys go on while the disk hangs, and the last move is saved after it"
+    with scenarios {
+  set_time_limit(120s)
+  (stalled, way_out) = (each("office", path, "office/log.lock"), each("ps", "\x03", ""))
+  scenarios.run(program.main, autostart: false, files: [(path, three_lessons)], () => {
+    var terminal = begin_early_turn()
+    _ = terminal.wait(1500ms)
+    set_disk_fault(:stalled(stalled))
+    for clock in ["1:28", "1:27", "1:26", "1:25"] {
+      expect terminal.press("a").contains("a Mrs Abbott →")
+      expect terminal.press("l").contains("Press a letter")
+      expect terminal.wait(800ms).lines()[0].ends_with(clock)
+    }
+
+    expect terminal.press("a ").contains("Mrs Abbott drops in 20s")
+    if way_out == "" { terminal.game.signal(:term) } else { terminal.game.type_text(way_out) }
+    _ = terminal.wait(1s)
+    expect terminal.game.exit_code() is none
+
+    set_disk_fault(:ok)
+    _ = terminal.wait(1s)
+    expect terminal.game.exit_code() is not none and terminal.game.stderr() == ""
+    expect launch().screen().contains("Mrs Abbott drops in 20s")
+  })
+}
