@@ -40,8 +40,8 @@
   is locked, Enter at a report shows the roster with that shift highlighted. There, and after the last
   shift, the report says "Enter roster".
 - A timed shift that has begun and isn't over is saved by s in a pause, Ctrl-C, SIGTERM or closing
-  the terminal, and a kill forgets at most five seconds of it. It comes back paused, with no question
-  up. One that's finished, or left or restarted by y, never comes back, and nor does a lesson.
+  the terminal, and a kill forgets at most five seconds of it, unless a write takes over two. It comes
+  back paused, with no question up. One that's finished, or left or restarted by y, never comes back, and nor does a lesson.
 - A shift that comes back keeps its own callers. `--seed` is for the shifts that are opened after it,
   and starting it again counts as one of those.
 - The game refuses a logbook that's in use, unreadable or damaged, or whose folder is missing, and
@@ -57,7 +57,8 @@
 - If the lock can't be taken and no other game has it, the game is played, and every screen says
   "Not saved" until a write succeeds. The write is tried every second, and on the way out, where the
   message names the lock. A lock that can't even be read is taken to be no other game's.
-- A report, and the screen after y, wait for their write. The clock never waits for one.
+- A report, the screen after y, and quitting wait for their write, and for any that's under way. During
+  play, neither the clock nor a key waits for any part of one.
 - After a failed write, the roster, pauses and reports say "Not saved" until one succeeds. s quits
   only if its write succeeds. Any other way out tries once more, if there's anything to save.
 - A failed last write is reported on standard error, and doesn't change the exit status. That's still

@@ -53,6 +53,12 @@ So is a timed shift that you haven't finished, and the next launch opens on it, 
 Ctrl-C, SIGTERM and closing the terminal all save it. It's also written every second, so that's
 about all that a kill forgets. The same goes for a signal while the terminal is taking no output.
 
+During play, the clock and the keys don't wait for the disk, even if it hangs. A report, the screen
+after y, and quitting do wait, for their own write and any that's under way, so that what they show
+has been saved. So the move that ends a shift or a lesson is drawn that late, and other keys wait
+too, even Ctrl-C. A signal gives up after five seconds. On a slow disk, a kill can forget a second
+and as long as two writes take.
+
 The game refuses to start, with status 1, if another game is using the logbook, its folder is
 missing, or it's unreadable or damaged. That includes a link into a missing folder. It leaves the
 file as it is. If a write fails, play goes on, and the roster, pauses and reports say "Not saved"

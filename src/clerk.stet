@@ -1,5 +1,6 @@
 // Keeps the logbook's file up to date during play. One task makes all the writes, so that they land
 // in order, and the clock doesn't wait for the disk.
+import cores
 import system
 import tasks
 import ./logbook { Logbook }
@@ -81,26 +82,28 @@ fn Tray.finish_write(edit self, write: Write, has_succeeded: Bool) {
 
 // Runs `f`, and writes what it passes to `keep`. It wakes `redraw` when writes start or stop
 // failing.
-pub fn run<R>(edit file: LogbookFile, redraw: tasks.Notify, f: fn() -> R) -> R {
-  outcome = tasks.cancel_when_with(
-    edit file,
-    f,
-    lent => loop {
-      _ = Clerk.on_change().wait_until(write_interval, () => Clerk.is_asked())
-      if tasks.is_canceled() { break }
-      before = Clerk.saving()
-      write_if_due(edit lent) catch _ {}  // The screen says so, and the next round tries again.
-      if Clerk.saving() != before { redraw.wake_all() }
-    },
-  )
+pub fn run<R>(take file: LogbookFile, redraw: tasks.Notify, f: fn() -> R) -> R {
+  path = file.path
+  with Cabinet = Drawer { file } {
+    outcome = tasks.cancel_when(f, () => keep_writing(redraw))
+    write_if_due() catch problem {
+      Log.line(
+        "busy-exchange: the logbook {path} was not saved: {system.unquoted_line(problem.reason())}"
+      )
+    }
 
-  as_cleanup(() => write_if_due(edit file)) catch problem {
-    Log.line(
-      "busy-exchange: the logbook {file.path} was not saved: {system.unquoted_line(problem.reason())}"
-    )
+    outcome
   }
+}
 
-  outcome
+fn keep_writing(redraw: tasks.Notify) {
+  loop {
+    _ = Clerk.on_change().wait_until(write_interval, () => Clerk.is_asked())
+    if tasks.is_canceled() { break }
+    before = Clerk.saving()
+    write_if_due() catch _ {}  // The screen says so, and the next round tries again.
+    if Clerk.saving() != before { redraw.wake_all() }
+  }
 }
 
 // A result, or the end of a shift, is written before this returns, so before the screen shows it.
@@ -115,12 +118,37 @@ pub fn write_now() -> Bool {
   Clerk.on_change().wait_until(() => Clerk.has_tried(request)) and Clerk.saving() is :working
 }
 
-fn write_if_due(edit file: LogbookFile) {
+fn write_if_due() {
   write = Clerk.next_write() else return
-  file.write(write.contents) catch problem {
+  write_without_blocking(write.contents) catch problem {
     Clerk.finish_write(write, has_succeeded: false)
     fail problem
   }
 
   Clerk.finish_write(write, has_succeeded: true)
 }
+
+// Other threads make every call on the disk, so that the screen never waits for one. A write isn't
+// canceled, since a rename that was abandoned could land after the next write's.
+fn write_without_blocking(contents: Logbook) {
+  tasks.uncanceled(forever, () => cores.without_blocking(() => {
+    var file = Cabinet.take_out()
+    file.write(contents) catch problem {
+      Cabinet.put_back(file)
+      fail problem
+    }
+
+    Cabinet.put_back(file)
+  })) catch cores.Interrupted(_) {
+    panic("a write was canceled")
+  }
+}
+
+// Holds the file between writes, since `without_blocking` can't borrow anything to edit.
+type Drawer { file: LogbookFile? }
+
+locked port Cabinet = Drawer { take_out, put_back }
+
+fn Drawer.take_out(edit self) -> LogbookFile { @file.take() else panic("two writes are under way") }
+
+fn Drawer.put_back(edit self, take file: LogbookFile) { @file = file }

@@ -51,8 +51,8 @@ fn run_on_screen(edit app: App, take file: LogbookFile? = none) -> ui.Ending {
     redraw = tasks.Notify.new()
     with Watchdog = Pulse.new(), Clerk = Tray.new(app.logbook() else Logbook.new(), saving) {
       watchdog.run(redraw, () => with ScreenIo = Listener {} {
-        edit open = file else return run_view(edit app, redraw)
-        clerk.run(edit open, redraw, () => run_view(edit app, redraw))
+        open = file.take() else return run_view(edit app, redraw)
+        clerk.run(open, redraw, () => run_view(edit app, redraw))
       })
     }
   })
