@@ -108,7 +108,7 @@
 - In a lesson, on a briefing, on a report and on the roster, q and r act at once.
 - A freeze pauses a shift during a hint too, and leaves a pause or a question as it is. Once the game
   has noticed it, the keys that are typed before the terminal comes back don't play the shift, since
-  they were typed blind.
+  they were typed blind. Those that come before it's noticed still count, even q and y.
 - Nothing that the terminal says in reply counts as a key. Quitting or suspending waits up to 1.6
   seconds for replies that are on their way, so that they aren't typed at the shell. While one is on
   its way, Esc waits for it too.

@@ -47,6 +47,9 @@ to a second changes nothing. The game tells by asking the terminal for its statu
 second during a timed shift. So it can't tell on a terminal that has never answered, or where
 something nearer answers for it, as tmux on the far machine does. There the clock runs on.
 
+It takes up to 1.6 seconds to notice a freeze. Keys that reach the game before then still count, even
+q and y, which leave the shift. Those that come later don't play it.
+
 ## The logbook
 Your best stars and scores are kept in `~/.busy-exchange`, or in the file that `--logbook FILE` names.
 So is a timed shift that you haven't finished, and the next launch opens on it, paused. s in a pause,
@@ -121,7 +124,8 @@ The clock, pausing and leaving:
 - A timed shift that's under way is left or restarted only by a yes to "Leave the shift?" or "Start
   the shift again?". From play or from a pause, no one command does it, however often it's repeated.
   Pausing, asking and carrying on change no call, countdown, score or hint.
-- During a lesson, no command changes anything but those for the board, leaving and restarting.
+- During a lesson, the only commands that change the desk are those for the board, leaving and
+  restarting. So those for Esc and p don't.
 
 Stars and the logbook:
 - Outside practice, no command or logbook puts you at the desk of a locked shift, and Enter on the
@@ -139,7 +143,9 @@ Stars and the logbook:
 Crashes:
 - No command or tick panics or loops forever, including choosing callers and searching for a hint.
   Nor does putting together the heading and the desk below the board panic. The one exception is a
-  count or a score that outgrows its number, which would take millions of years.
+  count or a score that outgrows its number, which would take millions of years of play. A logbook
+  that's changed by hand can start a count at that limit, 2^50. It opens and is saved, but a key or
+  tick that would add to that count is undone.
 
 The promises about conversations, repeated commands, taking back and hints are in src/promises.stet.
 The build itself checks that each lesson's calls fit on its board.
@@ -172,6 +178,14 @@ The build itself checks that each lesson's calls fit on its board.
 - When the logbook is written, that s quits only after a write, "Not saved", and the lock. The real
   main is launched again and again on a simulated disk, with kills, power cuts and failing writes,
   and the built program is killed on a real one.
+- That a link into a missing folder is refused, through up to four links. That every screen warns of a
+  lock that can't be taken is tried with six kinds of fault.
+- That play doesn't wait for the disk. The real main is played on a simulated disk that hangs, and the
+  built program with slow renames, where strace can be used.
+- That a logbook that opens can be saved. Each time and count of a saved shift is pushed to the edge
+  of what opens, and the shift is then played on.
+- What the bulletin says of calls that are lost together, what a report says that Enter does, and
+  that no screen calls a stopped clock running.
 - That a damaged logbook is refused and doesn't crash the game. One is cut at every length, and has
   each of its numbers changed in turn. That the limits on a saved shift's times and counts let every
   real shift through is tried at each moment of random shifts.
