@@ -33,7 +33,7 @@ pub fn Problem.reason(self) -> Text {
 pub type LogbookFile {
   pub readonly path: Path,
   lock: io.File? = none,
-  // Until this game has had a timed shift, one that's in the file isn't this game's to remove.
+  // Until this game has had a timed shift in the file, one that's there isn't its own to remove.
   has_had_shift: Bool = false,
 }
 
@@ -73,8 +73,8 @@ pub fn LogbookFile.write(edit self, current: Logbook) {
   claim before io.save(_, _, _) { LogbookFile.hold_lock returned _ }
   claim if succeeds { io.save returned _ }
 
-  if current.unfinished is not none { @has_had_shift = true }
   @hold_lock()
+  if current.unfinished is not none { @has_had_shift = true }
   found = load_to_replace(@path)
   var merged = if @has_had_shift { copy current } else { copy found }
   merged.add_records(found.career)

@@ -164,3 +164,18 @@ test "a shift on a drive that was away at launch outlasts any lessons, or else t
   expect kept.career.records.size == 3
   expect kept.unfinished?.desk.shift == with_shift().unfinished?.desk.shift
 }
+
+test "a shift that was played and left while the drive was away doesn't remove the drive's" {
+  io.make_folders("away")
+  io.save("away/log", with_shift().encode())
+  io.make_folders("drive")
+  file_details.chmod("drive", 0o555)
+  var file = opened("drive/log")
+  expect file.write(with_shift()) fails Problem.no_lock(_, :denied)
+
+  file_details.chmod("drive", 0o755)
+  io.rename("drive", "covered")
+  io.rename("away", "drive")
+  file.write(with_record(2, 3))
+  expect load("drive/log").unfinished is not none
+}
