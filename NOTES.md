@@ -3,7 +3,8 @@
 ## Open questions about the spec
 - **Which shift should be kept when there are two?** A drive that isn't mounted can leave an empty
   folder in its place, which looks just like a new operator's. If the drive then comes back, lessons
-  leave its saved shift alone. But the logbook has room for one, so beginning a timed shift replaces it.
+  leave its saved shift alone. But the logbook has room for one, so beginning a timed shift replaces
+  it.
 
 ## Rules that must always hold
 1. Two calls never share a link, and nobody is on two calls at once.
@@ -37,28 +38,30 @@
 - Lessons are always open. A star in Hold the Line opens Early Turn, and a star in each timed shift
   opens the next. Practice opens them all, and reads and writes nothing.
 - At launch the roster highlights the first shift with no star, or else the last. If the next shift
-  is locked, Enter at a report shows the roster with that shift highlighted. There, and after the last
-  shift, the report says "Enter roster".
+  is locked, Enter at a report shows the roster with that shift highlighted. There, and after the
+  last shift, the report says "Enter roster".
 - A timed shift that has begun and isn't over is saved by s in a pause, Ctrl-C, SIGTERM or closing
-  the terminal, and a kill forgets at most five seconds of it, unless a write takes over two. It comes
-  back paused, with no question up. One that's finished, or left or restarted by y, never comes back, and nor does a lesson.
+  the terminal, and a kill forgets at most five seconds of it, unless a write takes over two. It
+  comes back paused, with no question up. One that's finished, or left or restarted by y, never
+  comes back, and nor does a lesson.
 - A shift that comes back keeps its own callers. `--seed` is for the shifts that are opened after it,
   and starting it again counts as one of those.
 - The game refuses a logbook that's in use, unreadable or damaged, or whose folder is missing, and
   leaves it untouched. One that can be read but not written is played, with "Not saved".
 - A link into a missing folder is refused as that folder would be. A link to a new file in a folder
   that exists is a new operator's logbook, and stays a link.
-- A logbook is also damaged if it has a result or a shift under way that its stars haven't opened, or
-  a countdown, a count, a hint or a last move that its shift couldn't have given. One of over 1 MB is
-  unreadable. For rule 16 the check lets a little more through, such as a caller who is worth nothing.
+- A logbook is also damaged if it has a result or a shift under way that its stars haven't opened,
+  or a countdown, a count, a hint or a last move that its shift couldn't have given. One of over 1
+  MB is unreadable. For rule 16 the check lets a little more through, such as a caller who is worth
+  nothing.
 - A write keeps any better result that's in the file. Until this game has had a timed shift of its
-  own, it also keeps one that has turned up there. If the file is damaged or removed during play, the
-  next write replaces it.
+  own, it also keeps one that has turned up there. If the file is damaged or removed during play,
+  the next write replaces it.
 - If the lock can't be taken and no other game has it, the game is played, and every screen says
   "Not saved" until a write succeeds. The write is tried every second, and on the way out, where the
   message names the lock. A lock that can't even be read is taken to be no other game's.
-- A report, the screen after y, and quitting wait for their write, and for any that's under way. During
-  play, neither the clock nor a key waits for any part of one.
+- A report, the screen after y, and quitting wait for their write, and for any that's under way.
+  During play, neither the clock nor a key waits for any part of one.
 - After a failed write, the roster, pauses and reports say "Not saved" until one succeeds. s quits
   only if its write succeeds. Any other way out tries once more, if there's anything to save.
 - A failed last write is reported on standard error, and doesn't change the exit status. That's still
@@ -74,9 +77,9 @@
   where a refused move's does, until the next key that works the board.
 - u doesn't take back the move that put a waiting caller through, even in a lesson, and says why.
 - u does nothing on the roster, a briefing, a pause, a question or a report.
-- The bulletin gives every call that was lost at one moment, by letter if there are several, and their
-  whole cost. That takes in the tenth of a second before, since two calls that were parked together
-  can drop a tick apart.
+- The bulletin gives every call that was lost at one moment, by letter if there are several, and
+  their whole cost. That takes in the tenth of a second before, since two calls that were parked
+  together can drop a tick apart.
 - A conversation that has had its talking time hangs up with no message, and costs nothing.
 - There are two holding cords. While both are in use, the only move is to put one of those two calls
   back, so that the board can't be jammed.
@@ -99,8 +102,8 @@
   list, and starts from the top again once a new lamp has lit.
 - A hint is for the selected call if that's waiting or on hold, and otherwise for the most pressing.
   Any other move than its next one puts it away, and starts the clock.
-- While a hint is shown, ? and / change nothing, and x or X puts it away. The hint's line and the row
-  of keys both say so. Otherwise x changes nothing, not even a refused move's reason.
+- While a hint is shown, ? and / change nothing, and x or X puts it away. The hint's line and the
+  row of keys both say so. Otherwise x changes nothing, not even a refused move's reason.
 - The board stays in view during a pause or a question, but no moves can be made.
 - Esc pauses and carries on, as p does. Enter, p and Esc all withdraw a question and carry on.
   Another q or r asks its own question, and other keys do nothing.

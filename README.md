@@ -47,8 +47,8 @@ to a second changes nothing. The game tells by asking the terminal for its statu
 second during a timed shift. So it can't tell on a terminal that has never answered, or where
 something nearer answers for it, as tmux on the far machine does. There the clock runs on.
 
-It takes up to 1.6 seconds to notice a freeze. Keys that reach the game before then still count, even
-q and y, which leave the shift. Those that come later don't play it.
+It takes up to 1.6 seconds to notice a freeze. Keys that reach the game before then still count,
+even q and y, which leave the shift. Those that come later don't play it.
 
 ## The logbook
 Your best stars and scores are kept in `~/.busy-exchange`, or in the file that `--logbook FILE` names.
@@ -99,8 +99,8 @@ Calls and moves:
   hint's moves, however slowly. From a pause, Enter comes first. No call is lost meanwhile, or left
   on hold. So every caller can be connected, and you can't jam the board. Making a hint's next move
   leaves the rest of the same chain.
-- However often a command for the board repeats, and whatever ticks come between, it buys one hint at
-  most, and no points are lost after that. Putting a hint away costs nothing.
+- However often a command for the board repeats, and whatever ticks come between, it buys one hint
+  at most, and no points are lost after that. Putting a hint away costs nothing.
 - Within a shift, the only commands that change a call or its time are a move and taking one back. A
   move sends the selected call and no other. Neither changes any time, except that going on a cord
   starts the full countdown. If either is refused, it changes nothing in the shift.
@@ -136,7 +136,8 @@ Stars and the logbook:
   the rules here still hold in it. That it reaches the file and is read back is only tested.
 - Every write is checked first: the new logbook must open, with no result lower than this game's or
   than those just read from the file. That no write skips the check is proved. The check doesn't
-  cover a shift that's saved in the file. That a game with no shift of its own keeps it is only tested.
+  cover a shift that's saved in the file. That a game with no shift of its own keeps it is only
+  tested.
 - The game changes files only by that write, and by creating and taking the lock. Nothing else
   writes, renames or removes one. That those use the right paths is only tested.
 
@@ -178,10 +179,10 @@ The build itself checks that each lesson's calls fit on its board.
 - When the logbook is written, that s quits only after a write, "Not saved", and the lock. The real
   main is launched again and again on a simulated disk, with kills, power cuts and failing writes,
   and the built program is killed on a real one.
-- That a link into a missing folder is refused, through up to four links. That every screen warns of a
-  lock that can't be taken is tried with six kinds of fault.
-- That play doesn't wait for the disk. The real main is played on a simulated disk that hangs, and the
-  built program with slow renames, where strace can be used.
+- That a link into a missing folder is refused, through up to four links. That every screen warns of
+  a lock that can't be taken is tried with six kinds of fault.
+- That play doesn't wait for the disk. The real main is played on a simulated disk that hangs, and
+  the built program with slow renames, where strace can be used.
 - That a logbook that opens can be saved. Each time and count of a saved shift is pushed to the edge
   of what opens, and the shift is then played on.
 - What the bulletin says of calls that are lost together, what a report says that Enter does, and
