@@ -1,10 +1,7 @@
 # Notes
 
 ## Open questions about the spec
-- **Which shift should be kept when there are two?** A drive that isn't mounted can leave an empty
-  folder in its place, which looks just like a new operator's. If the drive then comes back, lessons
-  leave its saved shift alone. But the logbook has room for one, so beginning a timed shift replaces
-  it.
+There are none.
 
 ## Rules that must always hold
 1. Two calls never share a link, and nobody is on two calls at once.
@@ -54,9 +51,10 @@
   or a countdown, a count, a hint or a last move that its shift couldn't have given. One of over 1
   MB is unreadable. For rule 16 the check lets a little more through, such as a caller who is worth
   nothing.
-- A write keeps any better result that's in the file. Until this game has had a timed shift of its
-  own, it also keeps one that has turned up there. If the file is damaged or removed during play,
+- A write keeps any better result that's in the file. If the file is damaged or removed during play,
   the next write replaces it.
+- The logbook holds one unfinished shift. Until this game has had a timed shift of its own, a write
+  keeps one that has turned up there, as when a drive comes back. After that, a write replaces it.
 - If the lock can't be taken and no other game has it, the game is played, and every screen says
   "Not saved" until a write succeeds. The write is tried every second, and on the way out, where the
   message names the lock. A lock that can't even be read is taken to be no other game's.
