@@ -5,11 +5,12 @@ import ./desk { Desk, SavedDesk }
 import ./desks { fumble, fumble_on, hinted_desk }
 import ./roster { Duty, duties }
 import ./shift { News, SavedHint, SavedShift }
+import ./shifts { early_turn, new_years_eve }
 
 // A check that's too strict would keep a player's shift from being saved.
 test "every moment of a real shift is possible" (seed: u64) {
   set_time_limit(120s)
-  fumble(duties[each(5..duties.size)], seed, 4000, open => {
+  fumble(duties[each(early_turn..=new_years_eve)], seed, 4000, open => {
     expect is_possible(open.shift, open.saved().traffic)
   })
 }
@@ -150,7 +151,7 @@ test "a shift that opens still does after any play, however it was changed by ha
   set_time_limit(120s)
   (number, is_upward) = (each(Number.all), each(false, true))
   var rng = random.new(seed)
-  duty = duties[rng.between(5, duties.size - 1)]
+  duty = duties[rng.between(early_turn, new_years_eve)]
   var saved = Desk.open(Shift.open(duty), seed).saved()
   fumble(duty, seed, rng.below(200), open => saved = open.saved())
   saved.shift.hint = none
@@ -188,8 +189,8 @@ test "it still has each line once if one that it was made to give is then lost" 
   var saved = hinted_desk().saved()
   (saved.shift.hint, saved.shift.tickets[5].countdown) = (none, 1)
   saved.shift.news = News { ..loss(5), tick: saved.shift.ticks_worked }
-  var open = opened(duties[5], saved) else panic("it doesn't open")
+  var open = opened(duties[early_turn], saved) else panic("it doesn't open")
   open.resume()
   open.tick()
-  expect open.shift.tally.gave_up == 1 and opened(duties[5], open.saved()) is not none
+  expect open.shift.tally.gave_up == 1 and opened(duties[early_turn], open.saved()) is not none
 }

@@ -1,5 +1,6 @@
 import ./desk { Desk }
 import ./roster { duties }
+import ./shifts { hold_the_line, make_way }
 
 fn drawn(current: Shift, selected: Line?) -> Frame {
   var frame = Frame.new((80, 17))
@@ -8,7 +9,7 @@ fn drawn(current: Shift, selected: Line?) -> Frame {
 }
 
 test "the board shows the people, the switches and the links" {
-  expect drawn(Shift.open(duties[2]), 0).text().lines()[1..7].join("\n") == """
+  expect drawn(Shift.open(duties[hold_the_line]), 0).text().lines()[1..7].join("\n") == """
                       ╔Hill═╗                                  ╔High═╗
     a Mrs Abbott    ●━╫━━━━━1━━━━┓        ╔═[1]═╗        ┏━━━━━1━━━━━a━● Doctor
     b Mr Bloom      ☼ ║     2┄╮  ┗━━━━━━━━a━━━━━a━━━━━━━━┛  ╭──2─────e─● Bakery
@@ -84,7 +85,7 @@ test "every call colors its own two links, except where another crosses them, an
 }
 
 test "a blocked caller's free links are lit at both ends" {
-  current = Shift.open(duties[1])
+  current = Shift.open(duties[make_way])
   plan = Layout.new(current.board.shape, 80, 17)
   lit = cells_in_color(drawn(current, 1), 1)
   expect lit.has(plan.incoming_links[1][1]) and not lit.has(plan.incoming_links[0][1])

@@ -5,6 +5,10 @@ import ./board { Board, Line, Middle, Move, Shape }
 pub fn plug(line: Line, middle: Middle) -> Move { Move { line, target: :middle(middle) } }
 pub fn hold(line: Line) -> Move { Move { line, target: :cord } }
 
+pub fn first_talking(current: Board) -> Line? {
+  current.calls.find_where(call => call?.place is some(:through(_)))
+}
+
 pub fn played(start: Board, moves: [Move]) -> Board {
   var current = start
   for move in moves {

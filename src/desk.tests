@@ -6,13 +6,13 @@ import ./desks { fumble, hinted_desk, other_hint_action }
 import ./roster { Duty, Pace, duties }
 import ./scoring { Tally }
 import ./shift { LastMove, Request, SavedHint }
+import ./shifts { new_years_eve, number_please }
 import ./town
 
-const last_duty = duties[duties.size - 1]
-
 test "Tab goes to a call for the doctor that has come in since the last Tab" {
-  :timed(pace) = last_duty.kind else panic("that shift isn't timed")
-  var current = Shift.open(Duty { ..last_duty, kind: :timed(Pace { ..pace, urgent_percent: 100 }) })
+  duty = duties[new_years_eve]
+  :timed(pace) = duty.kind else panic("that shift isn't timed")
+  var current = Shift.open(Duty { ..duty, kind: :timed(Pace { ..pace, urgent_percent: 100 }) })
   current.offer(Request { from: 1, to: 1, talk_ticks: 600 }, 1)
   current.offer(Request { from: 4, to: 4, talk_ticks: 600 }, 2)
   var open = Desk.open(current, 1)
@@ -26,7 +26,7 @@ test "Tab goes to a call for the doctor that has come in since the last Tab" {
 }
 
 test "Tab never passes over a more pressing call that it hasn't yet been to" (seed: u64) {
-  var open = Desk.open(Shift.open(last_duty), seed), rng = random.new(seed)
+  var open = Desk.open(Shift.open(duties[new_years_eve]), seed), rng = random.new(seed)
   open.resume()
 
   // The calls that have been selected since the last key that wasn't Tab.
@@ -54,8 +54,8 @@ test "Tab never passes over a more pressing call that it hasn't yet been to" (se
 }
 
 test "a desk that's saved at any moment comes back as a pause would leave it" (seed: u64) {
-  fumble(last_duty, seed, 200, open => {
-    back = Desk.restore(last_duty, open.saved()) else panic("it didn't come back")
+  fumble(duties[new_years_eve], seed, 200, open => {
+    back = Desk.restore(duties[new_years_eve], open.saved()) else panic("it didn't come back")
     expect back.shift == open.shift and back.phase is :paused
     expect back.selected == open.selected and back.refused == open.refused
     expect back.undo_refusal() == open.undo_refusal()
@@ -79,7 +79,7 @@ test "a hint doesn't come back if it's empty, is refused or leaves someone out" 
 
 test "nor does a lesson come back, or a selection with no call" {
   open = hinted_desk()
-  expect Desk.restore(duties[0], open.saved()) is none
+  expect Desk.restore(duties[number_please], open.saved()) is none
   expect Desk.restore(open.shift.duty, SavedDesk { ..open.saved(), selected: 11 }) is none
 }
 

@@ -4,6 +4,7 @@ import ./boards { board_of, every_shape, hold, most_moves_in_hint, plug }
 import ./chain { Chain }
 import ./roster { duties }
 import ./shift { Request }
+import ./shifts { new_years_eve }
 
 // Parking takes more room than plugging in, but every call that's parked has to be put back. So no
 // hint is wider than one in which every other move is to a cord.
@@ -26,7 +27,7 @@ test "the longest hint that any board could need fits in its two rows of 80 colu
 fn selection_text(desk: Desk) -> Text { selection(desk).map(piece => piece.text).join("") }
 
 test "the desk stops blaming a call that has hung up" {
-  var current = Shift.open(duties[duties.size - 1])
+  var current = Shift.open(duties[new_years_eve])
   expect current.inherit(Request { from: 0, to: 1, talk_ticks: 1 }, 0)
   current.offer(Request { from: 1, to: 4, talk_ticks: 600 }, 1)
   var open = Desk.open(current, 1)
@@ -40,7 +41,7 @@ test "the desk stops blaming a call that has hung up" {
 }
 
 test "the desk gives a refused move's reason for just as long as it's true" (seed: u64) {
-  var open = Desk.open(Shift.open(duties[duties.size - 1]), seed), rng = random.new(seed)
+  var open = Desk.open(Shift.open(duties[new_years_eve]), seed), rng = random.new(seed)
   open.resume()
   for _ in 0..12 {
     line: Line = rng.below(max_lines)
@@ -63,7 +64,7 @@ test "the desk gives a refused move's reason for just as long as it's true" (see
 }
 
 test "the desk stops saying that u would cut off a call once that has hung up" {
-  var current = Shift.open(duties[duties.size - 1])
+  var current = Shift.open(duties[new_years_eve])
   current.offer(Request { from: 0, to: 9, talk_ticks: 1 }, 1)
   var open = Desk.open(current, 1)
   open.resume()
@@ -86,7 +87,7 @@ type Countdown = Int where 1 <= it <= 4
 test "the bulletin gives each call that was just lost, and their whole cost, on one row" (
   countdowns: [Countdown; 6],
 ) {
-  var current = Shift.open(duties[duties.size - 1])
+  var current = Shift.open(duties[new_years_eve])
   for line in 0..6 {
     request = Request { from: line, to: 5 - line, talk_ticks: 600, is_urgent: line == 5 }
     current.offer(request, 1)

@@ -3,10 +3,11 @@ import random
 import ./desk { Action, Desk }
 import ./roster { Duty, duties }
 import ./shift { Shift }
+import ./shifts { early_turn }
 
 // Early Turn with `--seed 3`, three seconds in. Mrs Abbott is on hold, and the hint is a→1.
 pub fn hinted_desk() -> Desk {
-  var open = Desk.open(Shift.open(duties[5]), 3)
+  var open = Desk.open(Shift.open(duties[early_turn]), 3)
   open.resume()
   open.act(:select(0))
   open.act(:send(:cord))

@@ -1,4 +1,5 @@
 import ./roster { duties }
+import ./shifts { number_please }
 
 // Returns each pair of neighboring cells that a link joins.
 fn steps(link: [Point]) -> List<(Point, Point)> {
@@ -48,7 +49,7 @@ fn with_another_cord(cords: [Ends], ports: Int) -> List<List<Ends>> {
 test "any cords, in any order, fit inside the narrowest switch of every shift" {
   ports = duties.map(duty => max(duty.shape.switches, duty.shape.middles)).max()
     else panic("there are no shifts")
-  cabinet = Layout.new(duties[0].shape, min_columns, min_rows).middle[0]
+  cabinet = Layout.new(duties[number_please].shape, min_columns, min_rows).middle[0]
   var arrangements: List<List<Ends>> = [[]]
   for _ in 0..ports {
     arrangements = arrangements.flat_map(cords => with_another_cord(cords, ports))

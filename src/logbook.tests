@@ -1,9 +1,10 @@
 import ./desks { hinted_desk }
+import ./shifts { early_turn }
 
 fn hinted_logbook() -> Logbook {
   var earned = Career {}
   for index in 0..3 { earned.add(index, Record { stars: 3, score: 0 }) }
-  Logbook.new(earned, Unfinished { duty_index: 5, desk: hinted_desk() })
+  Logbook.new(earned, Unfinished { duty_index: early_turn, desk: hinted_desk() })
 }
 
 test "a logbook reads back as it was written" {

@@ -4,6 +4,7 @@ import ./desks { hinted_desk }
 import ./logbook { Unfinished }
 import ./roster
 import ./scoring
+import ./shifts { early_turn }
 
 with Fs, Disk, FileInfo, FileControl = FakeDisk.new()
 
@@ -106,7 +107,7 @@ test "a power cut at any step of a write leaves the old logbook or the new" {
 }
 
 fn with_shift() -> Logbook {
-  Logbook.new(with_record(2, 3).career, Unfinished { duty_index: 5, desk: hinted_desk() })
+  Logbook.new(with_record(2, 3).career, Unfinished { duty_index: early_turn, desk: hinted_desk() })
 }
 
 // One more step on the way to a file.

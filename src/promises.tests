@@ -1,5 +1,6 @@
 // The proofs cover every state. These run the same functions on real shifts, where none of their
 // early returns applies.
+import ./boards { first_talking }
 
 // The last shift, two seconds in, when its first lamp is lit.
 fn under_way(seed: u64) -> App {
@@ -9,14 +10,19 @@ fn under_way(seed: u64) -> App {
   state
 }
 
+// Returns a call that's talking, and the events that would put it on a cord.
+fn call_to_park(state: App) -> (Line, List<Event>) {
+  open = state.desk else panic("the roster is showing")
+  line = first_talking(open.shift.board) else panic("nobody is talking")
+  (line, [:press(:act(:select(line))), :press(:act(:send(:cord)))])
+}
+
 test "a conversation outlasts any keys, and is followed until it ends" (
   seed: u64,
   events: List<Event>,
 ) {
   state = under_way(seed)
-  line = state.desk?.shift.board.calls.find_where(call => call?.place is some(:through(_)))
-    else panic("nobody is talking")
-  park: List<Event> = [:press(:act(:select(line))), :press(:act(:send(:cord)))]
+  (line, park) = call_to_park(state)
   expect conversation_is_never_cut_short(
     state,
     line,
@@ -42,9 +48,7 @@ test "a parked call is followed through any keys, until u is pressed twice" (
   events: List<Event>,
 ) {
   state = under_way(seed)
-  line = state.desk?.shift.board.calls.find_where(call => call?.place is some(:through(_)))
-    else panic("nobody is talking")
-  park: List<Event> = [:press(:act(:select(line))), :press(:act(:send(:cord)))]
+  (_, park) = call_to_park(state)
   expect undo_takes_back_just_the_last_move(
     state,
     park + events + List.filled(2, Event.press(:act(:undo))),

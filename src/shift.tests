@@ -1,5 +1,6 @@
 import ./boards { hold, plug }
 import ./roster { duties }
+import ./shifts { hold_the_line, leapfrog, make_way, number_please }
 
 fn after_moves(duty: Duty, moves: [Move]) -> Shift {
   var current = Shift.open(duty)
@@ -18,25 +19,25 @@ test "each lesson takes the moves that it was designed for, and none is over bef
 
 test "a lesson isn't over until the call on hold is put back" {
   moves = [hold(0), plug(1, 0), plug(4, 0), plug(0, 1)]
-  expect not after_moves(duties[2], moves[..3]).is_over()
-  expect after_moves(duties[2], moves).is_over()
+  expect not after_moves(duties[hold_the_line], moves[..3]).is_over()
+  expect after_moves(duties[hold_the_line], moves).is_over()
 }
 
 test "a lesson's stars go by the number of moves" {
   solution: List<Move> = [plug(0, 1), plug(1, 0)]
   dither: List<Move> = [plug(4, 1), plug(4, 0)]
-  expect after_moves(duties[1], solution).stars() == 3
-  expect after_moves(duties[1], dither + solution).stars() == 2
-  expect after_moves(duties[1], dither + dither + solution).stars() == 1
+  expect after_moves(duties[make_way], solution).stars() == 3
+  expect after_moves(duties[make_way], dither + solution).stars() == 2
+  expect after_moves(duties[make_way], dither + dither + solution).stars() == 1
 }
 
 test "a move that's refused isn't counted" {
-  var current = Shift.open(duties[1])
+  var current = Shift.open(duties[make_way])
   expect current.make(plug(1, 0)) == :blocked(0) and current.tally.moves == 0
 }
 
 test "a hint shortens as it's followed, and costs the third star" {
-  var current = Shift.open(duties[3])
+  var current = Shift.open(duties[leapfrog])
   current.ask_for_hint(1)
   moves = current.hint?.chain.moves else panic("no hint")
   for done, move in moves {
@@ -48,7 +49,7 @@ test "a hint shortens as it's followed, and costs the third star" {
 }
 
 test "a hint outlasts a refused move, but not a different one" {
-  var current = Shift.open(duties[1])
+  var current = Shift.open(duties[make_way])
   current.ask_for_hint(1)
   expect current.make(plug(1, 0)) is not none and current.hint is not none
   expect current.make(hold(4)) is none and current.hint is none
@@ -117,7 +118,7 @@ test "a call on hold drops when its countdown ends, even if the talk was nearly 
 }
 
 test "no time passes in a lesson or during a hint" {
-  var lesson = Shift.open(duties[1]), hinted = timed_shift()
+  var lesson = Shift.open(duties[make_way]), hinted = timed_shift()
   hinted.ask_for_hint(0)
   expect lesson.ticks_until_gone(1) == 0 and hinted.ticks_until_gone(0) == 0
   hinted.dismiss_hint()
@@ -135,12 +136,12 @@ test "closing time waits for the last caller, and cuts nobody off" {
 }
 
 test "a move that's taken back leaves a lesson as it was" {
-  var current = after_moves(duties[1], [each(plug(4, 1), hold(4))])
-  expect current.undo() == 4 and current == Shift.open(duties[1])
+  var current = after_moves(duties[make_way], [each(plug(4, 1), hold(4))])
+  expect current.undo() == 4 and current == Shift.open(duties[make_way])
 }
 
 test "only the last move can be taken back, until there's another" {
-  var current = after_moves(duties[1], [plug(4, 1), plug(0, 1)])
+  var current = after_moves(duties[make_way], [plug(4, 1), plug(0, 1)])
   expect current.undo() == 0
   once = current
   expect current.undo() is none and current == once
@@ -176,7 +177,7 @@ test "a move isn't taken back once its call has ended, even if the line has a ne
 }
 
 test "taking a move back puts away a hint, even one that starts with the way back" {
-  var current = after_moves(duties[0], [plug(0, 0), hold(0)])
+  var current = after_moves(duties[number_please], [plug(0, 0), hold(0)])
   current.ask_for_hint(1)
   expect current.hint?.chain.moves == [plug(0, 0), plug(1, 1)]
   expect current.undo() == 0 and current.hint is none and current.tally.hints == 1

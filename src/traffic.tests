@@ -1,6 +1,7 @@
 import ./board { Shape }
 import ./boards { fewest_moves, hold, tangled_board }
 import ./roster { Duty, duties }
+import ./shifts { new_years_eve }
 
 const timed_duties: List<Duty> = duties.filter(duty => duty.kind is :timed(_))
 
@@ -49,7 +50,7 @@ test "a quick operator can serve everyone, and has real tangles to undo" {
 }
 
 test "the last shift is too much for a slow operator" {
-  expect work(duties[duties.size - 1], 1, 40, (_, _) => {}).shift.stars() < 2
+  expect work(duties[new_years_eve], 1, 40, (_, _) => {}).shift.stars() < 2
 }
 
 test "lamps keep to the shift's limits, and only urgent calls go to the doctor" {

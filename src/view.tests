@@ -1,13 +1,17 @@
 // A Session runs the view with no terminal.
 import random
 import ./board { Board, Call, Line, Shape, Target, max_lines }
-import ./boards { hold }
+import ./boards { first_talking, hold }
 import ./career { Career, Record }
 import ./desk { Desk }
 import ./logbook { Logbook }
 import ./roster { Duty }
 import ./shift { Request, Shift }
 import ./planner
+import ./shifts {
+  early_turn, full_house, hold_the_line, influenza, leapfrog, make_way, new_years_eve,
+  number_please, the_gale,
+}
 
 const up = "\x1b[A"
 const down = "\x1b[B"
@@ -45,26 +49,26 @@ test "the roster lists every shift, and q quits from it" {
   screen = player.screen()
   expect roster.duties.all(duty => screen.contains(duty.title))
   _ = player.press(up)
-  expect player.state.duty_index == roster.duties.size - 1
+  expect player.state.duty_index == new_years_eve
   _ = player.press("q")
   expect player.session.has_quit()
 }
 
 test "a lesson is won with single keys, and Enter goes on to the next" {
-  var player = Player.on_duty(0)
+  var player = Player.on_duty(number_please)
   expect player.press("\ra1b2").contains("★★★  Everyone is through, in 2 moves")
   expect player.press("\r").contains("Make Way")
   expect player.press("q").contains("★★★") and not player.session.has_quit()
 }
 
 test "the roster keeps the best result" {
-  var player = Player.on_duty(0)
+  var player = Player.on_duty(number_please)
   expect player.press("a1b2ra121b2").contains("★★☆")
   expect player.press("q").contains("★★★")
 }
 
 test "the desk says who is in the way, and why a move was refused" {
-  var player = Player.on_duty(2)
+  var player = Player.on_duty(hold_the_line)
   expect player.press("1").contains("Press a letter")
   expect player.press("b").contains("[1] blocked by a  [2] blocked by c")
   expect player.press("1").contains("Mrs Abbott (a) is on a link that it needs.")
@@ -74,7 +78,7 @@ test "the desk says who is in the way, and why a move was refused" {
 }
 
 test "the arrows go round all the calls, and Tab round those that need the operator" {
-  var player = Player.on_duty(1)
+  var player = Player.on_duty(make_way)
   for (keys, line) in [(up, 4), (down, 0), ("\t", 1), ("C \t", 1), ("\t", 2)] {
     _ = player.press(keys)
     expect player.desk().selected == line
@@ -82,7 +86,7 @@ test "the arrows go round all the calls, and Tab round those that need the opera
 }
 
 test "Tab after a move goes to the most pressing of the other calls" {
-  var player = Player.on_duty(4)
+  var player = Player.on_duty(full_house)
   for (keys, line) in [("c \t", 1), ("b\t", 2), ("\t", 1), ("\t", 11), ("\t", 2)] {
     _ = player.press(keys)
     expect player.desk().selected == line
@@ -116,7 +120,7 @@ test "every briefing fits on the desk" {
 }
 
 test "a terminal that's too small says so, and takes no moves" {
-  var player = Player.on_duty(0)
+  var player = Player.on_duty(number_please)
   player.session.resize(each((79, 24), (80, 23), (40, 5)))
   expect player.screen().contains("needs a terminal of 80 by 24")
   _ = player.press("a1")
@@ -136,7 +140,7 @@ fn keys_in_hint(screen: Str) -> Text {
 }
 
 test "the hint shows the whole chain, and the keys for its next move" {
-  var player = Player.on_duty(2)
+  var player = Player.on_duty(hold_the_line)
   screen = player.press("?")
   expect screen.contains("Hint for b Mr Bloom:  a→park b→1 e→1 a→2")
   expect screen.contains("a then Space makes the next move")
@@ -145,7 +149,7 @@ test "the hint shows the whole chain, and the keys for its next move" {
 }
 
 test "after any fumbling, typing what the hint shows puts its caller through" (seed: Int) {
-  var rng = random.new(seed), player = Player.on_duty(each(2, 3, 4))
+  var rng = random.new(seed), player = Player.on_duty(each(hold_the_line, leapfrog, full_house))
   for _ in 0..rng.below(60) {
     _ = player.press("{town.letter(rng.below(12))}{Char("123  "[rng.below(5)])}")
   }
@@ -158,10 +162,6 @@ test "after any fumbling, typing what the hint shows puts its caller through" (s
   expect end.is_connected(shown.line) and end.count_at(:on_hold) == 0
 }
 
-const early_turn = 5
-const influenza = 7
-const new_years_eve = 10
-
 // Lets time pass a tick at a time, as it does on a real terminal.
 fn Player.wait(edit self, time: Duration) -> Text {
   for _ in 0..time.ms() / 100 {
@@ -173,8 +173,7 @@ fn Player.wait(edit self, time: Duration) -> Text {
 }
 
 fn Player.park_first_call(edit self) -> Line {
-  line = @desk().shift.board.calls.find_where(call => call?.place is some(:through(_)))
-    else panic("nobody is talking")
+  line = first_talking(@desk().shift.board) else panic("nobody is talking")
   _ = @press("{town.letter(line)} ")
   line
 }
@@ -478,7 +477,7 @@ test "under random keys, no link is shared, and no conversation drops without te
 test "nor does one drop unwarned with any seed, while the game is paused and resized" (seed: u64) {
   set_time_limit(120s)
   var rng = random.new(seed), ticks_warned = [0; max_lines]
-  var player = Player.on_duty(rng.between(new_years_eve - 2, new_years_eve), seed)
+  var player = Player.on_duty(rng.between(the_gale, new_years_eve), seed)
   _ = player.press("\r")
   while player.desk().shift.tally.dropped == 0 and not player.desk().shift.is_over() {
     current = player.desk().shift
@@ -486,7 +485,7 @@ test "nor does one drop unwarned with any seed, while the game is paused and res
       player.session.resize((rng.between(70, 120), rng.between(20, 40)))
     }
 
-    talking = current.board.calls.find_where(call => call?.place is some(:through(_)))
+    talking = first_talking(current.board)
     keys: Text = match rng.below(40) {
       _ if not player.state.is_clock_running() => "\rx"
       _ if current.board.count_at(:on_hold) == 0 and talking is some(line) => "{town.letter(line)} "
@@ -631,8 +630,6 @@ test "a freeze pauses a hint too, leaves a question up, and lets no key through"
   expect player.wait(1s) == frozen and player.desk().shift == before
 }
 
-const hold_the_line = 2
-
 // Starts outside practice, with a star in each of these shifts.
 fn Player.with_stars(starred: [roster.DutyIndex]) -> Player {
   var earned = Career {}
@@ -667,7 +664,7 @@ test "a star in Hold the Line opens Early Turn, and nothing else" {
 
 test "a report offers the roster if the next shift is locked" {
   is_locked = each(true, false)
-  var player = Player.with_stars(if is_locked { [3] } else { [hold_the_line] })
+  var player = Player.with_stars(if is_locked { [leapfrog] } else { [hold_the_line] })
   _ = player.press(down.repeat(4) + "\r")
   while not player.desk().shift.is_over() { _ = player.press(keys_in_hint(player.press("?"))) }
   expect player.screen().contains(if is_locked { "Enter roster" } else { "Enter next shift" })
@@ -678,7 +675,7 @@ test "a report offers the roster if the next shift is locked" {
 fn Player.logbook_text(self) -> Text { @state.logbook()?.encode() else panic("this is practice") }
 
 fn Player.on_early_turn() -> Player {
-  var player = Player.with_stars([0, 1, 2, 3, 4])
+  var player = Player.with_stars([number_please, make_way, hold_the_line, leapfrog, full_house])
   _ = player.press("\r\r")
   player
 }
@@ -767,8 +764,6 @@ test "a star on a second try at Early Turn opens Market Day" {
   expect screen.contains("Market Day") and screen.contains("The shift lasts 2:00.")
 }
 
-const make_way = 1
-const leapfrog = 3
 const nothing_to_take_back = "Nothing to take back."
 
 // Says whether a caller is through a middle switch, by the letter and the number on the screen.
@@ -882,7 +877,7 @@ test "u does nothing on the roster, a briefing or a report" {
 }
 
 test "a u that's refused doesn't lose Tab's place" {
-  var player = Player.on_duty(4)
+  var player = Player.on_duty(full_house)
   _ = player.press("c d ub\t\t")
   expect player.desk().selected == 1 and player.press("u").contains(nothing_to_take_back)
   _ = player.press("\t")
