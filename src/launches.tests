@@ -4,11 +4,10 @@ import io
 import server/scenarios {
   main_host, power_loss, read_file, run_command, set_disk_fault, write_file,
 }
+import ./keys_and_rows { advice_row, down, heading_row, up }
 import ./main as program
 import ./remote { RemoteTerminal }
 
-const up = "\x1b[A"
-const down = "\x1b[B"
 const path = "office/log"
 
 const three_lessons = `{"records":{"Number, Please":{"stars":3,"score":0},"Make Way":{"stars":3,"score":0},"Hold the Line":{"stars":3,"score":0}}}`
@@ -69,7 +68,7 @@ fn watch_lamps(edit terminal: RemoteTerminal, text: Str, edit lamps: List<Text>)
 }
 
 fn waiting(screen: Str) -> List<Text> {
-  row = screen.lines()[21].strip_prefix("Waiting:  ") else return []
+  row = advice_row(screen).strip_prefix("Waiting:  ") else return []
   row.split_text("  ").map(entry => Text(entry.cut_last(' ').0))
 }
 
@@ -133,7 +132,7 @@ test "a kill forgets at most five seconds, and doesn't bring back a shift that w
 
     terminal = launch()
     screen = terminal.screen()
-    expect screen.contains("Paused.") and "1:10" <= screen.lines()[0].last_bytes(4) <= "1:15"
+    expect screen.contains("Paused.") and "1:10" <= heading_row(screen).last_bytes(4) <= "1:15"
     _ = terminal.press(each("qy", "ry"))
     kill(terminal)
     expect standing(launch().screen(), "Early Turn") == ""
@@ -412,7 +411,7 @@ test "the clock and the keys go on while the disk hangs, and the last move is sa
     for clock in ["1:28", "1:27", "1:26", "1:25"] {
       expect terminal.press("a").contains("a Mrs Abbott →")
       expect terminal.press("l").contains("Press a letter")
-      expect terminal.wait(800ms).lines()[0].ends_with(clock)
+      expect heading_row(terminal.wait(800ms)).ends_with(clock)
     }
 
     expect terminal.press("a ").contains("Mrs Abbott drops in 20s")

@@ -2,6 +2,7 @@
 import tasks
 import extra/tui
 import server/scenarios { HostProcess, start_command }
+import ./keys_and_rows { heading_row, up }
 import ./main as program
 
 pub type RemoteTerminal {
@@ -29,7 +30,7 @@ fn RemoteTerminal.on_duty(lag: Duration = 0s, answers: Bool = true) -> RemoteTer
   }
 
   expect remote.wait(lag + 100ms).contains("take the shift")
-  _ = remote.press("\x1b[A\r")
+  _ = remote.press("{up}\r")
   expect remote.wait(lag).contains("The shift lasts 3:00.")
   remote.game.type_text("\r")
   remote
@@ -79,7 +80,7 @@ fn RemoteTerminal.freeze(edit self, time: Duration) {
 
 // Reads the clock in the heading.
 fn seconds_left(screen: Str) -> Int {
-  clock = screen.lines()[0].last_bytes(4)
+  clock = heading_row(screen).last_bytes(4)
   (minutes, seconds) = (clock[..1].to_int(), clock[2..].to_int())
   60 * (minutes else panic("there's no clock")) + (seconds else panic("there's no clock"))
 }

@@ -1,10 +1,12 @@
-// A Session runs the view with no terminal.
 import random
 import ./board { Board, Call, Line, Shape, Target, max_lines }
 import ./boards { first_talking, hold }
-import ./career { Career, Record }
 import ./desk { Desk }
+import ./keys_and_rows {
+  advice_row, bulletin_row, down, heading_row, keys_row, rows_down_to_cords, selection_row, up,
+}
 import ./logbook { Logbook }
+import ./play/player { Player, keys_in_hint, keys_to_carry_on, random_move }
 import ./roster { Duty }
 import ./shift { Request, Shift }
 import ./planner
@@ -13,39 +15,8 @@ import ./shifts {
   number_please, the_gale,
 }
 
-const up = "\x1b[A"
-const down = "\x1b[B"
-
-type Player { state: App, session: ui.Session, is_frozen: Bool = false }
-
-fn Player.new(seed: u64 = 1) -> Player {
-  var player = Player { state: App.practice(seed), session: ui.Session.new((80, 24)) }
-  _ = player.screen()
-  player
-}
-
-// Chooses a shift on the roster, and takes it.
-fn Player.on_duty(index: Size, seed: u64 = 1) -> Player {
-  var player = Player.new(seed)
-  _ = player.press(down.repeat(index) + "\r")
-  player
-}
-
-fn Player.screen(edit self) -> Text {
-  @session
-    .render((edit provider) => with ui.View = edit provider { show(edit @state, @is_frozen) })
-    .text()
-}
-
-fn Player.press(edit self, keys: Str) -> Text {
-  @session.send_keys(keys)
-  @screen()
-}
-
-fn Player.desk(self) -> Desk { @state.desk else panic("the roster is showing") }
-
 test "the roster lists every shift, and q quits from it" {
-  var player = Player.new()
+  var player = Player.practice()
   screen = player.screen()
   expect roster.duties.all(duty => screen.contains(duty.title))
   _ = player.press(up)
@@ -55,20 +26,20 @@ test "the roster lists every shift, and q quits from it" {
 }
 
 test "a lesson is won with single keys, and Enter goes on to the next" {
-  var player = Player.on_duty(number_please)
+  var player = Player.open_practice(number_please)
   expect player.press("\ra1b2").contains("★★★  Everyone is through, in 2 moves")
   expect player.press("\r").contains("Make Way")
   expect player.press("q").contains("★★★") and not player.session.has_quit()
 }
 
 test "the roster keeps the best result" {
-  var player = Player.on_duty(number_please)
+  var player = Player.open_practice(number_please)
   expect player.press("a1b2ra121b2").contains("★★☆")
   expect player.press("q").contains("★★★")
 }
 
 test "the desk says who is in the way, and why a move was refused" {
-  var player = Player.on_duty(hold_the_line)
+  var player = Player.open_practice(hold_the_line)
   expect player.press("1").contains("Press a letter")
   expect player.press("b").contains("[1] blocked by a  [2] blocked by c")
   expect player.press("1").contains("Mrs Abbott (a) is on a link that it needs.")
@@ -78,7 +49,7 @@ test "the desk says who is in the way, and why a move was refused" {
 }
 
 test "the arrows go round all the calls, and Tab round those that need the operator" {
-  var player = Player.on_duty(make_way)
+  var player = Player.open_practice(make_way)
   for (keys, line) in [(up, 4), (down, 0), ("\t", 1), ("C \t", 1), ("\t", 2)] {
     _ = player.press(keys)
     expect player.desk().selected == line
@@ -86,7 +57,7 @@ test "the arrows go round all the calls, and Tab round those that need the opera
 }
 
 test "Tab after a move goes to the most pressing of the other calls" {
-  var player = Player.on_duty(full_house)
+  var player = Player.open_practice(full_house)
   for (keys, line) in [("c \t", 1), ("b\t", 2), ("\t", 1), ("\t", 11), ("\t", 2)] {
     _ = player.press(keys)
     expect player.desk().selected == line
@@ -115,32 +86,20 @@ test "each letter selects its own line, each digit is its own switch, and no oth
 
 test "every briefing fits on the desk" {
   index = each(0..roster.duties.size)
-  var player = Player.on_duty(index)
+  var player = Player.open_practice(index)
   expect player.screen().words().list().join(" ").contains(roster.duties[index].briefing)
 }
 
 test "a terminal that's too small says so, and takes no moves" {
-  var player = Player.on_duty(number_please)
+  var player = Player.open_practice(number_please)
   player.session.resize(each((79, 24), (80, 23), (40, 5)))
   expect player.screen().contains("needs a terminal of 80 by 24")
   _ = player.press("a1")
   expect player.desk().shift.tally.moves == 0
 }
 
-// Reads the hint off the screen, and returns the keys that it says to press.
-fn keys_in_hint(screen: Str) -> Text {
-  var keys = ""
-  for word in screen.words() {
-    if word.cut_text("→") is (call, some(target)) and not call.is_empty() {
-      keys.add(call + if target == "park" { " " } else { target })
-    }
-  }
-
-  keys
-}
-
 test "the hint shows the whole chain, and the keys for its next move" {
-  var player = Player.on_duty(hold_the_line)
+  var player = Player.open_practice(hold_the_line)
   screen = player.press("?")
   expect screen.contains("Hint for b Mr Bloom:  a→park b→1 e→1 a→2")
   expect screen.contains("a then Space makes the next move")
@@ -149,7 +108,8 @@ test "the hint shows the whole chain, and the keys for its next move" {
 }
 
 test "after any fumbling, typing what the hint shows puts its caller through" (seed: Int) {
-  var rng = random.new(seed), player = Player.on_duty(each(hold_the_line, leapfrog, full_house))
+  var rng = random.new(seed)
+  var player = Player.open_practice(each(hold_the_line, leapfrog, full_house))
   for _ in 0..rng.below(60) {
     _ = player.press("{town.letter(rng.below(12))}{Char("123  "[rng.below(5)])}")
   }
@@ -162,24 +122,8 @@ test "after any fumbling, typing what the hint shows puts its caller through" (s
   expect end.is_connected(shown.line) and end.count_at(:on_hold) == 0
 }
 
-// Lets time pass a tick at a time, as it does on a real terminal.
-fn Player.wait(edit self, time: Duration) -> Text {
-  for _ in 0..time.ms() / 100 {
-    @session.advance(100ms)
-    _ = @screen()
-  }
-
-  @screen()
-}
-
-fn Player.park_first_call(edit self) -> Line {
-  line = first_talking(@desk().shift.board) else panic("nobody is talking")
-  _ = @press("{town.letter(line)} ")
-  line
-}
-
 test "a timed shift waits for Enter, and then lamps light" {
-  var player = Player.on_duty(early_turn)
+  var player = Player.open_practice(early_turn)
   expect player.wait(5s).contains("A call that's parked for 20 seconds drops.")
   expect player.desk().shift.ticks_worked == 0
   _ = player.press("\r")
@@ -188,8 +132,7 @@ test "a timed shift waits for Enter, and then lamps light" {
 }
 
 test "a parked call counts down on the screen, sounds the alarm, and only then drops" {
-  var player = Player.on_duty(early_turn)
-  _ = player.press("\r")
+  var player = Player.begin_practice(early_turn)
   name = town.callers[player.park_first_call()].name
   for seconds in reverse 1..=20 {
     warning = if seconds > 5 { "drops in" } else { "DROPS IN" }
@@ -202,8 +145,7 @@ test "a parked call counts down on the screen, sounds the alarm, and only then d
 }
 
 test "no time passes during a pause or a hint, or while the terminal is too small" {
-  var player = Player.on_duty(early_turn)
-  _ = player.press("\r")
+  var player = Player.begin_practice(early_turn)
   _ = player.park_first_call()
   (keys, size) = each(("p", (80, 24)), ("\x1b", (80, 24)), ("?", (80, 24)), ("", (60, 20)))
   player.session.resize(size)
@@ -212,23 +154,20 @@ test "no time passes during a pause or a hint, or while the terminal is too smal
   expect player.desk().shift.ticks_worked == 0
 
   player.session.resize((80, 24))
-  _ = player.press(keys.replace("?", "x"))
+  _ = player.press(keys_to_carry_on(keys))
   _ = player.wait(1s)
   expect player.desk().shift.ticks_worked == 10
 }
 
 test "a stall of any length counts as one tick" {
-  var player = Player.on_duty(early_turn)
-  _ = player.press("\r")
+  var player = Player.begin_practice(early_turn)
   player.session.advance(10m)
   _ = player.screen()
   expect player.desk().shift.ticks_worked == 1
 }
 
 test "no moves are made during a pause or a question" {
-  var player = Player.on_duty(early_turn)
-  _ = player.press("\r")
-  _ = player.wait(2s)
+  var player = Player.begin_practice(early_turn, then_wait: 2s)
   (key, heading) =
     each(("p", "Paused."), ("q", "Leave the shift?"), ("r", "Start the shift again?"))
   expect player.press(key).contains(heading)
@@ -238,8 +177,7 @@ test "no moves are made during a pause or a question" {
 }
 
 test "a whole shift can be worked by hints alone, and goes on the roster" {
-  var player = Player.on_duty(influenza)
-  _ = player.press("\r")
+  var player = Player.begin_practice(influenza)
   while not player.desk().shift.is_over() {
     _ = player.wait(2s)
     _ = player.press(keys_in_hint(player.press("?")))
@@ -326,12 +264,7 @@ fn Player.facing(tangle: Tangle) -> Player {
   }
 
   current.offer(Request { from: tangle.caller.0, to: tangle.caller.1, talk_ticks: 600 }, 5)
-  var player = Player {
-    state: App.practice(1, Desk.open(current, 1)),
-    session: ui.Session.new((80, 24)),
-  }
-
-  _ = player.screen()
+  var player = Player.new(App.practice(1, Desk.open(current, 1)))
   _ = player.press("\r")
   player
 }
@@ -380,7 +313,7 @@ test "both cords warn for all ten seconds at any size, whatever else the desk is
   for seconds in reverse 1..=10 {
     keys = chatter[seconds % chatter.size]
     warning = "{if seconds > 5 { "drops in" } else { "DROPS IN" }} {seconds}s"
-    for screen in [player.press(keys), player.press(keys.replace("?", "x")), player.wait(900ms)] {
+    for screen in [player.press(keys), player.press(keys_to_carry_on(keys)), player.wait(900ms)] {
       expect held.all(
         line => screen.contains("{town.letter(line)} {town.callers[line].name} {warning}")
       )
@@ -393,8 +326,7 @@ test "both cords warn for all ten seconds at any size, whatever else the desk is
 }
 
 test "a call that's parked just before a tick loses less than that tick from its ten seconds" {
-  var player = Player.on_duty(new_years_eve)
-  _ = player.press("\r")
+  var player = Player.begin_practice(new_years_eve)
   player.session.advance(99ms)
   line = player.park_first_call()
   for step in List.filled(1, 1ms) + List.filled(98, 100ms) + [99ms] {
@@ -454,15 +386,10 @@ fn Player.watch_tick(edit self, keys: Str, edit ticks_warned: [Int; max_lines]) 
   expect not has_shared_link(after.board)
 }
 
-fn random_move(edit rng: random.Rng) -> Text {
-  "{town.letter(rng.below(12))}{Char("12341234  "[rng.below(10)])}"
-}
-
 test "under random keys, no link is shared, and no conversation drops without ten seconds' warning" {
   set_time_limit(120s)
-  var player = Player.on_duty(each(early_turn..roster.duties.size)), rng = random.new(1)
+  var player = Player.begin_practice(each(early_turn..=new_years_eve)), rng = random.new(1)
   var ticks_warned = [0; max_lines]
-  _ = player.press("\r")
   while not player.desk().shift.is_over() {
     keys = if rng.below(4) == 0 { random_move(edit rng) } else { "" }
     hint_key = if player.desk().shift.hint is none { "?" } else { "x" }
@@ -477,8 +404,7 @@ test "under random keys, no link is shared, and no conversation drops without te
 test "nor does one drop unwarned with any seed, while the game is paused and resized" (seed: u64) {
   set_time_limit(120s)
   var rng = random.new(seed), ticks_warned = [0; max_lines]
-  var player = Player.on_duty(rng.between(the_gale, new_years_eve), seed)
-  _ = player.press("\r")
+  var player = Player.begin_practice(rng.between(the_gale, new_years_eve), seed)
   while player.desk().shift.tally.dropped == 0 and not player.desk().shift.is_over() {
     current = player.desk().shift
     if rng.below(if player.screen().contains("needs a terminal") { 3 } else { 30 }) == 0 {
@@ -503,7 +429,7 @@ test "nor does one drop unwarned with any seed, while the game is paused and res
 }
 
 test "any keys, at any size, leave the game standing" (choices: List<u8>, size: (u8, u8)) {
-  var player = Player.on_duty(choices.size % roster.duties.size)
+  var player = Player.open_practice(choices.size % roster.duties.size)
   player.session.resize((70 + size.0 % 70, 20 + size.1 % 30))
   keys = [
     "\r",
@@ -537,21 +463,13 @@ test "any keys, at any size, leave the game standing" (choices: List<u8>, size: 
   }
 }
 
-// New Year's Eve with `--seed 3`, two seconds in.
-fn Player.under_way() -> Player {
-  var player = Player.on_duty(new_years_eve, 3)
-  _ = player.press("\r")
-  _ = player.wait(2s)
-  player
-}
-
 test "a held q only asks whether to leave, and it takes y to do that" {
-  var player = Player.under_way()
+  var player = Player.begin_practice(new_years_eve, seed: 3, then_wait: 2s)
   before = player.screen()
   asked = player.press("q".repeat(30))
   expect asked.contains("Leave the shift?") and not player.session.has_quit()
-  expect asked.lines()[..19] == before.lines()[..19]  // the heading, the board and the cords
-  expect asked.lines()[23] == "y leave the shift  Enter carry on"
+  expect rows_down_to_cords(asked) == rows_down_to_cords(before)
+  expect keys_row(asked) == "y leave the shift  Enter carry on"
   expect player.wait(5s) == asked
   expect player.press("\r") == before and player.press("y") == before
 
@@ -561,19 +479,19 @@ test "a held q only asks whether to leave, and it takes y to do that" {
 }
 
 test "a held r only asks whether to start again, and no moves are made meanwhile" {
-  var player = Player.under_way()
+  var player = Player.begin_practice(new_years_eve, seed: 3, then_wait: 2s)
   asked = player.press("pq" + "r".repeat(30))
   expect asked.contains("Start the shift again?") and not asked.contains("Leave the shift?")
-  expect asked.lines()[23] == "y start again  Enter carry on"
+  expect keys_row(asked) == "y start again  Enter carry on"
   expect player.press("a2") == asked and player.desk().shift.tally.moves == 0
 
   screen = player.press("y")
-  expect screen.contains("The shift lasts 3:00.") and screen.lines()[0].ends_with("3:00")
+  expect screen.contains("The shift lasts 3:00.") and heading_row(screen).ends_with("3:00")
   expect player.press("q").contains("take the shift")
 }
 
 test "Enter, p and Esc withdraw a question, which has changed nothing, and other keys leave it up" {
-  var player = Player.under_way()
+  var player = Player.begin_practice(new_years_eve, seed: 3, then_wait: 2s)
   _ = player.park_first_call()
   before = player.press("?")
   asked = player.press(each("q", "r", "rq", "pr"))
@@ -582,7 +500,7 @@ test "Enter, p and Esc withdraw a question, which has changed nothing, and other
 }
 
 test "q and y do nothing while the terminal is too small" {
-  var player = Player.under_way()
+  var player = Player.begin_practice(new_years_eve, seed: 3, then_wait: 2s)
   for (asking, unseen) in [("", "qqy"), ("q", "y")] {
     before = player.press(asking)
     expect before.contains("Leave the shift?") == (asking == "q")
@@ -599,8 +517,7 @@ test "whatever is pressed at any size, a shift is abandoned just by y at a quest
 ) {
   set_time_limit(120s)
   keys = ["q", "Q", "r", "R", "y", "Y", "p", "\r", "\x1b", "n", "a", " ", "1", "?", "x", "u"]
-  var player = Player.on_duty(new_years_eve, seed), rng = random.new(seed)
-  _ = player.press("\r")
+  var player = Player.begin_practice(new_years_eve, seed), rng = random.new(seed)
   _ = player.wait(100ms)
   for _ in 0..20 {
     player.session.resize(if rng.below(4) == 0 { (60, 20) } else { (80, 24) })
@@ -617,7 +534,7 @@ test "whatever is pressed at any size, a shift is abandoned just by y at a quest
 }
 
 test "a freeze pauses a hint too, leaves a question up, and lets no key through" {
-  var player = Player.under_way()
+  var player = Player.begin_practice(new_years_eve, seed: 3, then_wait: 2s)
   (key, heading) =
     each(("", "Paused."), ("?", "Paused."), ("p", "Paused."), ("q", "Leave the shift?"))
   _ = player.press(key)
@@ -628,19 +545,6 @@ test "a freeze pauses a hint too, leaves a question up, and lets no key through"
 
   player.is_frozen = false
   expect player.wait(1s) == frozen and player.desk().shift == before
-}
-
-// Starts outside practice, with a star in each of these shifts.
-fn Player.with_stars(starred: [roster.DutyIndex]) -> Player {
-  var earned = Career {}
-  for index in starred { earned.add(index, Record { stars: 1, score: 0 }) }
-  Player.with_logbook(Logbook.new(earned))
-}
-
-fn Player.with_logbook(kept: Logbook, seed: u64 = 3) -> Player {
-  var player = Player { state: App.new(seed, kept), session: ui.Session.new((80, 24)) }
-  _ = player.screen()
-  player
 }
 
 test "a locked shift says what would open it, and Enter does nothing there" {
@@ -672,17 +576,9 @@ test "a report offers the roster if the next shift is locked" {
     .contains(if is_locked { "☼ Early Turn" } else { "The shift lasts 1:30." })
 }
 
-fn Player.logbook_text(self) -> Text { @state.logbook()?.encode() else panic("this is practice") }
-
-fn Player.on_early_turn() -> Player {
-  var player = Player.with_stars([number_please, make_way, hold_the_line, leapfrog, full_house])
-  _ = player.press("\r\r")
-  player
-}
-
 test "a shift that comes back shows what a paused one does, whatever is pressed next" (seed: Int) {
   set_time_limit(120s)
-  var stayed = Player.on_early_turn(), rng = random.new(seed)
+  var stayed = Player.begin_early_turn_with_logbook(), rng = random.new(seed)
   for _ in 0..rng.below(6) {
     for _ in 0..rng.below(60) { stayed.state.tick() }
     _ = stayed.press(random_move(edit rng) + ["", "", "\t", "?", "u"][rng.below(5)])
@@ -701,7 +597,7 @@ test "a shift that comes back shows what a paused one does, whatever is pressed 
 }
 
 test "a lesson isn't kept, nor a shift that hasn't begun, or that was left or restarted" {
-  var player = Player.on_early_turn()
+  var player = Player.begin_early_turn_with_logbook()
   (keys, is_kept) =
     each(("", true), ("q", true), ("qy", false), ("ry", false), ("qy{up}\ra2", false))
   _ = player.press(keys)
@@ -712,7 +608,7 @@ const digits = ascii_set("0123456789")
 
 test "with any one number changed, a logbook is refused or can be played and saved" {
   set_time_limit(120s)
-  var first = Player.on_early_turn()
+  var first = Player.begin_early_turn_with_logbook()
   for _ in 0..300 { first.state.tick() }
   _ = first.press("a ?4")
   whole = first.logbook_text()
@@ -734,7 +630,12 @@ test "with any one number changed, a logbook is refused or can be played and sav
 test "s is offered, and asks to save, only in a pause that can be seen, outside practice" {
   keys = each("", "a0", "?", "q", "pr", "ry", "qy", "qy{up}\r", "p", "\x1b")
   is_practice = each(false, true)
-  var player = if is_practice { Player.under_way() } else { Player.on_early_turn() }
+  var player = if is_practice {
+    Player.begin_practice(new_years_eve, seed: 3, then_wait: 2s)
+  } else {
+    Player.begin_early_turn_with_logbook()
+  }
+
   before = player.press(keys)
   is_offered = keys is "p" | "\x1b" and not is_practice
   expect before.contains("s save and quit") == is_offered
@@ -746,7 +647,7 @@ test "s is offered, and asks to save, only in a pause that can be seen, outside 
 }
 
 test "a star on a second try at Early Turn opens Market Day" {
-  var player = Player.on_early_turn()
+  var player = Player.begin_early_turn_with_logbook()
   while not player.desk().shift.is_over() { player.state.tick() }
   expect player.screen().contains("Enter roster")
   _ = player.press("r\r")
@@ -772,16 +673,13 @@ fn Player.is_through(self, letter: Char, middle: Int) -> Bool {
     and @desk().shift.board.place_of(line) == :through(middle - 1)
 }
 
-// The row that names the selected call, and says why a key was refused.
-fn selection_row(screen: Str) -> Text { screen.lines()[19] }
-
 test "a slip that's taken back doesn't cost the third star, and the row of keys is whole" {
-  var player = Player.on_duty(make_way, 3)
+  var player = Player.open_practice(make_way, seed: 3)
   screen = player.press("u")
   expect selection_row(screen) == nothing_to_take_back and screen.contains("Moves 0")
   for key in "e2ua2b".chars {
     shown = player.press("{key}")
-    expect shown.lines()[23]
+    expect keys_row(shown)
       == "a-f select  Tab lamps  1-2 plug  Space park  ? hint  u undo  r retry  q roster"
     expect not shown.contains(nothing_to_take_back)
     if key == 'u' {
@@ -793,14 +691,14 @@ test "a slip that's taken back doesn't cost the third star, and the row of keys 
 }
 
 test "a held u takes back just one move" {
-  var player = Player.on_duty(make_way, 3)
+  var player = Player.open_practice(make_way, seed: 3)
   screen = player.press("e2a2" + "u".repeat(30))
   expect player.is_through('a', 1) and player.is_through('e', 2) and screen.contains("Moves 1")
   expect selection_row(screen) == "a Mrs Abbott → Doctor  {nothing_to_take_back}"
 }
 
 test "a refused move and a selection make no difference to u, which selects its call" {
-  var player = Player.on_duty(hold_the_line, 3)
+  var player = Player.open_practice(hold_the_line, seed: 3)
   expect player.press("c b1").contains("is on a link that it needs")
   screen = player.press("eU")
   expect player.is_through('c', 2) and selection_row(screen) == "c Col. Crabb → Station"
@@ -808,14 +706,14 @@ test "a refused move and a selection make no difference to u, which selects its 
 }
 
 test "u can put a call back on the second cord" {
-  var player = Player.on_duty(leapfrog, 3)
+  var player = Player.open_practice(leapfrog, seed: 3)
   screen = player.press("d c1g g2u")
   expect ["Daisy is holding", "Lady Grey is holding", "Moves 3"].all(part => screen.contains(part))
   expect player.press("d2h2g1b2").contains("★★★  Everyone is through, in 7 moves")
 }
 
 test "u puts a hint away, and the hint still counts" {
-  var player = Player.on_duty(hold_the_line, 3)
+  var player = Player.open_practice(hold_the_line, seed: 3)
   expect keys_in_hint(player.press("?a ")) == "b1e1a2"
   screen = player.press("u")
   expect player.is_through('a', 1)
@@ -824,26 +722,19 @@ test "u puts a hint away, and the hint still counts" {
   expect player.press("a b1e1a2").contains("★★☆  Everyone is through, in 4 moves, with 1 hint.")
 }
 
-fn Player.practicing_early_turn() -> Player {
-  var player = Player.on_duty(early_turn, 3)
-  _ = player.press("\r")
-  player
-}
-
 test "u gives a call the whole countdown on its cord, and costs no points and no time" {
-  var player = Player.practicing_early_turn()
+  var player = Player.begin_practice(early_turn, seed: 3)
   _ = player.press("a ")
   _ = player.wait(3s)
   _ = player.press("1")
   _ = player.wait(2s)
   screen = player.press("u")
   expect ["Mrs Abbott drops in 20s", "1:25", "Score 0"].all(part => screen.contains(part))
-  expect screen.lines()[23]
-    == "a-i select  Tab lamps  1-3 plug  Space park  ? hint  u undo  p pause"
+  expect keys_row(screen) == "a-i select  Tab lamps  1-3 plug  Space park  ? hint  u undo  p pause"
 }
 
 test "a move can be taken back after a pause or a question, but not after starting again" {
-  var player = Player.practicing_early_turn()
+  var player = Player.begin_practice(early_turn, seed: 3)
   stopped = player.press("a1" + each("p", "q", "r"))
   expect player.press("u") == stopped and player.is_through('a', 1)
   _ = player.press("\ru")
@@ -852,7 +743,7 @@ test "a move can be taken back after a pause or a question, but not after starti
 }
 
 test "u doesn't bring back a call that has dropped, or its points" {
-  var player = Player.practicing_early_turn()
+  var player = Player.begin_practice(early_turn, seed: 3)
   _ = player.press("a ")
   expect player.wait(20s).contains("dropped, after too long on hold. -40")
   before = player.desk().shift
@@ -862,7 +753,7 @@ test "u doesn't bring back a call that has dropped, or its points" {
 }
 
 test "u doesn't cut off a caller who was just put through, or reach past that to an earlier move" {
-  var player = Player.on_duty(hold_the_line, 3)
+  var player = Player.open_practice(hold_the_line, seed: 3)
   _ = player.press("a b1c?")
   before = player.desk().shift
   expect selection_row(player.press("uu"))
@@ -871,13 +762,13 @@ test "u doesn't cut off a caller who was just put through, or reach past that to
 }
 
 test "u does nothing on the roster, a briefing or a report" {
-  var player = Player.new()
+  var player = Player.practice()
   before = player.press(each("", "{up}\r", "{down}{down}\ra b1e1a2"))
   expect player.press("u") == before and not player.press("\r").contains(nothing_to_take_back)
 }
 
 test "a u that's refused doesn't lose Tab's place" {
-  var player = Player.on_duty(full_house)
+  var player = Player.open_practice(full_house)
   _ = player.press("c d ub\t\t")
   expect player.desk().selected == 1 and player.press("u").contains(nothing_to_take_back)
   _ = player.press("\t")
@@ -885,14 +776,14 @@ test "a u that's refused doesn't lose Tab's place" {
 }
 
 test "u does the same in a shift that has come back as in one that was paused" {
-  var stayed = Player.on_early_turn()
+  var stayed = Player.begin_early_turn_with_logbook()
   _ = stayed.press(each("", "u", "a1", "a ", "a 1", "a1u", "a1uu") + "p")
   var returned = Player.with_logbook(Logbook.decode(stayed.logbook_text()), seed: 99)
   for key in ["\r", "u", "u"] { expect returned.press(key) == stayed.press(key) }
 }
 
 test "a held ? buys one hint, and x puts it away" {
-  var player = Player.practicing_early_turn()
+  var player = Player.begin_practice(early_turn, seed: 3)
   hinted = player.press("a ?")
   expect ["Mrs Abbott:  a→1", "Clock stopped", "Score -15"].all(part => hinted.contains(part))
   key = each("?", "/")
@@ -901,8 +792,8 @@ test "a held ? buys one hint, and x puts it away" {
     expect player.press(key) == hinted
   }
 
-  expect hinted.lines()[21] == "Hint for a Mrs Abbott:  a→1 (x hides it)"
-  expect hinted.lines()[23] == "a then 1 makes the next move  x put the hint away"
+  expect advice_row(hinted) == "Hint for a Mrs Abbott:  a→1 (x hides it)"
+  expect keys_row(hinted) == "a then 1 makes the next move  x put the hint away"
   expect not player.press(each("x", "X")).contains("Hint for")
   running = player.wait(1s)
   expect running.contains("1:29") and player.press("x") == running
@@ -910,20 +801,20 @@ test "a held ? buys one hint, and x puts it away" {
 }
 
 test "a held ? counts as one hint in a lesson" {
-  var player = Player.on_duty(hold_the_line, 3)
+  var player = Player.open_practice(hold_the_line, seed: 3)
   expect player.press("?".repeat(30) + "a b1e1a2")
     .contains("★★☆  Everyone is through, in 4 moves, with 1 hint.")
 }
 
 test "a ? or an x that has nothing to do leaves a refused move's reason on the screen" {
-  var player = Player.on_duty(hold_the_line, 3)
+  var player = Player.open_practice(hold_the_line, seed: 3)
   (before, key) = each(("?b1", "?"), ("b1", "x"))
   refused = player.press(before)
   expect refused.contains("is on a link that it needs") and player.press(key) == refused
 }
 
 test "Esc does nothing during a lesson, and shows the roster at its report" {
-  var player = Player.on_duty(leapfrog, 3)
+  var player = Player.open_practice(leapfrog, seed: 3)
   before = player.press("d c1b2g ")
   expect before.contains("Moves 4") and player.press("\x1b") == before
   expect player.press("d2h2g1").contains("★★★  Everyone is through, in 7 moves")
@@ -931,43 +822,33 @@ test "Esc does nothing during a lesson, and shows the roster at its report" {
 }
 
 test "Esc at a briefing shows the roster" {
-  var player = Player.on_duty(early_turn)
+  var player = Player.open_practice(early_turn)
   expect player.press("\x1b").contains("take the shift")
 }
 
-// Goes on to the report, by hints in a lesson, and otherwise by letting every caller give up.
-fn Player.finish(edit self) -> Text {
-  while not @desk().shift.is_over() {
-    if @state.is_clock_running() { @state.tick() } else { _ = @press(keys_in_hint(@press("?"))) }
-  }
-
-  @screen()
-}
-
 test "the last shift's report offers the roster" {
-  var player = Player.on_duty(new_years_eve, 3)
-  _ = player.press("\r")
-  expect player.finish().lines()[23] == "Enter roster  r try again  q roster"
+  var player = Player.begin_practice(new_years_eve, seed: 3)
+  expect keys_row(player.finish()) == "Enter roster  r try again  q roster"
 }
 
 test "every report says what Enter then does" {
   set_time_limit(120s)
   (index, is_practice) = (each(0..roster.duties.size), each(false, true))
   var player = if is_practice {
-    Player.new()
+    Player.practice()
   } else {
     Player.with_stars(List.filled_by(index, earlier => earlier))
   }
 
   _ = player.press(down.repeat(if is_practice { index } else { 0 }) + "\r\r")
   expect player.state.duty_index == index
-  keys = player.finish().lines()[23]
+  keys = keys_row(player.finish())
   shows_roster = player.press("\r").contains("take the shift")
   expect keys.starts_with(if shows_roster { "Enter roster" } else { "Enter next shift" })
 }
 
 test "Early Turn doesn't say that the clock is running in a pause or a question" {
-  var player = Player.practicing_early_turn()
+  var player = Player.begin_practice(early_turn, seed: 3)
   for (key, heading) in [("p", "Paused."), ("q", "Leave the shift?")] {
     screen = player.press(key)
     expect screen.contains(heading) and not screen.contains("clock is running")
@@ -976,7 +857,7 @@ test "Early Turn doesn't say that the clock is running in a pause or a question"
 
 test "no screen says that anything is running while the clock is stopped" {
   set_time_limit(120s)
-  var player = Player.new()
+  var player = Player.practice()
   _ = player.press(down.repeat(each(0..roster.duties.size)))
   for keys in ["", "\r", "\rp", "q", "\r", "r", "\r?"] {
     screen = player.press(keys).lower_ascii()
@@ -987,11 +868,8 @@ test "no screen says that anything is running while the clock is stopped" {
   expect not player.finish().contains("running")
 }
 
-fn bulletin_row(screen: Str) -> Text { screen.lines()[22] }
-
 test "two calls that are parked within a tenth of a second are both in the bulletin" {
-  var player = Player.on_duty(new_years_eve, 3)
-  _ = player.press("\r")
+  var player = Player.begin_practice(new_years_eve, seed: 3)
   player.session.advance(each(0ms, 70ms))
   _ = player.press("a ")
   player.session.advance(50ms)
