@@ -1,18 +1,17 @@
 import random
-import ./board { Board, Call, Line, Shape, Target, max_lines }
-import ./boards { first_talking, hold }
-import ./desk { Desk }
+import ./board { Board, Call, Target, max_lines }
+import ./boards { first_talking }
 import ./keys_and_rows {
-  advice_row, bulletin_row, down, heading_row, keys_row, rows_down_to_cords, selection_row, up,
+  bulletin_row, down, heading_row, keys_row, rows_down_to_cords, selection_row, up,
 }
 import ./logbook { Logbook }
-import ./play/player { Player, keys_in_hint, keys_to_carry_on, random_move }
-import ./roster { Duty }
-import ./shift { Request, Shift }
 import ./planner
+import ./play/player { Player, keys_in_hint, keys_to_carry_on, random_move }
+import ./play/tangles { player_facing, worst_tangles }
+import ./roster
+import ./shift { Shift }
 import ./shifts {
-  early_turn, full_house, hold_the_line, influenza, leapfrog, make_way, new_years_eve,
-  number_please, the_gale,
+  early_turn, full_house, hold_the_line, leapfrog, make_way, new_years_eve, number_please, the_gale,
 }
 
 test "the roster lists every shift, and q quits from it" {
@@ -98,30 +97,6 @@ test "a terminal that's too small says so, and takes no moves" {
   expect player.desk().shift.tally.moves == 0
 }
 
-test "the hint shows the whole chain, and the keys for its next move" {
-  var player = Player.open_practice(hold_the_line)
-  screen = player.press("?")
-  expect screen.contains("Hint for b Mr Bloom:  a→park b→1 e→1 a→2")
-  expect screen.contains("a then Space makes the next move")
-  expect player.press("a ").contains("Hint for b Mr Bloom:  b→1 e→1 a→2")
-  expect not player.press("x").contains("Hint for")
-}
-
-test "after any fumbling, typing what the hint shows puts its caller through" (seed: Int) {
-  var rng = random.new(seed)
-  var player = Player.open_practice(each(hold_the_line, leapfrog, full_house))
-  for _ in 0..rng.below(60) {
-    _ = player.press("{town.letter(rng.below(12))}{Char("123  "[rng.below(5)])}")
-  }
-
-  keys = keys_in_hint(player.press("?"))
-  expect (player.desk().shift.hint is none) == player.desk().shift.is_over()
-  shown = player.desk().shift.hint else return
-  _ = player.press(keys)
-  end = player.desk().shift.board
-  expect end.is_connected(shown.line) and end.count_at(:on_hold) == 0
-}
-
 test "a timed shift waits for Enter, and then lamps light" {
   var player = Player.open_practice(early_turn)
   expect player.wait(5s).contains("A call that's parked for 20 seconds drops.")
@@ -176,135 +151,8 @@ test "no moves are made during a pause or a question" {
   expect player.press("qY").contains("take the shift")
 }
 
-test "a whole shift can be worked by hints alone, and goes on the roster" {
-  var player = Player.begin_practice(influenza)
-  while not player.desk().shift.is_over() {
-    _ = player.wait(2s)
-    _ = player.press(keys_in_hint(player.press("?")))
-  }
-
-  tally = player.desk().shift.tally
-  expect player.screen().contains("★★☆  The Postmistress")
-  expect tally.lost() == 0 and tally.connected == tally.hints
-  expect player.screen().contains("For three stars, lose no calls")
-    and player.press("q").contains("★★☆  {tally.score} points")
-}
-
-// A board with both cords in use and a caller waiting. Each call is its incoming line, its outgoing
-// line and its middle switch. The first conversation is parked before the others are laid, and the
-// last one afterward.
-data Tangle {
-  shape: Shape,
-  conversations: List<(Line, Line, Middle)>,
-  caller: (Line, Line),
-  hint_size: Int,
-}
-
-// These needed the longest hints among 150,000 random boards of each shape.
-const worst_tangles: List<Tangle> = [
-  Tangle {
-    shape: Shape { switches: 5, middles: 2 },
-    conversations: [
-      (5, 6, 0),
-      (1, 5, 0),
-      (3, 4, 1),
-      (4, 3, 0),
-      (6, 8, 0),
-      (7, 0, 1),
-      (8, 7, 1),
-      (9, 1, 0),
-      (0, 2, 1),
-    ],
-    caller: (2, 9),
-    hint_size: 10,
-  },
-  Tangle {
-    shape: Shape { switches: 4, middles: 3 },
-    conversations: [
-      (2, 6, 0),
-      (0, 9, 2),
-      (1, 8, 1),
-      (3, 3, 2),
-      (5, 11, 0),
-      (6, 1, 2),
-      (7, 7, 0),
-      (8, 10, 1),
-      (11, 5, 1),
-      (9, 2, 0),
-    ],
-    caller: (4, 4),
-    hint_size: 9,
-  },
-  Tangle {
-    shape: Shape { switches: 3, middles: 4 },
-    conversations: [
-      (1, 2, 0),
-      (3, 5, 0),
-      (4, 6, 3),
-      (5, 4, 1),
-      (6, 10, 2),
-      (9, 11, 0),
-      (10, 1, 1),
-      (11, 3, 3),
-      (0, 0, 2),
-    ],
-    caller: (2, 7),
-    hint_size: 8,
-  },
-]
-
-// Begins the last shift on that board, which gives a parked call ten seconds.
-fn Player.facing(tangle: Tangle) -> Player {
-  var current = Shift.open(Duty { ..roster.duties[new_years_eve], shape: tangle.shape })
-  for index, (from, to, middle) in tangle.conversations {
-    expect current.inherit(Request { from, to, talk_ticks: 600 }, middle)
-    if index == 0 or index == tangle.conversations.size - 1 {
-      expect current.make(hold(from)) is none
-    }
-  }
-
-  current.offer(Request { from: tangle.caller.0, to: tangle.caller.1, talk_ticks: 600 }, 5)
-  var player = Player.new(App.practice(1, Desk.open(current, 1)))
-  _ = player.press("\r")
-  player
-}
-
-test "a long hint is shown whole, and can be typed slowly with both cords a tick from dropping" {
-  tangle = worst_tangles[each(0..worst_tangles.size)]
-  var player = Player.facing(tangle)
-  _ = player.wait(9900ms)
-  screen = player.press("{town.letter(tangle.caller.0)}?")
-  keys = keys_in_hint(screen)
-  expect screen.count("DROPS IN 1s") == 2 and keys.size == 2 * tangle.hint_size
-  for done in 0..keys.size by 2 {
-    (call, target) = (keys[done..done + 1], keys[done + 1..done + 2].replace(" ", "Space"))
-    expect keys_in_hint(player.screen()) == keys[done..]
-    expect player.screen().contains("{call} then {target} makes the next move")
-    for key in keys[done..done + 2].chars {
-      _ = player.wait(500ms)
-      _ = player.press("{key}")
-    }
-  }
-
-  expect player.wait(1s).count("Cord free") == 2
-  end = player.desk().shift
-  expect end.board.is_connected(tangle.caller.0) and end.tally.lost() == 0
-  expect tangle.conversations.all(
-    ((from, to, _)) => end.board.is_connected(from) and end.board.calls[from]?.to == to
-  )
-}
-
-test "those calls do drop on the next tick, if the hint is put away" {
-  var player = Player.facing(worst_tangles[0])
-  _ = player.wait(9900ms)
-  _ = player.press("?x")
-  expect player.desk().shift.tally.dropped == 0
-  _ = player.wait(100ms)
-  expect player.desk().shift.tally.dropped == 2
-}
-
 test "both cords warn for all ten seconds at any size, whatever else the desk is saying" {
-  var player = Player.facing(worst_tangles[each(0, 1)])
+  var player = player_facing(worst_tangles[each(0, 1)])
   player.session.resize(each((80, 24), (81, 25), (80, 70), (133, 43), (250, 24)))
   held = player.desk().shift.lines_at(:on_hold)
 
@@ -780,37 +628,6 @@ test "u does the same in a shift that has come back as in one that was paused" {
   _ = stayed.press(each("", "u", "a1", "a ", "a 1", "a1u", "a1uu") + "p")
   var returned = Player.with_logbook(Logbook.decode(stayed.logbook_text()), seed: 99)
   for key in ["\r", "u", "u"] { expect returned.press(key) == stayed.press(key) }
-}
-
-test "a held ? buys one hint, and x puts it away" {
-  var player = Player.begin_practice(early_turn, seed: 3)
-  hinted = player.press("a ?")
-  expect ["Mrs Abbott:  a→1", "Clock stopped", "Score -15"].all(part => hinted.contains(part))
-  key = each("?", "/")
-  for _ in 1..30 {
-    player.session.advance(33ms)
-    expect player.press(key) == hinted
-  }
-
-  expect advice_row(hinted) == "Hint for a Mrs Abbott:  a→1 (x hides it)"
-  expect keys_row(hinted) == "a then 1 makes the next move  x put the hint away"
-  expect not player.press(each("x", "X")).contains("Hint for")
-  running = player.wait(1s)
-  expect running.contains("1:29") and player.press("x") == running
-  expect player.press("?").contains("Score -30")
-}
-
-test "a held ? counts as one hint in a lesson" {
-  var player = Player.open_practice(hold_the_line, seed: 3)
-  expect player.press("?".repeat(30) + "a b1e1a2")
-    .contains("★★☆  Everyone is through, in 4 moves, with 1 hint.")
-}
-
-test "a ? or an x that has nothing to do leaves a refused move's reason on the screen" {
-  var player = Player.open_practice(hold_the_line, seed: 3)
-  (before, key) = each(("?b1", "?"), ("b1", "x"))
-  refused = player.press(before)
-  expect refused.contains("is on a link that it needs") and player.press(key) == refused
 }
 
 test "Esc does nothing during a lesson, and shows the roster at its report" {
