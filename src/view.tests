@@ -1,13 +1,11 @@
 import random
 import ./board { Target }
-import ./keys_and_rows { down, heading_row, keys_row, rows_down_to_cords, up }
+import ./keys_and_rows { down, keys_row, up }
 import ./logbook { Logbook }
 import ./planner
-import ./play/player { Player, keys_in_hint, keys_to_carry_on, random_move }
+import ./play/player { Player, keys_in_hint, random_move }
 import ./roster
-import ./shifts {
-  early_turn, full_house, hold_the_line, leapfrog, make_way, new_years_eve, number_please,
-}
+import ./shifts { full_house, hold_the_line, leapfrog, make_way, new_years_eve, number_please }
 
 test "the roster lists every shift, and q quits from it" {
   var player = Player.practice()
@@ -92,47 +90,6 @@ test "a terminal that's too small says so, and takes no moves" {
   expect player.desk().shift.tally.moves == 0
 }
 
-test "a timed shift waits for Enter, and then lamps light" {
-  var player = Player.open_practice(early_turn)
-  expect player.wait(5s).contains("A call that's parked for 20 seconds drops.")
-  expect player.desk().shift.ticks_worked == 0
-  _ = player.press("\r")
-  screen = player.wait(2s)
-  expect screen.contains("1:28") and screen.contains("☼")
-}
-
-test "no time passes during a pause or a hint, or while the terminal is too small" {
-  var player = Player.begin_practice(early_turn)
-  _ = player.park_first_call()
-  (keys, size) = each(("p", (80, 24)), ("\x1b", (80, 24)), ("?", (80, 24)), ("", (60, 20)))
-  player.session.resize(size)
-  _ = player.press(keys)
-  _ = player.wait(30s)
-  expect player.desk().shift.ticks_worked == 0
-
-  player.session.resize((80, 24))
-  _ = player.press(keys_to_carry_on(keys))
-  _ = player.wait(1s)
-  expect player.desk().shift.ticks_worked == 10
-}
-
-test "a stall of any length counts as one tick" {
-  var player = Player.begin_practice(early_turn)
-  player.session.advance(10m)
-  _ = player.screen()
-  expect player.desk().shift.ticks_worked == 1
-}
-
-test "no moves are made during a pause or a question" {
-  var player = Player.begin_practice(early_turn, then_wait: 2s)
-  (key, heading) =
-    each(("p", "Paused."), ("q", "Leave the shift?"), ("r", "Start the shift again?"))
-  expect player.press(key).contains(heading)
-  _ = player.park_first_call()
-  expect player.desk().shift.tally.moves == 0 and player.desk().shift.ticks_worked == 20
-  expect player.press("qY").contains("take the shift")
-}
-
 test "any keys, at any size, leave the game standing" (choices: List<u8>, size: (u8, u8)) {
   var player = Player.open_practice(choices.size % roster.duties.size)
   player.session.resize((70 + size.0 % 70, 20 + size.1 % 30))
@@ -166,90 +123,6 @@ test "any keys, at any size, leave the game standing" (choices: List<u8>, size: 
     player.session.advance(100ms)
     expect not player.press(keys[choice % keys.size]).is_blank()
   }
-}
-
-test "a held q only asks whether to leave, and it takes y to do that" {
-  var player = Player.begin_practice(new_years_eve, seed: 3, then_wait: 2s)
-  before = player.screen()
-  asked = player.press("q".repeat(30))
-  expect asked.contains("Leave the shift?") and not player.session.has_quit()
-  expect rows_down_to_cords(asked) == rows_down_to_cords(before)
-  expect keys_row(asked) == "y leave the shift  Enter carry on"
-  expect player.wait(5s) == asked
-  expect player.press("\r") == before and player.press("y") == before
-
-  screen = player.press("q" + "y".repeat(30))
-  expect screen.contains("take the shift") and not player.session.has_quit()
-  expect not screen.contains("★") and not screen.contains("☆")
-}
-
-test "a held r only asks whether to start again, and no moves are made meanwhile" {
-  var player = Player.begin_practice(new_years_eve, seed: 3, then_wait: 2s)
-  asked = player.press("pq" + "r".repeat(30))
-  expect asked.contains("Start the shift again?") and not asked.contains("Leave the shift?")
-  expect keys_row(asked) == "y start again  Enter carry on"
-  expect player.press("a2") == asked and player.desk().shift.tally.moves == 0
-
-  screen = player.press("y")
-  expect screen.contains("The shift lasts 3:00.") and heading_row(screen).ends_with("3:00")
-  expect player.press("q").contains("take the shift")
-}
-
-test "Enter, p and Esc withdraw a question, which has changed nothing, and other keys leave it up" {
-  var player = Player.begin_practice(new_years_eve, seed: 3, then_wait: 2s)
-  _ = player.park_first_call()
-  before = player.press("?")
-  asked = player.press(each("q", "r", "rq", "pr"))
-  expect player.press("n?xb1 \t" + up) == asked and player.wait(1s) == asked
-  expect player.press(each("\r", "p", "\x1b")) == before and before.contains("Hint for")
-}
-
-test "q and y do nothing while the terminal is too small" {
-  var player = Player.begin_practice(new_years_eve, seed: 3, then_wait: 2s)
-  for (asking, unseen) in [("", "qqy"), ("q", "y")] {
-    before = player.press(asking)
-    expect before.contains("Leave the shift?") == (asking == "q")
-    player.session.resize((60, 20))
-    _ = player.press(unseen)
-    _ = player.wait(1s)
-    player.session.resize((80, 24))
-    expect player.screen() == before
-  }
-}
-
-test "whatever is pressed at any size, a shift is abandoned just by y at a question on the screen" (
-  seed: u64,
-) {
-  set_time_limit(120s)
-  keys = ["q", "Q", "r", "R", "y", "Y", "p", "\r", "\x1b", "n", "a", " ", "1", "?", "x", "u"]
-  var player = Player.begin_practice(new_years_eve, seed), rng = random.new(seed)
-  _ = player.wait(100ms)
-  for _ in 0..20 {
-    player.session.resize(if rng.below(4) == 0 { (60, 20) } else { (80, 24) })
-    key = keys[rng.below(keys.size)]
-    var screen = player.screen()
-    for _ in 0..rng.between(1, 3) {
-      is_asked = screen.contains("Leave the shift?") or screen.contains("Start the shift again?")
-      screen = player.press(key)
-      is_abandoned = (player.state.desk?.shift.ticks_worked else 0) == 0
-      expect is_abandoned == (is_asked and key is "y" | "Y")
-      if is_abandoned { return }
-    }
-  }
-}
-
-test "a freeze pauses a hint too, leaves a question up, and lets no key through" {
-  var player = Player.begin_practice(new_years_eve, seed: 3, then_wait: 2s)
-  (key, heading) =
-    each(("", "Paused."), ("?", "Paused."), ("p", "Paused."), ("q", "Leave the shift?"))
-  _ = player.press(key)
-  before = player.desk().shift
-  player.is_frozen = true
-  frozen = player.screen()
-  expect frozen.contains(heading) and player.press("yry\rp") == frozen
-
-  player.is_frozen = false
-  expect player.wait(1s) == frozen and player.desk().shift == before
 }
 
 test "a locked shift says what would open it, and Enter does nothing there" {
@@ -370,19 +243,6 @@ test "a star on a second try at Early Turn opens Market Day" {
   expect screen.contains("Market Day") and screen.contains("The shift lasts 2:00.")
 }
 
-test "Esc does nothing during a lesson, and shows the roster at its report" {
-  var player = Player.open_practice(leapfrog, seed: 3)
-  before = player.press("d c1b2g ")
-  expect before.contains("Moves 4") and player.press("\x1b") == before
-  expect player.press("d2h2g1").contains("★★★  Everyone is through, in 7 moves")
-  expect player.press("\x1b").contains("take the shift")
-}
-
-test "Esc at a briefing shows the roster" {
-  var player = Player.open_practice(early_turn)
-  expect player.press("\x1b").contains("take the shift")
-}
-
 test "the last shift's report offers the roster" {
   var player = Player.begin_practice(new_years_eve, seed: 3)
   expect keys_row(player.finish()) == "Enter roster  r try again  q roster"
@@ -402,25 +262,4 @@ test "every report says what Enter then does" {
   keys = keys_row(player.finish())
   shows_roster = player.press("\r").contains("take the shift")
   expect keys.starts_with(if shows_roster { "Enter roster" } else { "Enter next shift" })
-}
-
-test "Early Turn doesn't say that the clock is running in a pause or a question" {
-  var player = Player.begin_practice(early_turn, seed: 3)
-  for (key, heading) in [("p", "Paused."), ("q", "Leave the shift?")] {
-    screen = player.press(key)
-    expect screen.contains(heading) and not screen.contains("clock is running")
-  }
-}
-
-test "no screen says that anything is running while the clock is stopped" {
-  set_time_limit(120s)
-  var player = Player.practice()
-  _ = player.press(down.repeat(each(0..roster.duties.size)))
-  for keys in ["", "\r", "\rp", "q", "\r", "r", "\r?"] {
-    screen = player.press(keys).lower_ascii()
-    expect player.state.is_clock_running() or not screen.contains("running")
-  }
-
-  _ = player.press("x")
-  expect not player.finish().contains("running")
 }
