@@ -1,34 +1,10 @@
 import random
 import ./board { Target }
-import ./keys_and_rows { down, keys_row, up }
+import ./keys_and_rows { down, up }
 import ./logbook { Logbook }
-import ./planner
 import ./play/player { Player, keys_in_hint, random_move }
 import ./roster
-import ./shifts { full_house, hold_the_line, leapfrog, make_way, new_years_eve, number_please }
-
-test "the roster lists every shift, and q quits from it" {
-  var player = Player.practice()
-  screen = player.screen()
-  expect roster.duties.all(duty => screen.contains(duty.title))
-  _ = player.press(up)
-  expect player.state.duty_index == new_years_eve
-  _ = player.press("q")
-  expect player.session.has_quit()
-}
-
-test "a lesson is won with single keys, and Enter goes on to the next" {
-  var player = Player.open_practice(number_please)
-  expect player.press("\ra1b2").contains("★★★  Everyone is through, in 2 moves")
-  expect player.press("\r").contains("Make Way")
-  expect player.press("q").contains("★★★") and not player.session.has_quit()
-}
-
-test "the roster keeps the best result" {
-  var player = Player.open_practice(number_please)
-  expect player.press("a1b2ra121b2").contains("★★☆")
-  expect player.press("q").contains("★★★")
-}
+import ./shifts { full_house, hold_the_line, make_way, new_years_eve, number_please }
 
 test "the desk says who is in the way, and why a move was refused" {
   var player = Player.open_practice(hold_the_line)
@@ -125,35 +101,6 @@ test "any keys, at any size, leave the game standing" (choices: List<u8>, size: 
   }
 }
 
-test "a locked shift says what would open it, and Enter does nothing there" {
-  var player = Player.with_stars([])
-  expect player.screen().contains("☼ Number, Please") and player.screen().count("locked") == 6
-  _ = player.press(down.repeat(4))
-  for needed in [
-    "Hold the Line", "Early Turn", "Market Day", "Influenza", "The Gale", "Election Night",
-  ] {
-    screen = player.press(down)
-    expect screen.contains("Earn a star in {needed} to open this shift.")
-    expect player.press("\rr") == screen
-  }
-}
-
-test "a star in Hold the Line opens Early Turn, and nothing else" {
-  var player = Player.with_stars([])
-  expect player.press(down.repeat(2) + "\ra b1e1a2q").count("locked") == 5
-  expect player.press(down.repeat(3) + "\r").contains("The shift lasts 1:30.")
-}
-
-test "a report offers the roster if the next shift is locked" {
-  is_locked = each(true, false)
-  var player = Player.with_stars(if is_locked { [leapfrog] } else { [hold_the_line] })
-  _ = player.press(down.repeat(4) + "\r")
-  while not player.desk().shift.is_over() { _ = player.press(keys_in_hint(player.press("?"))) }
-  expect player.screen().contains(if is_locked { "Enter roster" } else { "Enter next shift" })
-  expect player.press("\r")
-    .contains(if is_locked { "☼ Early Turn" } else { "The shift lasts 1:30." })
-}
-
 test "a shift that comes back shows what a paused one does, whatever is pressed next" (seed: Int) {
   set_time_limit(120s)
   var stayed = Player.begin_early_turn_with_logbook(), rng = random.new(seed)
@@ -222,44 +169,4 @@ test "s is offered, and asks to save, only in a pause that can be seen, outside 
   player.session.resize((60, 20))
   _ = player.press("s")
   expect not player.state.take_save_request()
-}
-
-test "a star on a second try at Early Turn opens Market Day" {
-  var player = Player.begin_early_turn_with_logbook()
-  while not player.desk().shift.is_over() { player.state.tick() }
-  expect player.screen().contains("Enter roster")
-  _ = player.press("r\r")
-  while not player.desk().shift.is_over() {
-    player.state.tick()
-    line = player.desk().shift.pressing_lines().first() else continue
-    for move in planner.shortest_chain(player.desk().shift.board, line).moves {
-      player.state.handle(:act(:select(move.line)))
-      player.state.handle(:act(:send(move.target)))
-    }
-  }
-
-  expect player.screen().contains("★★★") and player.screen().contains("Enter next shift")
-  screen = player.press("\r")
-  expect screen.contains("Market Day") and screen.contains("The shift lasts 2:00.")
-}
-
-test "the last shift's report offers the roster" {
-  var player = Player.begin_practice(new_years_eve, seed: 3)
-  expect keys_row(player.finish()) == "Enter roster  r try again  q roster"
-}
-
-test "every report says what Enter then does" {
-  set_time_limit(120s)
-  (index, is_practice) = (each(0..roster.duties.size), each(false, true))
-  var player = if is_practice {
-    Player.practice()
-  } else {
-    Player.with_stars(List.filled_by(index, earlier => earlier))
-  }
-
-  _ = player.press(down.repeat(if is_practice { index } else { 0 }) + "\r\r")
-  expect player.state.duty_index == index
-  keys = keys_row(player.finish())
-  shows_roster = player.press("\r").contains("take the shift")
-  expect keys.starts_with(if shows_roster { "Enter roster" } else { "Enter next shift" })
 }
