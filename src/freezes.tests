@@ -1,8 +1,7 @@
 // These tests play the real main from the far end of a connection that can lag or freeze.
 import server/scenarios
 import ./keys_and_rows { heading_row, up }
-import ./main as program
-import ./remote { RemoteTerminal, step }
+import ./remote { RemoteTerminal, on_machine, step }
 
 // Starts a practice with `--seed 3`, and takes New Year's Eve as far as pressing Enter to begin.
 fn begin_new_years_eve(lag: Duration = 0s, answers: Bool = true) -> RemoteTerminal {
@@ -22,7 +21,7 @@ fn seconds_left(screen: Str) -> Int {
 }
 
 test "a freeze pauses the shift before a parked call drops, and so does the next" with scenarios {
-  scenarios.run(program.main, autostart: false, () => {
+  on_machine(() => {
     var remote = begin_new_years_eve()
     _ = remote.press("a ")
     _ = remote.wait(1s)
@@ -44,7 +43,7 @@ test "a freeze pauses the shift before a parked call drops, and so does the next
 test "a terminal that lags or never answers plays at full speed" with scenarios {
   set_time_limit(120s)
   (lag, answers) = each((800ms, true), (0s, false))
-  scenarios.run(program.main, autostart: false, () => {
+  on_machine(() => {
     var remote = begin_new_years_eve(lag, answers)
     expect 159 <= seconds_left(remote.wait(20s)) <= 161
     expect not remote.game.terminal_output().contains("Paused.")
@@ -62,7 +61,7 @@ test "any freeze of two seconds pauses the shift and costs at most three, whatev
 ) with scenarios {
   set_time_limit(120s)
   blind_keys = each("", "\r", "p", "\x1b", "qy")
-  scenarios.run(program.main, autostart: false, () => {
+  on_machine(() => {
     var remote = begin_new_years_eve(step * lag)
     before = remote.wait(remote.lag + step * lead)
     remote.freeze(2s)
@@ -82,7 +81,7 @@ test "any freeze of two seconds pauses the shift and costs at most three, whatev
 test "a lag that comes and goes, of up to a second, never pauses the shift" (lags: [Lag; 4])
     with scenarios {
   set_time_limit(120s)
-  scenarios.run(program.main, autostart: false, () => {
+  on_machine(() => {
     var remote = begin_new_years_eve()
     for lag in lags {
       remote.lag = step * lag
@@ -98,7 +97,7 @@ test "a lag that comes and goes, of up to a second, never pauses the shift" (lag
 test "a reply is never a key, wherever a delay or a freeze splits it" with scenarios {
   bytes_behind = each(1..=3)
   (key, shown) = each(("a", "p pause"), ("p", "Paused."), ("q", "Leave the shift?"))
-  scenarios.run(program.main, autostart: false, () => {
+  on_machine(() => {
     var remote = begin_new_years_eve()
     _ = remote.press(key)
     remote.bytes_behind = bytes_behind
@@ -114,7 +113,7 @@ test "a reply is never a key, wherever a delay or a freeze splits it" with scena
 test "Esc is still a key while replies are due, and so is the key after it" with scenarios {
   (lag, answers) = each((0s, true), (1s, true), (0s, false))
   lead = step * each(0..4)
-  scenarios.run(program.main, autostart: false, () => {
+  on_machine(() => {
     var remote = begin_new_years_eve(lag, answers)
     _ = remote.wait(lead)
     _ = remote.press("\x1b")
@@ -131,7 +130,7 @@ test "Esc is still a key while replies are due, and so is the key after it" with
 
 test "it ends only once the replies are in, so that none is typed at the shell" with scenarios {
   keys = each("qyq", "\x03", "")
-  scenarios.run(program.main, autostart: false, () => {
+  on_machine(() => {
     var remote = begin_new_years_eve(1s)
     _ = remote.wait(1s)
     if keys == "" { remote.game.signal(:term) } else { remote.game.type_text(keys) }
@@ -143,7 +142,7 @@ test "it ends only once the replies are in, so that none is typed at the shell" 
 }
 
 test "Ctrl-C quits on a terminal that never comes back" with scenarios {
-  scenarios.run(program.main, autostart: false, () => {
+  on_machine(() => {
     var remote = begin_new_years_eve()
     remote.freeze(5s)
     remote.game.type_text("\x03")

@@ -5,8 +5,7 @@ import server/scenarios {
   main_host, power_loss, read_file, run_command, set_disk_fault, write_file,
 }
 import ./keys_and_rows { advice_row, down, heading_row, up }
-import ./main as program
-import ./remote { RemoteTerminal }
+import ./remote { RemoteTerminal, on_machine }
 
 const path = "office/log"
 
@@ -42,7 +41,7 @@ fn expect_refusal(reason: Str, file: Str = path) {
 }
 
 test "stars outlast a kill, open Early Turn, and aren't lowered by a worse try" with scenarios {
-  scenarios.run(program.main, autostart: false, files: [("office/other", "")], () => {
+  on_machine(files: [("office/other", "")], () => {
     var terminal = launch()
     expect terminal.screen().contains("☼ Number, Please") and terminal.screen().count("locked") == 6
     expect terminal.press("\ra1b2\ra2b1\ra b1e1a2").contains("★★★  Everyone is through, in 4")
@@ -75,7 +74,7 @@ fn waiting(screen: Str) -> List<Text> {
 test "a shift has the same callers across Ctrl-C and a closed terminal, and ends for good"
     with scenarios {
   set_time_limit(120s)
-  scenarios.run(program.main, autostart: false, files: [(path, three_lessons)], () => {
+  on_machine(files: [(path, three_lessons)], () => {
     var terminal = begin_early_turn(), lamps = List<Text>()
     watch_lamps(edit terminal, "1:10", edit lamps)
     _ = terminal.press("q\x03")
@@ -107,7 +106,7 @@ test "a shift has the same callers across Ctrl-C and a closed terminal, and ends
 
 test "Ctrl-C, a signal or the end of input saves the very last move" with scenarios {
   way_out = each(0..4)
-  scenarios.run(program.main, autostart: false, files: [(path, three_lessons)], () => {
+  on_machine(files: [(path, three_lessons)], () => {
     var terminal = begin_early_turn()
     _ = terminal.press("a ")
     match way_out {
@@ -125,7 +124,7 @@ test "Ctrl-C, a signal or the end of input saves the very last move" with scenar
 test "a kill forgets at most five seconds, and doesn't bring back a shift that was left"
     with scenarios {
   set_time_limit(120s)
-  scenarios.run(program.main, autostart: false, files: [(path, three_lessons)], () => {
+  on_machine(files: [(path, three_lessons)], () => {
     var terminal = begin_early_turn()
     expect terminal.wait(20500ms).contains("1:10")
     kill(terminal)
@@ -140,7 +139,7 @@ test "a kill forgets at most five seconds, and doesn't bring back a shift that w
 }
 
 test "a second game is refused while the first plays on, but practice isn't" with scenarios {
-  scenarios.run(program.main, autostart: false, files: [(path, three_lessons)], () => {
+  on_machine(files: [(path, three_lessons)], () => {
     var terminal = begin_early_turn()
     for clock in ["1:29", "1:28"] {
       expect_refusal("another game is using it")
@@ -155,7 +154,7 @@ test "a second game is refused while the first plays on, but practice isn't" wit
 }
 
 test "a damaged logbook, or a missing folder, is refused in one line" with scenarios {
-  scenarios.run(program.main, autostart: false, () => {
+  on_machine(() => {
     expect_refusal("its folder is missing")
     for contents in [three_lessons[..three_lessons.size / 2], "", "hello"] {
       write_file(path, contents)
@@ -165,7 +164,7 @@ test "a damaged logbook, or a missing folder, is refused in one line" with scena
 }
 
 test "s saves a paused shift, which comes back with its selection and its hint" with scenarios {
-  scenarios.run(program.main, autostart: false, files: [(path, three_lessons)], () => {
+  on_machine(files: [(path, three_lessons)], () => {
     var terminal = begin_early_turn()
     _ = terminal.press("a ")
     _ = terminal.wait(3s)
@@ -199,7 +198,7 @@ const leapfrog = "\rd c1b2g d2h2g1"
 
 test "while its folder is away, the game says so, and then saves all that was earned"
     with scenarios {
-  scenarios.run(program.main, autostart: false, files: [(path, three_lessons)], () => {
+  on_machine(files: [(path, three_lessons)], () => {
     var terminal = launch()
     move_folder("office", "attic")
     report = terminal.press(leapfrog)
@@ -228,7 +227,7 @@ test "while its folder is away, the game says so, and then saves all that was ea
 
 test "any other way out tries once more, and says if that fails" with scenarios {
   (key, is_mended) = (each("qq", "\x03", ""), each(false, true))
-  scenarios.run(program.main, autostart: false, files: [(path, three_lessons)], () => {
+  on_machine(files: [(path, three_lessons)], () => {
     var terminal = launch()
     set_disk_fault(:full)
     expect terminal.press(leapfrog).contains("Not saved")
@@ -249,7 +248,7 @@ test "any other way out tries once more, and says if that fails" with scenarios 
 test "whatever fails during play, the logbook opens, with all that was shown as saved"
     with scenarios {
   set_time_limit(120s)
-  scenarios.run(program.main, autostart: false, files: [(path, three_lessons)], () => {
+  on_machine(files: [(path, three_lessons)], () => {
     var terminal = launch(), report = ""
     simulate(() => {
       report = terminal.press(leapfrog)
@@ -277,7 +276,7 @@ fn names_in(folder: Path) -> List<Text> {
 }
 
 test "a link into a missing folder is refused, and a link to a new file isn't" with scenarios {
-  scenarios.run(program.main, autostart: false, files: [(path, star_in_hold_the_line)], () => {
+  on_machine(files: [(path, star_in_hold_the_line)], () => {
     var terminal = launch()
     _ = terminal.press("{down.repeat(5)}\r\rps")
     expect terminal.game.exit_code() == 0
@@ -307,7 +306,7 @@ fn set_mode(file: Path, mode: Int) {
 }
 
 test "a lock that can't be taken is warned of at once, and named on quitting" with scenarios {
-  scenarios.run(program.main, autostart: false, files: [(path, star_in_hold_the_line)], () => {
+  on_machine(files: [(path, star_in_hold_the_line)], () => {
     set_lock_fault(:read_only, is_present: true)
     var terminal = launch()
     expect standing(terminal.screen(), "Hold the Line") == "★★★"
@@ -339,7 +338,7 @@ fn set_lock_fault(fault: LockFault, is_present: Bool) {
 test "whatever is wrong with the lock, every screen warns until a write succeeds" with scenarios {
   set_time_limit(120s)
   (fault, is_mended) = (each(LockFault.all), each(false, true))
-  scenarios.run(program.main, autostart: false, files: [(path, star_in_hold_the_line)], () => {
+  on_machine(files: [(path, star_in_hold_the_line)], () => {
     set_lock_fault(fault, is_present: true)
     var terminal = launch()
     for (keys, text) in [
@@ -369,7 +368,7 @@ test "whatever is wrong with the lock, every screen warns until a write succeeds
 }
 
 test "a lock that can't be written still keeps me out while another game has it" with scenarios {
-  scenarios.run(program.main, autostart: false, files: [(path, three_lessons)], () => {
+  on_machine(files: [(path, three_lessons)], () => {
     first = launch()
     set_mode("office/log.lock", 0o444)
     expect_refusal("another game is using it")
@@ -380,7 +379,7 @@ test "a lock that can't be written still keeps me out while another game has it"
 }
 
 test "a logbook that was changed by hand, and opens, can be saved" with scenarios {
-  scenarios.run(program.main, autostart: false, files: [(path, star_in_hold_the_line)], () => {
+  on_machine(files: [(path, star_in_hold_the_line)], () => {
     var terminal = launch()
     _ = terminal.press("{down.repeat(5)}\r\ra ")
     _ = terminal.wait(3s)
@@ -404,7 +403,7 @@ test "the clock and the keys go on while the disk hangs, and the last move is sa
     with scenarios {
   set_time_limit(120s)
   (stalled, way_out) = (each("office", path, "office/log.lock"), each("ps", "\x03", ""))
-  scenarios.run(program.main, autostart: false, files: [(path, three_lessons)], () => {
+  on_machine(files: [(path, three_lessons)], () => {
     var terminal = begin_early_turn()
     _ = terminal.wait(1500ms)
     set_disk_fault(:stalled(stalled))

@@ -1,8 +1,15 @@
-// A terminal at the far end of a connection that can lag or freeze, for tests of the real main.
+// A simulated machine for the tests of the real main, and a terminal that's connected to it.
 import tasks
 import extra/tui
 import server/scenarios { HostProcess, start_command }
+import ./main as program
 
+// Runs `scene` on a machine that has the game and these files, with the game not yet launched.
+pub fn on_machine(files: [(Str, [u8])] = [], scene: fn()) {
+  scenarios.run(program.main, autostart: false, files: files, scene)
+}
+
+// The far end of a connection that can lag or freeze.
 pub type RemoteTerminal {
   pub game: HostProcess,
   // How late everything reaches the terminal.
