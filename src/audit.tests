@@ -185,7 +185,7 @@ test "a bulletin of several calls has only losses, and each line once" {
   expect passes_after(saved => (saved.earlier_news, saved.news) = ([earlier], loss(8))) == passes
 }
 
-test "it still has each line once if one that it was made to give is then lost" {
+test "a bulletin has each line once, even if a call that was put in it by hand is then lost" {
   var saved = hinted_desk().saved()
   (saved.shift.hint, saved.shift.tickets[5].countdown) = (none, 1)
   saved.shift.news = News { ..loss(5), tick: saved.shift.ticks_worked }

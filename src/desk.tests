@@ -77,7 +77,7 @@ test "a hint doesn't come back if it's empty, is refused or leaves someone out" 
   expect Desk.restore(open.shift.duty, saved) is none
 }
 
-test "nor does a lesson come back, or a selection with no call" {
+test "a desk doesn't come back in a lesson, or with a selection that has no call" {
   open = hinted_desk()
   expect Desk.restore(duties[number_please], open.saved()) is none
   expect Desk.restore(open.shift.duty, SavedDesk { ..open.saved(), selected: 11 }) is none

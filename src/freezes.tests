@@ -128,7 +128,8 @@ test "Esc is still a key while replies are due, and so is the key after it" with
   })
 }
 
-test "it ends only once the replies are in, so that none is typed at the shell" with scenarios {
+test "the game ends only once the replies are in, so that none is typed at the shell"
+    with scenarios {
   keys = each("qyq", "\x03", "")
   on_machine(() => {
     var remote = begin_new_years_eve(1s)

@@ -39,7 +39,7 @@ test "the terminal is put back after SIGTERM" {
   expect Terminal.mode is :normal and Signals.exit_signal == :term
 }
 
-test "it says so if there's no terminal" {
+test "the game says so if there's no terminal" {
   Terminal.attached = false
   expect main() == 1 and Log.lines.any(line => line.contains("can't use the terminal"))
 }
@@ -112,7 +112,7 @@ test "the logbook is in the home folder, and practice doesn't touch the disk" {
   expect Disk.open.calls.is_empty() == is_practice
 }
 
-test "with no home folder, it says how to play anyway" {
+test "with no home folder, the game says how to play anyway" {
   Env.vars.clear()
   expect main() == 1
     and Log.lines is [line]

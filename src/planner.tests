@@ -53,7 +53,7 @@ test "no chain is shorter than the one that's found" (seed: Int) {
   }
 }
 
-test "nor on any other shape, however many moves it takes" {
+test "on every shape of board, the chain that's found is as short as the slow model's" {
   set_time_limit(120s)
   start = tangled_board(every_shape[each(0..every_shape.size)], each(0..60))
   for line in 0..max_lines {

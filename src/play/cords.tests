@@ -131,7 +131,9 @@ test "under random keys, no link is shared, and no conversation drops without te
 
 // Each run plays until a call drops, which is soon, since a call is parked whenever none is on
 // hold.
-test "nor does one drop unwarned with any seed, while the game is paused and resized" (seed: u64) {
+test "with any seed, no conversation drops unwarned while the game is paused and resized" (
+  seed: u64,
+) {
   set_time_limit(120s)
   var rng = random.new(seed), ticks_warned = [0; max_lines]
   var player = Player.begin_practice(rng.between(the_gale, new_years_eve), seed)

@@ -69,7 +69,7 @@ test "a long hint is shown whole, and can be typed slowly with both cords a tick
   )
 }
 
-test "those calls do drop on the next tick, if the hint is put away" {
+test "calls that are a tick from dropping do drop on the next tick, once a hint is put away" {
   var player = player_facing(worst_tangles[0])
   _ = player.wait(9900ms)
   _ = player.press("?x")
