@@ -1,28 +1,21 @@
 // Plays the built program, PROGRAM, while strace makes each renaming of a file take half a second.
 import exec
-import settings
 import tasks
-import extra/tui
-import ./screens { on_terminal, wait_for }
+import ./game { Game, down, program }
 
 fn main() {
-  program = settings.text("PROGRAM") else panic("PROGRAM isn't set")
   can_trace = (exec.run("strace -o trace true").code() == 0) catch _ { false }
   if not can_trace { return Log.line("skipped, since strace can't be used here") }
 
   // The lesson that opens Early Turn uses up a seed, so Early Turn gets 3.
-  :started(child) = exec.start(
-    "strace -DD -f --seccomp-bpf -o trace -e trace=/^rename -e inject=/^rename:delay_enter=500000 {exec.any_argument(program)} --seed 2 --logbook log",
-    on_terminal(),
-  ) else panic("it didn't start")
-  terminal = Exec.stream(child, :input) else panic("it has no terminal")
-  var screen = tui.Pane.new(80, 24, 0)
-  wait_for(terminal, edit screen, "locked")
-  down = "\x1b[B"
-  terminal.add("{down}{down}\ra b1e1a2q{down}{down}{down}\r".bytes)
-  wait_for(terminal, edit screen, "The shift lasts 1:30.")
-  terminal.add("\r".bytes)
-  wait_for(terminal, edit screen, "p pause")
+  var game = Game.start(
+    "strace -DD -f --seccomp-bpf -o trace -e trace=/^rename -e inject=/^rename:delay_enter=500000 {exec.any_argument(program())} --seed 2 --logbook log"
+  )
+  game.wait_for("locked")
+  game.press("{down}{down}\ra b1e1a2q{down}{down}{down}\r")
+  game.wait_for("The shift lasts 1:30.")
+  game.press("\r")
+  game.wait_for("p pause")
 
   start = Clock.monotonic()
   var late_keys = 0
@@ -30,16 +23,15 @@ fn main() {
     for (key, text) in [("a", "a Mrs Abbott →"), ("l", "Press a letter")] {
       _ = tasks.sleep(50ms)
       pressed = Clock.monotonic()
-      terminal.add(key.bytes)
-      wait_for(terminal, edit screen, text)
+      game.press(key)
+      game.wait_for(text)
       if Clock.monotonic() - pressed > 200ms { late_keys += 1 }
     }
   }
 
-  heading = screen.frame(0).text().cut('\n').0.trim()
-  terminal.add("\x03".bytes)
-  while tasks.limit_waits(10s, () => terminal.next()) is not none {}
-  if not exec.wait_for_end(child) is :exited(130) { panic("it didn't end cleanly") }
+  heading = game.screen().cut('\n').0.trim()
+  game.press("\x03")
+  game.expect_exit(130)
   if exec.run("grep -q DELAYED trace").code() != 0 { panic("the writes weren't slowed") }
 
   // A busy machine may hold up a key or two, but waiting for the writes holds up over ten.
