@@ -12,6 +12,9 @@ pub fn rows_down_to_cords(screen: Str) -> Text { screen.lines()[..19].join("\n")
 // The selected call, and why a key was refused.
 pub fn selection_row(screen: Str) -> Text { screen.lines()[19] }
 
+// What each middle switch has to offer the selected call.
+pub fn choices_row(screen: Str) -> Text { screen.lines()[20] }
+
 // The hint, or else a lesson's instructions or who is waiting.
 pub fn advice_row(screen: Str) -> Text { screen.lines()[21] }
 

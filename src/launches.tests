@@ -4,8 +4,11 @@ import io
 import server/scenarios {
   main_host, power_loss, read_file, run_command, set_disk_fault, write_file,
 }
-import ./keys_and_rows { advice_row, down, heading_row, up }
+import ./career { Career, Record }
+import ./keys_and_rows { advice_row, bulletin_row, down, heading_row, up }
+import ./logbook { Logbook }
 import ./remote { RemoteTerminal, on_machine }
+import ./roster { duties }
 
 const path = "office/log"
 
@@ -187,6 +190,34 @@ test "s saves a paused shift, which comes back with its selection and its hint" 
     expect terminal.press("\r") == hinted
     through = terminal.press("1")
     expect through.contains("[1] here") and through.contains("Score -15")
+  })
+}
+
+fn star_in_every_shift() -> Text {
+  var earned = Career {}
+  for index in 0..duties.size { earned.add(index, Record { stars: 1, score: 0 }) }
+  Logbook.new(earned).encode()
+}
+
+test "capital letters play and save a shift, and its bulletin of two calls comes back"
+    with scenarios {
+  on_machine(files: [(path, star_in_every_shift())], () => {
+    var terminal = launch()
+    expect terminal.press("\r").contains("New Year's Eve")
+    terminal.game.type_text("\rA B ")
+    _ = terminal.wait(10300ms)
+    _ = terminal.press("PS")
+    expect terminal.game.exit_code() == 0
+    expect bulletin_row(launch().press("\r")) == "Calls a and b dropped. -80"
+  })
+}
+
+test "--help names the options, and needs no terminal and no logbook" with scenarios {
+  on_machine(() => {
+    before = names_in(".")
+    help = run_command("--help")
+    expect help.exit_code == 0 and names_in(".") == before
+    expect ["--seed", "--logbook", "--practice"].all(option => help.stdout.contains(option))
   })
 }
 

@@ -1,7 +1,7 @@
 // The end of a shift, and where Enter goes from there.
-import ../keys_and_rows { down, keys_row }
+import ../keys_and_rows { down, heading_row, keys_row }
 import ../roster { duties }
-import ../shifts { hold_the_line, leapfrog, new_years_eve, number_please }
+import ../shifts { early_turn, hold_the_line, leapfrog, new_years_eve, number_please }
 import ./player { Player, keys_in_hint }
 
 test "a lesson is won with single keys, and Enter goes on to the next" {
@@ -9,6 +9,26 @@ test "a lesson is won with single keys, and Enter goes on to the next" {
   expect player.press("\ra1b2").contains("★★★  Everyone is through, in 2 moves")
   expect player.press("\r").contains("Make Way")
   expect player.press("q").contains("★★★") and not player.session.has_quit()
+}
+
+test "a lesson that took over twice its par gets one star, and is told what three would take" {
+  var player = Player.open_practice(number_please, seed: 3)
+  report = player.press("a12121b2")
+  expect report.contains("★☆☆  Everyone is through, in 6 moves, with 0 hints.")
+  expect report.contains("For three stars, do it in 2 moves with no hints.")
+}
+
+test "a shift in which nobody is answered closes, waits for its last callers, and gets no star" {
+  set_time_limit(120s)
+  var player = Player.begin_practice(early_turn, seed: 3)
+  closing = player.wait(91s)
+  expect heading_row(closing).ends_with("Score -100  Streak 0  Lost 5  Closing")
+  expect not closing.contains("The Postmistress")
+
+  report = player.finish()
+  expect report.contains("☆☆☆  The Postmistress: “People are shouting across the street instead.”")
+  expect report.contains("0 connected, 7 gave up, 0 dropped, 0 hints.")
+  expect report.contains("For a star, connect two calls for each one that you lose.")
 }
 
 test "a report offers the roster if the next shift is locked" {
