@@ -81,3 +81,16 @@ test "a bulletin that was saved when there was room for just one call still open
   kept = Logbook.decode(logbook_before_undo.replace(`"hint":`, news + `"hint":`))
   expect kept.unfinished?.desk.shift.news is some([only]) and (only.from, only.points) == (1, 20)
 }
+
+test "a bulletin is written as it's read, with its last call apart from those before it" {
+  earlier = `{"outcome":{"lost":"dropped"},"from":3,"to":2,"points":40,"tick":29}`
+  last = `{"outcome":{"lost":"gave_up"},"from":1,"to":8,"points":20,"tick":30}`
+  connection = `{"outcome":"connected","from":1,"to":8,"points":15,"tick":7}`
+  bulletin = each(
+    `"news":` + last + `,"earlier_news":[` + earlier + "]",
+    `"news":` + connection + `,"earlier_news":[]`,
+  )
+
+  whole = hinted_logbook().encode().replace(`"earlier_news":[]`, bulletin)
+  expect whole.contains(bulletin) and Logbook.decode(whole).encode() == whole
+}

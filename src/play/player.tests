@@ -6,6 +6,7 @@ import ../app { App }
 import ../board { Line }
 import ../boards { first_talking }
 import ../career { Career, Record }
+import ../clerk { Saving }
 import ../desk { Desk }
 import ../keys_and_rows { down }
 import ../logbook { Logbook }
@@ -14,7 +15,12 @@ import ../shifts { early_turn }
 import ../town
 import ../view
 
-pub data Player { state: App, session: ui.Session, is_frozen: Bool = false }
+pub data Player {
+  state: App,
+  session: ui.Session,
+  is_frozen: Bool = false,
+  saving: Saving = :working,
+}
 
 pub fn Player.new(take state: App) -> Player {
   var player = Player { state, session: ui.Session.new((80, 24)) }
@@ -61,7 +67,9 @@ pub fn Player.begin_early_turn_with_logbook() -> Player {
 
 pub fn Player.screen(edit self) -> Text {
   @session
-    .render((edit provider) => with ui.View = edit provider { view.show(edit @state, @is_frozen) })
+    .render((edit provider) => with ui.View = edit provider {
+      view.show(edit @state, @is_frozen, @saving)
+    })
     .text()
 }
 

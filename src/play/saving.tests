@@ -1,9 +1,10 @@
 // What's offered for saving, and how it comes back. src/launches.tests tests the file itself.
 import random
 import ../app { Command }
-import ../keys_and_rows { up }
+import ../clerk { Saving }
+import ../keys_and_rows { down, up }
 import ../logbook { Logbook }
-import ../shifts { new_years_eve }
+import ../shifts { early_turn, hold_the_line, new_years_eve }
 import ./player { Player, keys_in_hint, random_move }
 
 test "s is offered, and asks to save, only in a pause that can be seen, outside practice" {
@@ -73,5 +74,35 @@ test "with any one number changed, a logbook is refused or can be played and sav
     _ = player.press(keys_in_hint(player.press("\r")) + "\t?x")
     for _ in 0..20 { player.state.tick() }
     expect Logbook.decode(player.logbook_text()).career == player.state.career
+  }
+}
+
+// Returns the column and the row of each "Not saved" on the screen.
+fn warnings(screen: Str) -> List<(Int, Int)> {
+  var places = List<(Int, Int)>()
+  for row, line in screen.lines() {
+    if line.cut_text("Not saved") is (before, some(_)) { places.push((before.char_count(), row)) }
+  }
+
+  places
+}
+
+test "a failed write is warned of on the roster, a pause and a report, and a lock that failed on every screen" {
+  var player = Player.with_stars([hold_the_line])
+  player.saving = each(Saving.all)
+  on_roster = (35, 4)
+  in_heading = (18, 0)
+  beside_keys = (71, 23)
+  for (keys, place) in [
+    ("", on_roster),
+    ("\r", in_heading),                            // a lesson
+    ("a1b2", beside_keys),                         // its report
+    ("q{down.repeat(early_turn)}\r", in_heading),  // a briefing
+    ("\r", in_heading),                            // a timed shift
+    ("p", beside_keys),                            // a pause
+    ("q", in_heading),                             // a question
+  ] {
+    is_warned = player.saving is :locked_out or (player.saving is :failing and place != in_heading)
+    expect warnings(player.press(keys)) == if is_warned { [place] } else { [] }
   }
 }
