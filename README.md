@@ -203,7 +203,7 @@ The build itself checks that each lesson's calls fit on its board.
 | desk, app | What the player's commands do |
 | career | The best results, and which shifts they open |
 | logbook, audit | What's saved, and what counts as damage |
-| logbook_file, clerk | The file and its lock, and the task that writes it |
+| logbook_file, autosave | The file and its lock, and the task that writes it |
 | pulse, watchdog | Whether the terminal is frozen, and the tasks that keep asking it |
 | promises | Proofs about any stretch of play, which the game doesn't run |
 | wiring, layout | Where the switches and wires go |

@@ -1,8 +1,8 @@
 // Draws what surrounds the board: a heading above it, and the operator's desk below.
 import extra/tui { Frame, Run }
 import ./app { App }
+import ./autosave { SaveStatus }
 import ./board { Call, Line, Move, Refusal, cord_count }
-import ./clerk { Saving }
 import ./desk { Desk, UndoRefusal }
 import ./lettering { caller, key_help, put_paragraph, run }
 import ./palette
@@ -17,11 +17,11 @@ pub const desk_rows = 6
 const warning_column = 18
 
 // The library's word wrapping isn't proved not to panic, so it's kept apart from all that is.
-pub fn draw(edit frame: Frame, desk: Desk, state: App, saving: Saving) {
+pub fn draw(edit frame: Frame, desk: Desk, state: App, save_status: SaveStatus) {
   top = frame.rows - desk_rows
   (row, runs) = paragraph(desk)
   put_paragraph(edit frame, 0, top + row, frame.columns, runs)
-  draw_single_rows(edit frame, desk, state, saving)
+  draw_single_rows(edit frame, desk, state, save_status)
 }
 
 // Returns the text that may take several rows, and the row of the desk on which it starts.
@@ -32,7 +32,7 @@ fn paragraph(desk: Desk) -> (Int, List<Run>) {
   if desk.phase is :working { (3, advice(desk.shift)) } else { (1, briefing(desk)) }
 }
 
-fn draw_single_rows(edit frame: Frame, desk: Desk, state: App, saving: Saving) {
+fn draw_single_rows(edit frame: Frame, desk: Desk, state: App, save_status: SaveStatus) {
   claim never panics
 
   draw_heading(edit frame, desk.shift)
@@ -45,9 +45,9 @@ fn draw_single_rows(edit frame: Frame, desk: Desk, state: App, saving: Saving) {
 
   frame.put_row(0, top + 5, key_help(keys(desk, state)))
   warning = [lettering.not_saved]
-  if saving is not :working and (desk.phase is :paused or desk.shift.is_over()) {
+  if save_status is not :ok and (desk.phase is :paused or desk.shift.is_over()) {
     frame.put_row(frame.columns - tui.row_width(warning), top + 5, warning)
-  } else if saving is :locked_out {
+  } else if save_status is :locked_out {
     frame.put_row(warning_column, 0, warning)
   }
 }

@@ -10,7 +10,7 @@ import tasks
 import terminal
 import extra/term_ui as ui
 import ./app { App }
-import ./clerk { Clerk, Saving, Tray }
+import ./autosave { Autosave, AutosaveState, SaveStatus }
 import ./desk { Desk }
 import ./logbook { Logbook }
 import ./logbook_file { LogbookFile }
@@ -46,13 +46,14 @@ const time_to_stop = 5s
 
 // Takes over the terminal, runs the view until it ends, and then puts the terminal back.
 fn run_on_screen(edit app: App, take file: LogbookFile? = none) -> ui.Ending {
-  saving: Saving = if file?.has_lock() == false { :locked_out } else { :working }
+  save_status: SaveStatus = if file?.has_lock() == false { :locked_out } else { :ok }
   (ending, received) = terminal.full_screen(time_to_stop, screen => with ScreenIo = screen.io() {
     redraw = tasks.Notify.new()
-    with Watchdog = Pulse.new(), Clerk = Tray.new(app.logbook() else Logbook.new(), saving) {
+    with Watchdog = Pulse.new(),
+        Autosave = AutosaveState.new(app.logbook() else Logbook.new(), save_status) {
       watchdog.run(redraw, () => with ScreenIo = Listener {} {
         open = file.take() else return run_view(edit app, redraw)
-        clerk.run(open, redraw, () => run_view(edit app, redraw))
+        autosave.run(open, redraw, () => run_view(edit app, redraw))
       })
     }
   })
@@ -66,14 +67,17 @@ fn run_view(edit app: App, redraw: tasks.Notify) -> ui.Ending {
   // Leave `uses_alt` on, or Alt-q would arrive as Esc and q, which would stop the shift.
   options = ui.Options { uses_mouse: false, redraw_on: redraw }
   ending = ui.run(edit app, options, (edit draft, edit provider) => with ui.View = edit provider {
-    view.show(edit draft, Watchdog.is_frozen(), Clerk.saving())
+    view.show(edit draft, Watchdog.is_frozen(), Autosave.status())
     Watchdog.set_watching(draft.is_in_timed_shift())
-    if draft.logbook() is some(current) { clerk.keep(current) }
-    if draft.take_save_request() and clerk.write_now() { ui.quit() }
+    if draft.logbook() is some(current) { autosave.keep(current) }
+    if draft.take_save_request() and autosave.write_now() { ui.quit() }
   })
 
   // The file may have gone since the shift was last written, as in a long pause.
-  if ending is :interrupted and app.logbook()?.unfinished is not none { _ = Clerk.ask() }
+  if ending is :interrupted and app.logbook()?.unfinished is not none {
+    _ = Autosave.ask_for_write()
+  }
+
   ending
 }
 

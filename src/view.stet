@@ -2,9 +2,9 @@
 import extra/term_ui as ui
 import extra/tui { Frame, Key }
 import ./app { App, Command }
+import ./autosave { SaveStatus }
 import ./board { Middle }
 import ./board_view
-import ./clerk { Saving }
 import ./desk_view { desk_rows }
 import ./layout
 import ./lettering
@@ -16,7 +16,7 @@ const min_rows = 1 + layout.min_rows + desk_rows
 
 // This runs again after every key or timer, so it changes the state only inside a handler, or in a
 // way that's safe to repeat.
-pub fn show(edit state: App, is_frozen: Bool, saving: Saving = :working) {
+pub fn show(edit state: App, is_frozen: Bool, save_status: SaveStatus = :ok) {
   if is_frozen { state.handle(:freeze) }
 
   ui.with_size((columns, rows) => {
@@ -40,7 +40,7 @@ pub fn show(edit state: App, is_frozen: Bool, saving: Saving = :working) {
         state.tick()
       }
 
-      ui.canvas((edit frame) => draw(edit frame, state, saving))
+      ui.canvas((edit frame) => draw(edit frame, state, save_status))
     } else {
       ui.text(
         "The board needs a terminal of {layout.min_columns} by {min_rows}, and this one is {columns} by {rows}. Enlarge it to carry on, or press Ctrl-C to quit."
@@ -73,13 +73,13 @@ fn command_for(key: Key) -> Command? {
   }
 }
 
-fn draw(edit frame: Frame, state: App, saving: Saving) {
+fn draw(edit frame: Frame, state: App, save_status: SaveStatus) {
   lettering.fill_background(edit frame)
   desk =
-    state.desk else return roster_view.draw(edit frame, state, is_unsaved: saving is not :working)
+    state.desk else return roster_view.draw(edit frame, state, is_unsaved: save_status is not :ok)
   var panel = Frame.new((frame.columns, frame.rows - 1 - desk_rows))
   lettering.fill_background(edit panel)
   board_view.draw(edit panel, desk.shift, desk.selected)
   frame.put_frame(0, 1, panel)
-  desk_view.draw(edit frame, desk, state, saving)
+  desk_view.draw(edit frame, desk, state, save_status)
 }

@@ -3,10 +3,10 @@
 import random
 import extra/term_ui as ui
 import ../app { App }
+import ../autosave { SaveStatus }
 import ../board { Line }
 import ../boards { first_talking }
 import ../career { Career, Record }
-import ../clerk { Saving }
 import ../desk { Desk }
 import ../keys_and_rows { down }
 import ../logbook { Logbook }
@@ -19,7 +19,7 @@ pub data Player {
   state: App,
   session: ui.Session,
   is_frozen: Bool = false,
-  saving: Saving = :working,
+  save_status: SaveStatus = :ok,
 }
 
 pub fn Player.new(take state: App) -> Player {
@@ -68,7 +68,7 @@ pub fn Player.begin_early_turn_with_logbook() -> Player {
 pub fn Player.screen(edit self) -> Text {
   @session
     .render((edit provider) => with ui.View = edit provider {
-      view.show(edit @state, @is_frozen, @saving)
+      view.show(edit @state, @is_frozen, @save_status)
     })
     .text()
 }

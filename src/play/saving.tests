@@ -1,7 +1,7 @@
 // What's offered for saving, and how it comes back. src/launches.tests tests the file itself.
 import random
 import ../app { Command }
-import ../clerk { Saving }
+import ../autosave { SaveStatus }
 import ../keys_and_rows { down, up }
 import ../logbook { Logbook }
 import ../shifts { early_turn, hold_the_line, new_years_eve }
@@ -89,7 +89,7 @@ fn warnings(screen: Str) -> List<(Int, Int)> {
 
 test "a failed write is warned of on the roster, a pause and a report, and a lock that failed on every screen" {
   var player = Player.with_stars([hold_the_line])
-  player.saving = each(Saving.all)
+  player.save_status = each(SaveStatus.all)
   on_roster = (35, 4)
   in_heading = (18, 0)
   beside_keys = (71, 23)
@@ -102,7 +102,8 @@ test "a failed write is warned of on the roster, a pause and a report, and a loc
     ("p", beside_keys),                            // a pause
     ("q", in_heading),                             // a question
   ] {
-    is_warned = player.saving is :locked_out or (player.saving is :failing and place != in_heading)
+    is_warned =
+      player.save_status is :locked_out or (player.save_status is :failing and place != in_heading)
     expect warnings(player.press(keys)) == if is_warned { [place] } else { [] }
   }
 }
