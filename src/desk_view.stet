@@ -1,27 +1,29 @@
 // Draws what surrounds the board: a heading above it, and the operator's desk below.
 import extra/tui { Frame, Run }
 import ./app { App }
-import ./autosave { SaveStatus }
 import ./board { Call, Line, Move, Refusal, cord_count }
 import ./desk { Desk, UndoRefusal }
 import ./lettering { caller, key_help, put_paragraph, run }
 import ./palette
-import ./roster { alarm_seconds }
+import ./roster { alarm_seconds, duties }
 import ./scoring { Loss, Stars }
 import ./shift { Hint, News, Shift }
 import ./town
 
 pub const desk_rows = 6
 
-// During play the keys can fill their row, so "Not saved" goes in the heading, after the title.
-const warning_column = 18
+// A title has a space on each side. Two more columns set "Not saved" apart from the longest.
+const longest_title =
+  duties.map(duty => duty.title.char_count()).max() else panic("there are no shifts")
+
+const column_after_title = longest_title + 2 + 2
 
 // The library's word wrapping isn't proved not to panic, so it's kept apart from all that is.
-pub fn draw(edit frame: Frame, desk: Desk, state: App, save_status: SaveStatus) {
+pub fn draw(edit frame: Frame, desk: Desk, state: App) {
   top = frame.rows - desk_rows
   (row, runs) = paragraph(desk)
   put_paragraph(edit frame, 0, top + row, frame.columns, runs)
-  draw_single_rows(edit frame, desk, state, save_status)
+  draw_single_rows(edit frame, desk, state)
 }
 
 // Returns the text that may take several rows, and the row of the desk on which it starts.
@@ -32,7 +34,7 @@ fn paragraph(desk: Desk) -> (Int, List<Run>) {
   if desk.phase is :working { (3, advice(desk.shift)) } else { (1, briefing(desk)) }
 }
 
-fn draw_single_rows(edit frame: Frame, desk: Desk, state: App, save_status: SaveStatus) {
+fn draw_single_rows(edit frame: Frame, desk: Desk, state: App) {
   claim never panics
 
   draw_heading(edit frame, desk.shift)
@@ -44,12 +46,19 @@ fn draw_single_rows(edit frame: Frame, desk: Desk, state: App, save_status: Save
   }
 
   frame.put_row(0, top + 5, key_help(keys(desk, state)))
+}
+
+pub fn draw_not_saved_beside_keys(edit frame: Frame) {
+  claim never panics
+
   warning = [lettering.not_saved]
-  if save_status is not :ok and (desk.phase is :paused or desk.shift.is_over()) {
-    frame.put_row(frame.columns - tui.row_width(warning), top + 5, warning)
-  } else if save_status is :locked_out {
-    frame.put_row(warning_column, 0, warning)
-  }
+  frame.put_row(frame.columns - tui.row_width(warning), frame.rows - 1, warning)
+}
+
+pub fn draw_not_saved_in_heading(edit frame: Frame) {
+  claim never panics
+
+  frame.put_row(column_after_title, 0, [lettering.not_saved])
 }
 
 fn draw_heading(edit frame: Frame, current: Shift) {

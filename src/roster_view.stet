@@ -12,10 +12,10 @@ const banner: [Str; 3] = [
 ]
 
 const list_width = 60
+const height = duties.size + 12
 
-pub fn draw(edit frame: Frame, state: App, is_unsaved: Bool) {
-  height = duties.size + 12
-  (left, top) = ((frame.columns - list_width) / 2, (frame.rows - height) / 2)
+pub fn draw(edit frame: Frame, state: App) {
+  (left, top) = ((frame.columns - list_width) / 2, top_row(frame))
   for row, line in banner {
     frame.put((frame.columns - line.char_count()) / 2, top + row, line, palette.brass)
   }
@@ -24,7 +24,6 @@ pub fn draw(edit frame: Frame, state: App, is_unsaved: Bool) {
     run("Little Wimple, 1927. You are the only operator on duty.", palette.quiet),
   ])
 
-  if is_unsaved { put_centered(edit frame, top + 4, [lettering.not_saved]) }
   for index, duty in duties {
     is_chosen = index == state.duty_index
     length = if duty.kind is :timed(pace) { lettering.clock(pace.length) } else { "lesson" }
@@ -48,6 +47,13 @@ pub fn draw(edit frame: Frame, state: App, is_unsaved: Bool) {
     ("q", "quit"),
   ]))
 }
+
+// This goes in the blank row above the list.
+pub fn draw_not_saved(edit frame: Frame) {
+  put_centered(edit frame, top_row(frame) + 4, [lettering.not_saved])
+}
+
+fn top_row(frame: Frame) -> Int { (frame.rows - height) / 2 }
 
 fn briefing(state: App) -> Text {
   needed = state.locked_by(state.duty_index) else return duties[state.duty_index].briefing

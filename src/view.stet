@@ -5,6 +5,7 @@ import ./app { App, Command }
 import ./autosave { SaveStatus }
 import ./board { Middle }
 import ./board_view
+import ./desk { Desk }
 import ./desk_view { desk_rows }
 import ./layout
 import ./lettering
@@ -75,11 +76,30 @@ fn command_for(key: Key) -> Command? {
 
 fn draw(edit frame: Frame, state: App, save_status: SaveStatus) {
   lettering.fill_background(edit frame)
-  desk =
-    state.desk else return roster_view.draw(edit frame, state, is_unsaved: save_status is not :ok)
+  match state.desk {
+    some(desk) => draw_exchange(edit frame, desk, state)
+    none => roster_view.draw(edit frame, state)
+  }
+
+  warn_if_unsaved(edit frame, state, save_status)
+}
+
+fn draw_exchange(edit frame: Frame, desk: Desk, state: App) {
   var panel = Frame.new((frame.columns, frame.rows - 1 - desk_rows))
   lettering.fill_background(edit panel)
   board_view.draw(edit panel, desk.shift, desk.selected)
   frame.put_frame(0, 1, panel)
-  desk_view.draw(edit frame, desk, state, save_status)
+  desk_view.draw(edit frame, desk, state)
+}
+
+// The roster, a pause and a report say "Not saved" after any failure. The other screens say it only
+// if the lock couldn't be taken, and in the heading, since the keys can fill their row.
+fn warn_if_unsaved(edit frame: Frame, state: App, save_status: SaveStatus) {
+  if save_status is :ok { return }
+  desk = state.desk else return roster_view.draw_not_saved(edit frame)
+  if desk.phase is :paused or desk.shift.is_over() {
+    desk_view.draw_not_saved_beside_keys(edit frame)
+  } else if save_status is :locked_out {
+    desk_view.draw_not_saved_in_heading(edit frame)
+  }
 }
