@@ -75,14 +75,26 @@ pub fn LogbookFile.write(edit self, current: Logbook) {
 
   @hold_lock()
   if current.unfinished is not none { @has_had_shift = true }
-  found = load_to_replace(@path)
-  var merged = if @has_had_shift { copy current } else { copy found }
+  merged = merge(current, load_to_replace(@path), @has_had_shift)
+  contents = encode_checked(merged)
+  io.save(@path, contents) catch e { fail Problem.unwritable(e.reason) }
+}
+
+// Keeps the better of each result. There's room for one unfinished shift, which is the one that was
+// found in the file until this game has had its own. From then on it's this game's, or none.
+fn merge(current: Logbook, found: Logbook, has_had_shift: Bool) -> Logbook {
+  var merged = if has_had_shift { copy current } else { copy found }
   merged.add_records(found.career)
   merged.add_records(current.career)
-  contents = merged.encode()
+  merged
+}
+
+// Fails unless the next launch could open the text, and would find the same results in it.
+fn encode_checked(kept: Logbook) -> Text {
+  contents = kept.encode()
   back = Logbook.decode(contents) catch _ { fail Problem.would_not_open }
-  if back.career != merged.career { fail Problem.would_not_open }
-  io.save(@path, contents) catch e { fail Problem.unwritable(e.reason) }
+  if back.career != kept.career { fail Problem.would_not_open }
+  contents
 }
 
 // The lock's file may have been moved or removed since it was locked, and is then locked anew.
