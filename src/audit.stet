@@ -63,12 +63,9 @@ fn is_last_move_counted(current: Shift) -> Bool {
 }
 
 fn is_news_possible(current: Shift) -> Bool {
-  news = current.news
-  news.all(
+  current.bulletin.news.all(
     item => max(item.from, item.to) < current.board.shape.line_count()
       and 0 <= item.points <= most_points
-      and (news.size == 1 or item.outcome is :lost(_))
-      and news.count(other => other.from == item.from) == 1
   )
 }
 

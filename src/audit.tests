@@ -1,10 +1,11 @@
 import random
 import ./board { Board, Shape }
 import ./boards { hold, plug }
+import ./bulletin { News }
 import ./desk { Desk, SavedDesk }
 import ./desks { fumble, fumble_on, hinted_desk }
 import ./roster { Duty, duties }
-import ./shift { News, SavedHint, SavedShift }
+import ./shift { SavedHint, SavedShift }
 import ./shifts { early_turn, new_years_eve }
 
 // A check that's too strict would keep a player's shift from being saved.
@@ -182,7 +183,9 @@ fn loss(line: Line) -> News {
 test "a bulletin of several calls has only losses, and each line once" {
   (earlier, passes) =
     each((loss(1), true), (loss(8), false), (News { ..loss(1), outcome: :connected }, false))
-  expect passes_after(saved => (saved.earlier_news, saved.news) = ([earlier], loss(8))) == passes
+  var saved = hinted_desk().saved()
+  (saved.shift.earlier_news, saved.shift.news) = ([earlier], loss(8))
+  expect (opened(duties[early_turn], saved) is not none) == passes
 }
 
 test "a bulletin has each line once, even if a call that was put in it by hand is then lost" {

@@ -2,12 +2,13 @@
 import extra/tui { Frame, Run }
 import ./app { App }
 import ./board { Call, Line, Move, Refusal, cord_count }
+import ./bulletin { Bulletin, News }
 import ./desk { Desk, UndoRefusal }
 import ./lettering { caller, key_help, put_paragraph, run }
 import ./palette
 import ./roster { alarm_seconds, duties }
 import ./scoring { Loss, Stars }
-import ./shift { Hint, News, Shift }
+import ./shift { Hint, Shift }
 import ./town
 
 pub const desk_rows = 6
@@ -210,14 +211,7 @@ fn choices(current: Shift, line: Line) -> List<Run> {
 fn advice(current: Shift) -> List<Run> {
   if current.hint is some(shown) { return hint_chain(shown) }
   if current.pace() is none { return [run(current.duty.briefing)] }
-  var runs = waiting_list(current)
-  match current.news[..] {
-    [] => {}
-    [only] => runs.extend([run("\n"), bulletin(only)])
-    else => runs.extend([run("\n"), bulletin_of_losses(current.news)])
-  }
-
-  runs
+  waiting_list(current) + bulletin_line(current.bulletin)
 }
 
 fn waiting_list(current: Shift) -> List<Run> {
@@ -237,7 +231,15 @@ fn waiting_list(current: Shift) -> List<Run> {
   runs
 }
 
-fn bulletin(news: News) -> Run {
+fn bulletin_line(latest: Bulletin) -> List<Run> {
+  match latest.news[..] {
+    [] => []
+    [only] => [run("\n"), one_call(only)]
+    else => [run("\n"), several_losses(latest.news)]
+  }
+}
+
+fn one_call(news: News) -> Run {
   (name, party) = (town.callers[news.from].name, town.parties[news.to])
   match news.outcome {
     :connected => run("You put {name} through to the {party}. +{news.points}", palette.good)
@@ -248,7 +250,7 @@ fn bulletin(news: News) -> Run {
 }
 
 // Several calls go by their letters, since their names might not fit on the row.
-fn bulletin_of_losses(news: [News]) -> Run {
+fn several_losses(news: [News]) -> Run {
   var text = ""
   for (loss, verb) in [(Loss.dropped, "dropped"), (Loss.gave_up, "gave up")] {
     var letters = news

@@ -79,7 +79,8 @@ test "a shift that was saved before there was a u opens as it was, with nothing 
 test "a bulletin that was saved when there was room for just one call still opens" {
   news = `"news":{"outcome":{"lost":"gave_up"},"from":1,"to":8,"points":20},`
   kept = Logbook.decode(logbook_before_undo.replace(`"hint":`, news + `"hint":`))
-  expect kept.unfinished?.desk.shift.news is some([only]) and (only.from, only.points) == (1, 20)
+  expect kept.unfinished?.desk.shift.bulletin.news is some([only])
+    and (only.from, only.points) == (1, 20)
 }
 
 test "a bulletin is written as it's read, with its last call apart from those before it" {

@@ -2,6 +2,7 @@
 part shift_saved, shift_specs
 
 import ./board { Board, Line, Middle, Move, Place, Refusal, Shape, max_lines }
+import ./bulletin { Bulletin, News }
 import ./chain { Chain }
 import ./planner { shortest_chain }
 import ./roster { Duty, Lesson, Pace, alarm_seconds }
@@ -22,9 +23,6 @@ pub data Ticket {
 }
 
 pub data Request { from: Line, to: Line, talk_ticks: Size, is_urgent: Bool = false }
-
-pub type Outcome = connected | lost(Loss)
-pub data News { outcome: Outcome, from: Line, to: Line, points: Int, tick: Size = 0 }
 
 // The moves that are still needed to put a line's call through.
 pub data Hint { line: Line, chain: Chain }
@@ -56,8 +54,7 @@ pub type Shift {
   pub readonly hint: Hint? = none,
   pub readonly tickets: [Ticket; max_lines] = [Ticket {}; max_lines],
   pub readonly ticks_worked: Size = 0,
-  // The last call that was put through, or else all that were lost at the last moment that any was.
-  pub readonly news: List<News> = [],
+  pub readonly bulletin: Bulletin = Bulletin.new(),
   // This is forgotten once it has been taken back, or its call has ended.
   pub readonly last_move: LastMove? = none,
 }
@@ -177,9 +174,13 @@ pub fn Shift.make(edit self, move: Move) -> Refusal? {
 
     if call.place is :waiting {
       points = @tally.add_connection(@tickets[move.line].worth)
-      @news = [
-        News { outcome: :connected, from: move.line, to: call.to, points, tick: @ticks_worked },
-      ]
+      @bulletin.post(News {
+        outcome: :connected,
+        from: move.line,
+        to: call.to,
+        points,
+        tick: @ticks_worked,
+      })
     }
   }
 
@@ -306,12 +307,14 @@ fn Shift.tick_line(edit self, line: Line) {
 
   loss: Loss = if call.place is :on_hold { :dropped } else { :gave_up }
   points = @tally.add_loss(loss, ticket.is_urgent)
+  @bulletin.post(News {
+    outcome: :lost(loss),
+    from: line,
+    to: call.to,
+    points,
+    tick: @ticks_worked,
+  })
 
-  // Two calls that were parked within a tenth of a second can drop a tick apart.
-  @news.retain(
-    item => item.outcome is :lost(_) and item.from != line and @ticks_worked - item.tick <= 1
-  )
-  @news.push(News { outcome: :lost(loss), from: line, to: call.to, points, tick: @ticks_worked })
   @end_call(line)
 }
 

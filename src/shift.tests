@@ -87,7 +87,8 @@ fn Shift.ticks_until_gone(edit self, line: Line) -> Int {
 test "a caller who isn't answered gives up when the countdown ends" {
   var current = timed_shift()
   expect current.seconds_to_spare(0) == 20 and current.ticks_until_gone(0) == 200
-  expect current.news == [News { outcome: :lost(:gave_up), from: 0, to: 2, points: 20, tick: 200 }]
+  expect current.bulletin.news
+    == [News { outcome: :lost(:gave_up), from: 0, to: 2, points: 20, tick: 200 }]
   expect current.tally == Tally { score: -20, gave_up: 1 }
 }
 
@@ -114,7 +115,9 @@ test "a call on hold drops when its countdown ends, even if the talk was nearly 
   for _ in 0..299 { current.tick() }
   _ = current.make(hold(0))
   expect current.seconds_to_spare(0) == 10 and current.ticks_until_gone(0) == 100
-  expect current.news is [only] and only.outcome == :lost(:dropped) and current.tally.dropped == 1
+  expect current.bulletin.news is [only]
+    and only.outcome == :lost(:dropped)
+    and current.tally.dropped == 1
 }
 
 test "no time passes in a lesson or during a hint" {

@@ -7,7 +7,7 @@ pub data SavedShift {
   tickets: [Ticket; max_lines],
   ticks_worked: Size,
   tally: Tally,
-  // The last of the news, which is all that earlier versions kept, and then what came before it.
+  // These two are the bulletin.
   news: News?,
   earlier_news: List<News> = [],
   hint: SavedHint?,
@@ -17,19 +17,21 @@ pub data SavedShift {
 pub data SavedHint { line: Line, moves: List<Move> }
 
 pub fn Shift.saved(self) -> SavedShift {
+  (news, earlier_news) = @bulletin.saved()
   SavedShift {
     board: @board,
     tickets: @tickets,
     ticks_worked: @ticks_worked,
     tally: @tally,
-    news: @news.last(),
-    earlier_news: copy @news[..max(@news.size - 1, 0)],
+    news,
+    earlier_news,
     hint: @hint.map(shown => SavedHint { line: shown.line, moves: shown.chain.moves }),
     last_move: @last_move,
   }
 }
 
-// Returns none if the hint doesn't work, or the last move couldn't have been made.
+// Returns none if the hint doesn't work, the last move couldn't have been made, or the bulletin
+// breaks its rules.
 pub fn Shift.restore(duty: Duty, saved: SavedShift) -> Shift? {
   if saved.last_move is some(made) and (saved.tally.moves == 0 or not made.fits(saved.board)) {
     return none
@@ -48,7 +50,7 @@ pub fn Shift.restore(duty: Duty, saved: SavedShift) -> Shift? {
     tickets: saved.tickets,
     ticks_worked: saved.ticks_worked,
     tally: saved.tally,
-    news: if saved.news is some(last) { saved.earlier_news + [last] } else { [] },
+    bulletin: try Bulletin.restore(saved.news, saved.earlier_news),
     hint,
     last_move: saved.last_move,
     par: 0,
