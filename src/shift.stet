@@ -207,9 +207,13 @@ pub fn Shift.undo(edit self) -> Line? {
   }
 
   back = try @last_move?.way_back()
-  moves_before = @tally.moves - 1
+  count_without_move = @tally.moves - 1
+
+  // Only a conversation has a way back, and `make` gives points, a streak and a bulletin only for a
+  // waiting caller. So the count of moves is all that it leaves wrong. A call that goes back on a
+  // cord is meant to get the whole countdown.
   if @make(back) is not none { panic("the way back is blocked") }
-  @tally.moves = moves_before
+  @tally.moves = count_without_move
   @hint = none
   @last_move = none
   back.line
