@@ -91,12 +91,12 @@ pub fn App.is_clock_running(self) -> Bool {
       and open.shift.hint is none
       and not open.shift.is_over())
 
-  @desk is some(open) and open.is_live() and open.shift.is_clock_running()
+  @desk is some(open) and open.screen() is :timed_play and open.shift.is_clock_running()
 }
 
-// Says whether a timed shift is open, from its briefing until its report.
-pub fn App.is_in_timed_shift(self) -> Bool {
-  @desk is some(open) and open.shift.pace() is not none and not open.shift.is_over()
+// The terminal is watched from a timed shift's briefing until its report.
+pub fn App.should_watch_for_freeze(self) -> Bool {
+  @desk?.screen() is some(:briefing | :timed_play | :pause | :question(_))
 }
 
 pub fn App.tick(edit self) {
@@ -184,21 +184,29 @@ pub fn App.handle(edit self, command: Command) {
   edit open = @desk else return @handle_on_roster(command)
   match command {
     :act(action) => open.act(action)
+    :confirm => if open.screen() is :report { @go_on() } else { open.resume() }
+    :escape => match open.screen() {
+      :timed_play => open.pause()
+      :pause | :question(_) => open.resume()
+      :briefing | :report => @desk = none
+      :lesson => {}
+    }
+    :pause => match open.screen() {
+      :timed_play => open.pause()
+      :pause | :question(_) => open.resume()
+      :briefing | :report | :lesson => {}
+    }
+    :freeze => if open.screen() is :timed_play { open.pause() }
+    :save => if open.screen() is :pause and not @is_practice { @wants_to_save = true }
 
     // The key that asks never answers, so holding it down does no harm.
-    :leave if open.is_mid_shift() => open.ask(:leave)
-    :restart if open.is_mid_shift() => open.ask(:restart)
-    :yes if open.phase is :asking(:leave) => @desk = none
-    :yes if open.phase is :asking(:restart) => @open_duty()
-    :pause | :escape | :freeze if open.is_live() => open.pause()
-    :pause | :escape if open.is_mid_shift() => open.resume()
-    :save if open.phase is :paused and not @is_practice => @wants_to_save = true
-    :escape if open.phase is :working and not open.shift.is_over() => {}  // in a lesson
-    :pause | :yes | :save | :freeze => {}
-    :escape | :leave => @desk = none
-    :restart => @open_duty()
-    :confirm if open.shift.is_over() => @go_on()
-    :confirm => open.resume()
+    :leave => if open.is_mid_shift() { open.ask(:leave) } else { @desk = none }
+    :restart => if open.is_mid_shift() { open.ask(:restart) } else { @open_duty() }
+    :yes => match open.screen() {
+      :question(:leave) => @desk = none
+      :question(:restart) => @open_duty()
+      else => {}
+    }
   }
 
   @keep_record()

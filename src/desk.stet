@@ -27,6 +27,15 @@ pub type Question = leave | restart
 
 pub type Phase = briefing | working | paused | asking(Question)
 
+// What the desk is showing. It follows from the phase, the kind of shift and whether that's over.
+pub type Screen =
+  | lesson
+  | briefing    // A timed shift hasn't begun.
+  | timed_play  // It's being worked, perhaps with a hint.
+  | pause
+  | question(Question)
+  | report  // A shift of either kind is over.
+
 pub type Desk {
   pub readonly shift: Shift,
   traffic: Traffic,
@@ -103,13 +112,18 @@ pub proof fn comes_back_as_if_paused(open: Desk) {
     and identical(back, Desk { ..open, phase: :paused })
 }
 
-// Says whether a timed shift has begun and isn't over, so that leaving would throw it away.
-pub fn Desk.is_mid_shift(self) -> Bool {
-  @phase is not :briefing and @shift.pace() is not none and not @shift.is_over()
+pub fn Desk.screen(self) -> Screen {
+  if @shift.is_over() { return :report }
+  match @phase {
+    :briefing => :briefing
+    :working => if @shift.duty.kind is :lesson(_) { :lesson } else { :timed_play }
+    :paused => :pause
+    :asking(question) => :question(question)
+  }
 }
 
-// Says whether a timed shift is under way, with no pause or question.
-pub fn Desk.is_live(self) -> Bool { @phase is :working and @is_mid_shift() }
+// Says whether a timed shift has begun and isn't over, so that leaving would throw it away.
+pub fn Desk.is_mid_shift(self) -> Bool { @screen() is :timed_play | :pause | :question(_) }
 
 // Says why the last key's move can't be made. It asks the board, since calls may have ended since.
 pub fn Desk.refusal(self) -> Refusal? {

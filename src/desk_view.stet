@@ -357,5 +357,9 @@ fn keys(desk: Desk, state: App) -> List<(Text, Text)> {
     ("u", "undo"),
   ]
 
-  if desk.is_live() { moves + [("p", "pause")] } else { moves + [("r", "retry"), ("q", "roster")] }
+  if desk.screen() is :timed_play {
+    moves + [("p", "pause")]
+  } else {
+    moves + [("r", "retry"), ("q", "roster")]
+  }
 }

@@ -68,7 +68,7 @@ fn run_view(edit app: App, redraw: tasks.Notify) -> ui.Ending {
   options = ui.Options { uses_mouse: false, redraw_on: redraw }
   ending = ui.run(edit app, options, (edit draft, edit provider) => with ui.View = edit provider {
     view.show(edit draft, Watchdog.is_frozen(), Autosave.status())
-    Watchdog.set_watching(draft.is_in_timed_shift())
+    Watchdog.set_watching(draft.should_watch_for_freeze())
     if draft.logbook() is some(current) { autosave.keep(current) }
     if draft.take_save_request() and autosave.write_now() { ui.quit() }
   })
