@@ -96,7 +96,7 @@ pub fn App.is_clock_running(self) -> Bool {
 
 // The terminal is watched from a timed shift's briefing until its report.
 pub fn App.should_watch_for_freeze(self) -> Bool {
-  @desk?.screen() is some(:briefing | :timed_play | :pause | :question(_))
+  @desk?.screen() is some(:briefing | :timed_play | :paused | :question(_))
 }
 
 pub fn App.tick(edit self) {
@@ -187,17 +187,17 @@ pub fn App.handle(edit self, command: Command) {
     :confirm => if open.screen() is :report { @go_on() } else { open.resume() }
     :escape => match open.screen() {
       :timed_play => open.pause()
-      :pause | :question(_) => open.resume()
+      :paused | :question(_) => open.resume()
       :briefing | :report => @desk = none
       :lesson => {}
     }
     :pause => match open.screen() {
       :timed_play => open.pause()
-      :pause | :question(_) => open.resume()
+      :paused | :question(_) => open.resume()
       :briefing | :report | :lesson => {}
     }
     :freeze => if open.screen() is :timed_play { open.pause() }
-    :save => if open.screen() is :pause and not @is_practice { @wants_to_save = true }
+    :save => if open.screen() is :paused and not @is_practice { @wants_to_save = true }
 
     // The key that asks never answers, so holding it down does no harm.
     :leave => if open.is_mid_shift() { open.ask(:leave) } else { @desk = none }

@@ -32,7 +32,7 @@ pub type Screen =
   | lesson
   | briefing    // A timed shift hasn't begun.
   | timed_play  // It's being worked, perhaps with a hint.
-  | pause
+  | paused
   | question(Question)
   | report  // A shift of either kind is over.
 
@@ -117,13 +117,13 @@ pub fn Desk.screen(self) -> Screen {
   match @phase {
     :briefing => :briefing
     :working => if @shift.duty.kind is :lesson(_) { :lesson } else { :timed_play }
-    :paused => :pause
+    :paused => :paused
     :asking(question) => :question(question)
   }
 }
 
 // Says whether a timed shift has begun and isn't over, so that leaving would throw it away.
-pub fn Desk.is_mid_shift(self) -> Bool { @screen() is :timed_play | :pause | :question(_) }
+pub fn Desk.is_mid_shift(self) -> Bool { @screen() is :timed_play | :paused | :question(_) }
 
 // Says why the last key's move can't be made. It asks the board, since calls may have ended since.
 pub fn Desk.refusal(self) -> Refusal? {

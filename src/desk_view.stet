@@ -3,10 +3,10 @@ import extra/tui { Frame, Run }
 import ./app { App }
 import ./board { Call, Line, Move, Refusal, cord_count }
 import ./bulletin { Bulletin, News }
-import ./desk { Desk, UndoRefusal }
+import ./desk { Desk, Screen, UndoRefusal }
 import ./lettering { caller, key_help, put_paragraph, run }
 import ./palette
-import ./roster { alarm_seconds, duties }
+import ./roster { Pace, alarm_seconds, duties }
 import ./scoring { Loss, Stars }
 import ./shift { Hint, Shift }
 import ./town
@@ -31,22 +31,31 @@ pub fn draw(edit frame: Frame, desk: Desk, state: App) {
 fn paragraph(desk: Desk) -> (Int, List<Run>) {
   claim never panics
 
-  if desk.shift.is_over() { return (1, report(desk.shift)) }
-  if desk.phase is :working { (3, advice(desk.shift)) } else { (1, briefing(desk)) }
+  current = desk.shift
+  match desk.screen() {
+    :lesson | :timed_play => (3, advice(current))
+    :briefing =>
+      (1, stopped_notice(current, "The shift lasts {lettering.clock(pace_of(current).length)}."))
+    :paused => (1, stopped_notice(current, "Paused."))
+    :question(:leave) => (1, stopped_notice(current, "Leave the shift?"))
+    :question(:restart) => (1, stopped_notice(current, "Start the shift again?"))
+    :report => (1, report(current))
+  }
 }
 
 fn draw_single_rows(edit frame: Frame, desk: Desk, state: App) {
   claim never panics
 
+  screen = desk.screen()
   draw_heading(edit frame, desk.shift)
   top = frame.rows - desk_rows
   draw_cords(edit frame, top, desk.shift)
-  if desk.phase is :working and not desk.shift.is_over() {
+  if screen is :lesson | :timed_play {
     frame.put_row(0, top + 1, selection(desk))
     if desk.selected is some(line) { frame.put_row(0, top + 2, choices(desk.shift, line)) }
   }
 
-  frame.put_row(0, top + 5, key_help(keys(desk, state)))
+  frame.put_row(0, top + 5, key_help(keys(desk.shift, screen, state)))
 }
 
 pub fn draw_not_saved_beside_keys(edit frame: Frame) {
@@ -117,18 +126,14 @@ fn hold_warning(current: Shift, line: Line) -> Run {
   }
 }
 
-fn briefing(desk: Desk) -> List<Run> {
-  pace = desk.shift.pace() else panic("a lesson has no clock to stop")
-  heading: Text = match desk.phase {
-    :paused => "Paused."
-    :asking(:leave) => "Leave the shift?"
-    :asking(:restart) => "Start the shift again?"
-    :briefing | :working => "The shift lasts {lettering.clock(pace.length)}."
-  }
+fn pace_of(current: Shift) -> Pace { current.pace() else panic("a lesson has no clock to stop") }
 
+// A briefing, a pause and a question have the same text, each under its own heading.
+fn stopped_notice(current: Shift, heading: Str) -> List<Run> {
+  pace = pace_of(current)
   [
     run("{heading}\n", palette.brass),
-    run(desk.shift.duty.briefing),
+    run(current.duty.briefing),
     run(
       "\nA call that's parked for {pace.hold_limit} seconds drops. A hint costs {scoring.hint_cost} points.",
       palette.quiet,
@@ -317,14 +322,11 @@ fn next_goal(current: Shift) -> Text {
   }
 }
 
-fn keys(desk: Desk, state: App) -> List<(Text, Text)> {
-  if desk.shift.is_over() {
-    onward = if state.is_next_shift_open() { "next shift" } else { "roster" }
-    return [("Enter", onward), ("r", "try again"), ("q", "roster")]
-  }
-
-  match desk.phase {
-    :briefing => return [("Enter", "begin"), ("q", "roster")]
+fn keys(current: Shift, screen: Screen, state: App) -> List<(Text, Text)> {
+  match screen {
+    :lesson => hint_keys(current) else (board_keys(current) + [("r", "retry"), ("q", "roster")])
+    :timed_play => hint_keys(current) else (board_keys(current) + [("p", "pause")])
+    :briefing => [("Enter", "begin"), ("q", "roster")]
     :paused => {
       var offered: List<(Text, Text)> = [
         ("Enter", "carry on"),
@@ -332,23 +334,27 @@ fn keys(desk: Desk, state: App) -> List<(Text, Text)> {
         ("q", "leave the shift"),
       ]
       if not state.is_practice { offered.push(("s", "save and quit")) }
-      return offered
+      offered
     }
-    :asking(:leave) => return [("y", "leave the shift"), ("Enter", "carry on")]
-    :asking(:restart) => return [("y", "start again"), ("Enter", "carry on")]
-    :working => {}
+    :question(:leave) => [("y", "leave the shift"), ("Enter", "carry on")]
+    :question(:restart) => [("y", "start again"), ("Enter", "carry on")]
+    :report => {
+      onward = if state.is_next_shift_open() { "next shift" } else { "roster" }
+      [("Enter", onward), ("r", "try again"), ("q", "roster")]
+    }
   }
+}
 
-  if desk.shift.hint?.chain.moves.first() is some(next) {
-    key = if next.target is :middle(middle) { "{middle + 1}" } else { "Space" }
-    return [
-      ("{town.letter(next.line)} then {key}", "makes the next move"),
-      ("x", "put the hint away"),
-    ]
-  }
+// Returns none unless a hint is shown.
+fn hint_keys(current: Shift) -> List<(Text, Text)>? {
+  next = try current.hint?.chain.moves.first()
+  key = if next.target is :middle(middle) { "{middle + 1}" } else { "Space" }
+  [("{town.letter(next.line)} then {key}", "makes the next move"), ("x", "put the hint away")]
+}
 
-  shape = desk.shift.board.shape
-  moves: List<(Text, Text)> = [
+fn board_keys(current: Shift) -> List<(Text, Text)> {
+  shape = current.board.shape
+  [
     ("a-{town.letter(shape.line_count() - 1)}", "select"),
     ("Tab", "lamps"),
     ("1-{shape.middles}", "plug"),
@@ -356,10 +362,4 @@ fn keys(desk: Desk, state: App) -> List<(Text, Text)> {
     ("?", "hint"),
     ("u", "undo"),
   ]
-
-  if desk.screen() is :timed_play {
-    moves + [("p", "pause")]
-  } else {
-    moves + [("r", "retry"), ("q", "roster")]
-  }
 }

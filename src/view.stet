@@ -97,9 +97,10 @@ fn draw_exchange(edit frame: Frame, desk: Desk, state: App) {
 fn warn_if_unsaved(edit frame: Frame, state: App, save_status: SaveStatus) {
   if save_status is :ok { return }
   desk = state.desk else return roster_view.draw_not_saved(edit frame)
-  if desk.phase is :paused or desk.shift.is_over() {
-    desk_view.draw_not_saved_beside_keys(edit frame)
-  } else if save_status is :locked_out {
-    desk_view.draw_not_saved_in_heading(edit frame)
+  match desk.screen() {
+    :paused | :report => desk_view.draw_not_saved_beside_keys(edit frame)
+    :lesson | :briefing | :timed_play | :question(_) => if save_status is :locked_out {
+      desk_view.draw_not_saved_in_heading(edit frame)
+    }
   }
 }
