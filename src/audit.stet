@@ -1,5 +1,7 @@
-// Checks that a shift from the logbook has only the times, counts and hint that play could give it.
-// The rules of the board itself, and that a hint works, are checked by their own types.
+// Checks that a shift from the logbook has times, counts and a hint that are safe to play on from.
+// The limits follow what play can give, but are loose, so some shifts that were changed by hand get
+// through. The rules of the board and the bulletin, and that a hint works, are checked by their own
+// types.
 //
 // A write has to pass too. So whatever passes must still pass after any play, even if it was made
 // by hand, and no check may be tightened, or a logbook that the game has written might not open.
@@ -39,21 +41,31 @@ fn is_ticket_possible(current: Shift, pace: Pace, line: Line, call: Call) -> Boo
   }
 
   has_fair_countdown
-    and 0 < ticket.talk_left <= longest_draw(pace.lamp_gap) * max_lines
+    and 0 < ticket.talk_left <= most_talk_ticks(pace)
     and ticket.is_urgent == (call.to == town.doctor)
     and ticket.worth <= scoring.worth(pace.longest_chain, temper, ticket.is_urgent)
 }
 
-// At most one lamp lights in a tick, and only a conversation can drop. The calls on the board are
-// counted in, since each may yet be connected or lost. Earlier versions left them out, so the
-// limits have room for a whole board more, and what those versions wrote still opens.
+// Traffic draws a talking time around so many lamp gaps: two for the doctor, and otherwise fewer
+// than the board has lines. An inherited call gets at most a gap for each line, or five seconds. So
+// the longest draw of a gap, for each line of the largest board, covers them all.
+fn most_talk_ticks(pace: Pace) -> Int { longest_draw(pace.lamp_gap) * max_lines }
+
+// Every conversation, on the board or dropped, was either connected in this shift or inherited, and
+// at most a boardful is inherited. Earlier versions counted only the dropped ones, so what they
+// wrote can have a second boardful still talking or on hold.
+const most_unexplained_conversations = 2 * max_lines
+
+// At most one lamp lights in a tick. The calls on the board are counted in, since each may yet be
+// connected or lost. Earlier versions left the waiting callers out, so that limit has room for
+// them.
 fn is_tally_possible(current: Shift, pace: Pace) -> Bool {
   tally = current.tally
   waiting = current.board.count_at(:waiting)
   conversations = current.board.calls.count(call => call is not none) - waiting
   current.ticks_worked <= max_count
     and tally.connected + tally.gave_up + waiting - current.ticks_worked <= pace.max_waiting
-    and tally.dropped + conversations <= tally.connected + 2 * max_lines
+    and tally.dropped + conversations <= tally.connected + most_unexplained_conversations
     and tally.adds_up()
 }
 

@@ -110,11 +110,16 @@ fn opened(duty: Duty, saved: SavedDesk) -> Desk? {
   if is_possible(back.shift, saved.traffic) { back } else { none }
 }
 
-// Makes a number as small, or as large, as it can be in a logbook that still opens.
-// 2^48 was once the limit on a count. Play stops at the present one, which has its own test.
+// The values that a number is tried at, from the least.
+const edge_values: List<Size> = List.filled_by(40, value => value) + [
+  most_points,  // the most that one lost call may take off the score
+  1 << 48,      // once the limit on a count. Play stops at the present one, which has its own test.
+  1 << 56,      // the largest Size
+]
+
+// Gives a number the least, or the greatest, of those values with which the logbook still opens.
 fn push_to_edge(duty: Duty, edit saved: SavedDesk, number: Number, line: Line, is_upward: Bool) {
-  values = List.filled_by(40, value => value) + [775, 1 << 48, 1 << 56]
-  for value in if is_upward { values.reversed() } else { values } {
+  for value in if is_upward { edge_values.reversed() } else { edge_values } {
     var changed = saved
     set(edit changed.shift, number, line, value)
     if opened(duty, changed) is not none {

@@ -99,7 +99,7 @@ test "a desk doesn't come back with a last move that couldn't have been made" {
   expect Desk.restore(open.shift.duty, saved) is none
 }
 
-// These were recorded before a move could be taken back.
+// These were recorded before a move could be taken back, and depend on each draw in `fumble_on`.
 test "without u, each timed shift plays and scores as it always has" {
   set_time_limit(120s)
   (index, score, moves, connected, lost) = each(

@@ -26,6 +26,9 @@ pub fn fumble(duty: Duty, seed: u64, max_steps: Size, uses_undo: Bool = true, ch
   fumble_on(Desk.open(Shift.open(duty), seed), seed, max_steps, uses_undo, check)
 }
 
+// Careful: desk.tests has scores that were recorded from this play, before there was a u. Any
+// change to what's drawn from `rng`, or to what a draw does without `uses_undo`, changes those
+// scores.
 pub fn fumble_on(
   take open: Desk,
   seed: u64,
@@ -35,6 +38,9 @@ pub fn fumble_on(
 ) {
   var rng = random.new(seed)
   open.resume()
+
+  // Half of the players make a hint's moves. The others only look at it, and so lose more calls.
+  follows_hints = seed % 2 == 0
   for _ in 0..max_steps {
     if open.shift.is_over() { return }
     check(open)
@@ -44,9 +50,11 @@ pub fn fumble_on(
       2 => open.act(:select_most_pressing)
       3 => open.act(:send(:cord))
       4 => open.act(:send(:middle(rng.below(4))))
-      21 if uses_undo => open.act(:undo)
       5..=20 if open.shift.hint is not none => open.act(:dismiss_hint)
-      _ if open.shift.hint?.chain.moves.first() is some(move) and seed % 2 == 0 => {
+
+      // u got the first draw that had no key of its own, so that the others play as they did.
+      21 if uses_undo => open.act(:undo)
+      _ if open.shift.hint?.chain.moves.first() is some(move) and follows_hints => {
         open.act(:select(move.line))
         open.act(:send(move.target))
       }
