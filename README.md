@@ -134,8 +134,8 @@ ticks, which stand for a tenth of a second each.
 - **No conversation is cut short.** It lasts until its talking time is up, it has been on hold for
   at least 100 ticks on end, or you leave the shift.
 - **A hint always works.** Following one, however slowly, puts through any call that's waiting or on
-  hold, with no call lost or left on hold. So you can't jam the board. A command that repeats buys
-  one hint at most.
+  hold, with no call lost or left on hold. So you can't jam the board. However often a command for
+  the board repeats, it buys one hint at most.
 - **A move sends only the selected call,** and a refused move changes nothing in the shift. A free
   path is refused only while both cords are in use. Taking a move back returns just the call that
   you last moved, once, and changes no points.
@@ -176,7 +176,7 @@ NOTES.md has the rules that must always hold, and the finer rules of play.
 | board | The switchboard and its moves |
 | chain, leapfrog, planner | Chains of moves, one that always works, and the shortest |
 | town, roster | The people and the shifts |
-| shift, shift_saved, shift_specs | A shift's clocks and hints, its saved form, and its claims' terms |
+| shift, shift_saved, shift_specs | A shift in play, its saved form, and its claims' terms |
 | traffic, scoring, bulletin | Who rings when, the points, and the latest news |
 | desk, app | Which screen is showing, and what the player's commands do there |
 | career | The best results, and which shifts they open |
